@@ -1,0 +1,17 @@
+# Notes
+
+## Open questions about the spec
+- **Is the second endpoint a pixel of the span?** The spec doesn't say. Here it is: the endpoints are
+  the first and the last pixel. A caller who wants a half-open span leaves the last pixel undrawn.
+- **Is a denominator that's negative all the way allowed?** Here it is, since it never reaches zero.
+- **Does a denominator "reach zero" if it changes sign between two pixels?** Here it does, and the
+  span is refused, since the wall passes through the plane of the eye.
+
+## Rules that must always hold
+1. Every coordinate I get is the exact quotient, rounded down, and that goes for negative ones too.
+2. Starting midway gives me the same coordinates as walking there.
+3. Runs cover each pixel once, in order, with that pixel's coordinate, and none could be longer.
+4. No pixel takes more than a fixed number of corrections, however steep my span is.
+5. A span whose denominator reaches zero is refused. Any other is accepted, if its coordinates fit
+   in an Int.
+6. A span that was accepted never overflows or panics, however large its numbers are.
