@@ -1,0 +1,40 @@
+import perspective { Span }
+import ./model { Shape, case, extreme_cases, small_cases }
+
+test "coordinates round down, and not toward zero" {
+  span = case((-3, 2), (3, 2), 7).span()
+  expect List.filled_by(7, pixel => span.at(pixel)) == [-2, -1, -1, 0, 0, 1, 1]
+}
+
+test "the middle of a receding wall shows its nearer texels" {
+  expect case((0, 3), (100, 1), 101).span().at(50) == 25
+}
+
+test "a span of one pixel has its first endpoint" {
+  expect case((7, 2), (100, 1), 1).span().at(0) == 3
+}
+
+test "a denominator that is zero at an end, or passes through zero, is refused" {
+  (first, last) = each((0, 5), (5, 0), (0, 0), (-5, 0), (0, -5), (1, -1), (-2, 7))
+  expect case((1, first), (1, last), each(0, 1, 2, 100)).span() fails :denominator_reaches_zero
+}
+
+test "the one quotient that's too large for an Int is refused" {
+  expect case((Int.min_value(), -1), (0, -1), 9).span() fails :coordinate_too_large
+  expect case((0, -1), (Int.min_value(), -1), 9).span() fails :coordinate_too_large
+}
+
+test "small and extreme spans are exact at their ends and inside" {
+  size = each(2, 3, 1000, Size.largest())
+  for sample in small_cases(size) + extreme_cases(size) {
+    span = sample.span()
+    for pixel in [0, 1, size / 3, size - 2, size - 1] {
+      expect span.at(pixel) == sample.plain_at(pixel)
+    }
+  }
+}
+
+test "any pixel of any span is exact" (shape: Shape, before: Size, after: Size) {
+  sample = shape.with_size(before / 2 + after / 4 + 1)
+  expect sample.span().at(before / 2) == sample.plain_at(before / 2)
+}
