@@ -3,6 +3,7 @@
 pub module
 
 import ./engine/ratio { Ratio }
+import ./engine/walker { Walker }
 
 // One end of a span, where the coordinate is numerator / denominator. These are the two numbers
 // that change steadily across the screen, such as u/z and 1/z on a common scale.
@@ -57,4 +58,27 @@ pub fn Span.at(self, pixel: Size) -> Int {
   require pixel < @size
 
   @ratio.divide_at(pixel).quotient
+}
+
+// Gives a span's coordinates one at a time. A copy goes on from the same pixel, by itself.
+pub type Cursor { walker: Walker, remaining: Size }
+
+// Returns a cursor whose first coordinate is that of pixel `from`. It takes no longer to start far
+// along the span than at its beginning.
+pub fn Span.cursor(self, from: Size = 0) -> Cursor {
+  require from <= @size
+
+  Cursor { walker: Walker(@ratio, min(from, @ratio.steps)), remaining: @size - from }
+}
+
+pub Cursor is Iterator {
+  inline fn next(edit self) -> Int? {
+    if @remaining == 0 { return none }
+    coordinate = @walker.coordinate
+    @remaining -= 1
+
+    // The denominator may be zero just past the last pixel, so the walker never goes there.
+    if @remaining > 0 { _ = @walker.advance() }
+    coordinate
+  }
 }

@@ -1,0 +1,104 @@
+// Follows the quotient from pixel to pixel by additions.
+//
+// At every pixel, numerator = coordinate * denominator + remainder. Both sides change steadily, so
+// if the coordinate changes by as much as it last did, then
+//
+//     next remainder = remainder + (remainder - last remainder) - 2 * change * denominator's slope
+//
+// That prediction was right exactly when this lands in 0..denominator. Otherwise each correction
+// moves the change by one, and the remainder by one denominator.
+import ./ratio { Ratio }
+
+// How far off a prediction may be. Past that, the pixel is divided instead.
+pub const max_corrections = 2
+
+// A larger change isn't predicted, so that correcting it can't overflow.
+const max_change = 1 << 62
+
+// How a pixel's coordinate was found.
+pub type Step = predicted(Int) | divided
+
+pub type Walker {
+  pub readonly ratio: Ratio,
+  pub readonly pixel: Size,
+  pub readonly coordinate: Int,
+  remainder: i128,
+  denominator: i128,
+  denominator_slope: i128,
+
+  // The rest mean nothing unless `is_predicting`.
+  is_predicting: Bool = false,
+  change: Int = 0,  // How far the coordinate last moved.
+  gain: i128 = 0,  // What the remainder gains if the coordinate moves that far again.
+  bend: i128 = 0,  // This is 2 * change * denominator_slope, by which the gain falls at each pixel.
+}
+
+pub fn Walker.new(ratio: Ratio, pixel: Size) -> Walker {
+  require pixel <= ratio.steps
+
+  division = ratio.divide_at(pixel)
+  Walker {
+    ratio,
+    pixel,
+    coordinate: division.quotient,
+    remainder: division.remainder,
+    denominator: ratio.denominator_at(pixel),
+    denominator_slope: ratio.denominator_slope(),
+  }
+}
+
+// Moves to the next pixel.
+pub inline fn Walker.advance(edit self) -> Step {
+  require @pixel < @ratio.steps
+  tested claim if result is :predicted(corrections) { corrections <= max_corrections }
+
+  @pixel += 1
+  @denominator += @denominator_slope
+  if @is_predicting and @predict() is some(corrections) { return :predicted(corrections) }
+  @divide()
+  :divided
+}
+
+// Brings the coordinate up to date by additions, and returns how many corrections that took. If it
+// would take too many, this changes nothing and returns none.
+inline fn Walker.predict(edit self) -> Int? {
+  var remainder = @remainder + @gain, change = @change, bend = @bend, corrections = 0
+  while not (0 <= remainder < @denominator) {
+    decreases max_corrections - corrections
+
+    if corrections == max_corrections { return none }
+    corrections += 1
+    if remainder < 0 {
+      remainder += @denominator
+      change -= 1
+      bend -= @denominator_slope + @denominator_slope
+    } else {
+      remainder -= @denominator
+      change += 1
+      bend += @denominator_slope + @denominator_slope
+    }
+  }
+
+  @gain = remainder - @remainder - bend
+  (@remainder, @change, @bend) = (remainder, change, bend)
+  @coordinate += change
+  corrections
+}
+
+// Brings the coordinate up to date by a reciprocal, and decides whether to predict the next one.
+inline fn Walker.divide(edit self) {
+  division = @ratio.divide_at(@pixel)
+  change = i128(division.quotient) - @coordinate
+
+  // The change itself changes by about bend / denominator a pixel. While that's more than one,
+  // predicting would often fail, and only add to the cost of dividing.
+  @is_predicting =
+    change.abs() <= max_change and (change * @denominator_slope).abs() <= @denominator >> 1
+  if @is_predicting {
+    @change = Int(change)
+    @bend = 2 * change * @denominator_slope
+    @gain = division.remainder - @remainder - @bend
+  }
+
+  (@coordinate, @remainder) = (division.quotient, division.remainder)
+}
