@@ -82,3 +82,36 @@ pub Cursor is Iterator {
     coordinate
   }
 }
+
+// The pixels `start..start + size`, which all have one coordinate.
+pub data Run { start: Size, size: Size, coordinate: Int }
+
+// Gives a span's runs in order.
+pub type Runs { walker: Walker, remaining: Size, last_coordinate: Int }
+
+// Returns the runs from pixel `from` to the span's end. Each is as long as it can be, except that
+// the first starts at `from`. A long run takes no longer to find than a short one.
+pub fn Span.runs(self, from: Size = 0) -> Runs {
+  require from <= @size
+
+  Cursor { walker, remaining } = @cursor(from)
+  Runs { walker, remaining, last_coordinate: @ratio.divide_at(max(@size - 1, 0)).quotient }
+}
+
+pub Runs is Iterator {
+  inline fn next(edit self) -> Run? {
+    if @remaining == 0 { return none }
+    (start, coordinate) = (@walker.pixel, @walker.coordinate)
+
+    // The coordinate only moves one way, so once it has its last value it stays there.
+    size = if coordinate == @last_coordinate {
+      @remaining
+    } else {
+      @walker.leave_coordinate(@last_coordinate)
+      @walker.pixel - start
+    }
+
+    @remaining -= size
+    Run { start, size, coordinate }
+  }
+}

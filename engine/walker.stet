@@ -8,12 +8,16 @@
 // That prediction was right exactly when this lands in 0..denominator. Otherwise each correction
 // moves the change by one, and the remainder by one denominator.
 import ./ratio { Ratio }
+import ./reciprocal
 
 // How far off a prediction may be. Past that, the pixel is divided instead.
 pub const max_corrections = 2
 
 // A larger change isn't predicted, so that correcting it can't overflow.
 const max_change = 1 << 62
+
+// One division costs about as much as walking this many pixels.
+const min_leap = 8
 
 // How a pixel's coordinate was found.
 pub type Step = predicted(Int) | divided
@@ -57,6 +61,36 @@ pub inline fn Walker.advance(edit self) -> Step {
   if @is_predicting and @predict() is some(corrections) { return :predicted(corrections) }
   @divide()
   :divided
+}
+
+// Moves to the first pixel that has another coordinate, in a time that doesn't depend on how far
+// that is. `later` is a different coordinate that some later pixel has.
+pub inline fn Walker.leave_coordinate(edit self, later: Int) {
+  require later != @coordinate
+
+  coordinate = @coordinate
+  loop {
+    decreases @ratio.steps - @pixel
+
+    _ = @advance()
+    if @coordinate != coordinate { return }
+    @leap(later > coordinate)
+  }
+}
+
+// Skips to the last pixel that has this coordinate, if that's far enough to be worth a division.
+inline fn Walker.leap(edit self, is_rising: Bool) {
+  require @is_predicting and @change == 0
+
+  // Until the coordinate moves, the remainder heads steadily for one end of 0..denominator.
+  room = if is_rising { @denominator - 1 - @remainder } else { @remainder }
+  speed = if is_rising { @gain - @denominator_slope } else { -@gain }
+  if room < speed * min_leap { return }
+
+  pixels = reciprocal.divide(room, speed).quotient
+  @pixel += pixels
+  @remainder += @gain * pixels
+  @denominator += @denominator_slope * pixels
 }
 
 // Brings the coordinate up to date by additions, and returns how many corrections that took. If it

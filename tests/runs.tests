@@ -1,0 +1,66 @@
+import perspective { Run }
+import ./model { Case, Shape, case, extreme_cases, small_cases }
+
+fn plain_runs(sample: Case, from: Size) -> List<Run> {
+  var runs = List<Run>()
+  for pixel in from..sample.size {
+    coordinate = sample.plain_at(pixel)
+    if runs.last()?.coordinate == coordinate {
+      runs[runs.size - 1].size += 1
+    } else {
+      runs.push(Run { start: pixel, size: 1, coordinate })
+    }
+  }
+
+  runs
+}
+
+// For spans that are too long to list, this looks at both ends of the first few runs.
+fn expect_exact_edges(sample: Case, from: Size) {
+  var runs = sample.span().runs(from), start = from
+  for _ in 0..12 {
+    run = runs.next() else {
+      expect start == sample.size
+      return
+    }
+
+    expect run.start == start and run.size > 0
+    start += run.size
+    expect sample.plain_at(run.start) == run.coordinate
+    expect sample.plain_at(start - 1) == run.coordinate
+    expect start == sample.size or sample.plain_at(start) != run.coordinate
+  }
+}
+
+test "runs get shorter as a wall recedes" {
+  runs = case((0, 4), (4, 1), 41).span().runs().list()
+  expect runs.map(run => run.coordinate) == [0, 1, 2, 3, 4]
+  expect runs.map(run => run.size) == [23, 9, 5, 3, 1]
+}
+
+test "runs are the plain coordinates, grouped" {
+  size = each(0, 1, 2, 3, 50)
+  for sample in small_cases(size) + extreme_cases(size) {
+    for from in [0, size / 2, size] {
+      expect sample.span().runs(from).list() == plain_runs(sample, from)
+    }
+  }
+}
+
+test "the runs of any short span" (shape: Shape, size: u8, offset: u8) {
+  sample = shape.with_size(size)
+  from = offset % (sample.size + 1)
+  expect sample.span().runs(from).list() == plain_runs(sample, from)
+}
+
+test "runs too long to walk end at the right pixels" {
+  size = each(1000, 1 << 32, Size.largest())
+  for sample in small_cases(size) + extreme_cases(size) {
+    for from in [0, size / 2, size - 9] { expect_exact_edges(sample, from) }
+  }
+}
+
+test "the runs of any long span" (shape: Shape, size_bits: u8, offset: Size) {
+  size = 1 << (size_bits % 57)
+  expect_exact_edges(shape.with_size(size), offset % size)
+}
