@@ -60,6 +60,22 @@ pub fn Span.at(self, pixel: Size) -> Int {
   @ratio.divide_at(pixel).quotient
 }
 
+// Returns every pixel's coordinate.
+pub fn Span.coordinates(self) -> List<Int> {
+  var out = List.filled(@size, 0)
+  @fill(edit out)
+  out
+}
+
+// Fills `out` with the coordinates of the pixels that start at `from`. This is the fastest way to
+// get many.
+pub fn Span.fill(self, edit out: [Int], from: Size = 0) {
+  require from + out.size <= @size
+
+  if out.is_empty() { return }
+  walker.fill(@ratio, from, edit out)
+}
+
 // Gives a span's coordinates one at a time. A copy goes on from the same pixel, by itself.
 pub type Cursor { walker: Walker, remaining: Size }
 
@@ -94,8 +110,9 @@ pub type Runs { walker: Walker, remaining: Size, last_coordinate: Int }
 pub fn Span.runs(self, from: Size = 0) -> Runs {
   require from <= @size
 
-  Cursor { walker, remaining } = @cursor(from)
-  Runs { walker, remaining, last_coordinate: @ratio.divide_at(max(@size - 1, 0)).quotient }
+  cursor = @cursor(from)
+  last_coordinate = @ratio.divide_at(max(@size - 1, 0)).quotient
+  Runs { walker: cursor.walker, remaining: cursor.remaining, last_coordinate }
 }
 
 pub Runs is Iterator {

@@ -51,6 +51,18 @@ pub fn Walker.new(ratio: Ratio, pixel: Size) -> Walker {
   }
 }
 
+// Fills `out` with the coordinates of the pixels that start at `from`.
+pub fn fill(ratio: Ratio, from: Size, edit out: [Int]) {
+  require out.size > 0, from + out.size - 1 <= ratio.steps
+
+  var walker = Walker(ratio, from)
+  out[0] = walker.coordinate
+  for edit coordinate in out[1..] {
+    _ = walker.advance()
+    coordinate = walker.coordinate
+  }
+}
+
 // Moves to the next pixel.
 pub inline fn Walker.advance(edit self) -> Step {
   require @pixel < @ratio.steps

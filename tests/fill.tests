@@ -1,0 +1,29 @@
+import ./model { Case, Shape, extreme_cases, small_cases }
+
+fn expect_exact_fill(sample: Case, from: Size, count: Size) {
+  var out = List.filled(count, 0x5555)
+  sample.span().fill(edit out, from)
+  expect out == sample.plain(from, count)
+}
+
+test "whole spans are exact" {
+  size = each(0, 1, 2, 3, 7, 8, 9, 33, 100)
+  for sample in small_cases(size) + extreme_cases(size) {
+    expect sample.span().coordinates() == sample.plain(0, size)
+  }
+}
+
+test "the longest spans are exact at their ends and in the middle" {
+  size = each(1 << 20, 1 << 32, Size.largest())
+  for sample in extreme_cases(size) {
+    for from in [0, size / 2, size - 60] { expect_exact_fill(sample, from, 60) }
+  }
+}
+
+test "any stretch of any span is exact" (shape: Shape, size_bits: u8, offset: Size, most: u8) {
+  size = 1 << (size_bits % 57)
+  count = min(size, most)
+  for from in [0, offset % (size - count + 1), size - count] {
+    expect_exact_fill(shape.with_size(size), from, count)
+  }
+}
