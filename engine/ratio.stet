@@ -17,7 +17,7 @@ pub data Ratio {
 }
 
 pub fn Ratio.numerator_slope(self) -> i128 { @last_numerator - @first_numerator }
-pub fn Ratio.denominator_slope(self) -> i128 { @last_denominator - @first_denominator }
+pub fn Ratio.denominator_slope(self) -> Int { Int(@last_denominator - @first_denominator) }
 
 pub fn Ratio.numerator_at(self, pixel: Size) -> i128 {
   @first_numerator * @steps + @numerator_slope() * pixel
@@ -26,10 +26,10 @@ pub fn Ratio.numerator_at(self, pixel: Size) -> i128 {
 pub fn Ratio.denominator_at(self, pixel: Size) -> i128 {
   claim if pixel <= @steps { result > 0 }
 
-  @first_denominator * @steps + @denominator_slope() * pixel
+  @first_denominator * @steps + i128(@denominator_slope()) * pixel
 }
 
-pub fn Ratio.divide_at(self, pixel: Size) -> Division {
+pub inline fn Ratio.divide_at(self, pixel: Size) -> Division {
   require pixel <= @steps
 
   reciprocal.divide(@numerator_at(pixel), @denominator_at(pixel))

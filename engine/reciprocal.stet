@@ -1,5 +1,6 @@
 // Exact division of 128-bit integers by way of a floating-point reciprocal. The floats only
 // estimate the quotient, and the integer remainder settles it.
+import hint
 
 // The largest quotient that one estimate is trusted with. An estimate's roundings add up to less
 // than 12 parts in 2^53, so up to here it's less than a half from the truth.
@@ -15,30 +16,39 @@ pub data Division { quotient: Int, remainder: i128 }
 
 // Divides and rounds down, with at most two estimates and one correction. The quotient has to fit
 // in an Int.
-pub fn divide(numerator: i128, denominator: i128) -> Division {
+pub inline fn divide(numerator: i128, denominator: i128) -> Division {
   require denominator > 0
   tested claim result.quotient * denominator + result.remainder == numerator
   tested claim 0 <= result.remainder < denominator
 
   reciprocal = 1.0 / to_float(denominator)
   estimate = to_float(numerator) * reciprocal
-  if estimate.abs() <= F64(max_estimate) {
-    return settle(nearest(estimate), numerator, denominator)
-  }
+  if estimate.abs() > F64(max_estimate) { return divide_large(numerator, denominator, reciprocal) }
+  settle(nearest(estimate), numerator, denominator)
+}
 
-  // A float can't hold every bit of this quotient, so find the high ones, and divide what's left.
-  high = i128(nearest(estimate / 65_536.0)) * 65_536
-  low = nearest(to_float(numerator - high * denominator) * reciprocal)
-  settle(high + low, numerator, denominator)
+// A float can't hold every bit of this quotient, so find the high ones, and divide what's left.
+fn divide_large(numerator: i128, denominator: i128, reciprocal: F64) -> Division {
+  hint.no_inline()
+
+  high = i128(nearest(to_float(numerator) * reciprocal / 65_536.0)) << 16
+  rest = numerator - high * denominator
+  low = settle(nearest(to_float(rest) * reciprocal), rest, denominator)
+  Division { quotient: Int(high + low.quotient), remainder: low.remainder }
 }
 
 // Takes a guess that's either the quotient or one more than it.
-inline fn settle(guess: i128, numerator: i128, denominator: i128) -> Division {
-  excess = numerator - guess * denominator
+inline fn settle(guess: Int, numerator: i128, denominator: i128) -> Division {
+  // The excess is less than one denominator, so the product's low 128 bits are enough to find it.
+  // Testing an i128 product for overflow would double the cost of a division.
+  excess = numerator -% i128(guess) *% denominator
   borrow = excess >> 127  // This is -1 or 0. A branch here would be mispredicted half the time.
   remainder = excess + (borrow & denominator)
-  if not (0 <= remainder < denominator) { panic("an estimate is within one of the quotient") }
-  Division { quotient: Int(guess + borrow), remainder }
+  if remainder < 0 or remainder >= denominator {
+    panic("an estimate is within one of the quotient")
+  }
+
+  Division { quotient: guess + Int.wrap(borrow), remainder }
 }
 
 // Rounds to the nearest integer, in a way that vectorizes. The magnitude has to be below 2^51.
@@ -48,5 +58,5 @@ pub inline fn nearest(x: F64) -> Int { Int.wrap((x + rounder).bits()) -% rounder
 // negative number don't cancel.
 pub inline fn to_float(x: i128) -> F64 {
   low = Int.wrap(x)
-  F64(Int((x - low) >> 64)) * two_to_64 + F64(low)
+  F64(Int.wrap(x >> 64) - (low >> 63)) * two_to_64 + F64(low)
 }

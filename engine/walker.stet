@@ -14,7 +14,7 @@ import ./reciprocal
 pub const max_corrections = 2
 
 // A larger change isn't predicted, so that correcting it can't overflow.
-const max_change = 1 << 62
+const max_change = 1 << 61
 
 // One division costs about as much as walking this many pixels.
 const min_leap = 8
@@ -28,7 +28,7 @@ pub type Walker {
   pub readonly coordinate: Int,
   remainder: i128,
   denominator: i128,
-  denominator_slope: i128,
+  denominator_slope: Int,
 
   // The rest mean nothing unless `is_predicting`.
   is_predicting: Bool = false,
@@ -102,14 +102,14 @@ inline fn Walker.leap(edit self, is_rising: Bool) {
   pixels = reciprocal.divide(room, speed).quotient
   @pixel += pixels
   @remainder += @gain * pixels
-  @denominator += @denominator_slope * pixels
+  @denominator += i128(@denominator_slope) * pixels
 }
 
 // Brings the coordinate up to date by additions, and returns how many corrections that took. If it
 // would take too many, this changes nothing and returns none.
 inline fn Walker.predict(edit self) -> Int? {
   var remainder = @remainder + @gain, change = @change, bend = @bend, corrections = 0
-  while not (0 <= remainder < @denominator) {
+  while remainder < 0 or remainder >= @denominator {
     decreases max_corrections - corrections
 
     if corrections == max_corrections { return none }
@@ -117,11 +117,11 @@ inline fn Walker.predict(edit self) -> Int? {
     if remainder < 0 {
       remainder += @denominator
       change -= 1
-      bend -= @denominator_slope + @denominator_slope
+      bend -= i128(@denominator_slope) << 1
     } else {
       remainder -= @denominator
       change += 1
-      bend += @denominator_slope + @denominator_slope
+      bend += i128(@denominator_slope) << 1
     }
   }
 
@@ -134,16 +134,16 @@ inline fn Walker.predict(edit self) -> Int? {
 // Brings the coordinate up to date by a reciprocal, and decides whether to predict the next one.
 inline fn Walker.divide(edit self) {
   division = @ratio.divide_at(@pixel)
-  change = i128(division.quotient) - @coordinate
-
-  // The change itself changes by about bend / denominator a pixel. While that's more than one,
-  // predicting would often fail, and only add to the cost of dividing.
-  @is_predicting =
-    change.abs() <= max_change and (change * @denominator_slope).abs() <= @denominator >> 1
-  if @is_predicting {
-    @change = Int(change)
-    @bend = 2 * change * @denominator_slope
-    @gain = division.remainder - @remainder - @bend
+  @is_predicting = false
+  if division.quotient.checked_sub(@coordinate) is some(change)
+      and -max_change <= change <= max_change {
+    // The change itself changes by about bend / denominator a pixel. While that's more than one,
+    // predicting would often fail, and only add to the cost of dividing.
+    bend = i128(2 * change) * @denominator_slope
+    if bend <= @denominator and bend + @denominator >= 0 {
+      (@is_predicting, @change, @bend) = (true, change, bend)
+      @gain = division.remainder - @remainder - bend
+    }
   }
 
   (@coordinate, @remainder) = (division.quotient, division.remainder)
