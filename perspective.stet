@@ -3,6 +3,7 @@
 pub module
 
 import ./engine/ratio { Ratio }
+import ./engine/rows
 import ./engine/walker { Walker }
 
 // One end of a span, where the coordinate is numerator / denominator. These are the two numbers
@@ -72,8 +73,11 @@ pub fn Span.coordinates(self) -> List<Int> {
 pub fn Span.fill(self, edit out: [Int], from: Size = 0) {
   require from + out.size <= @size
 
-  if out.is_empty() { return }
-  walker.fill(@ratio, from, edit out)
+  if out.size >= rows.width and rows.fits(@ratio) {
+    rows.fill(@ratio, from, edit out)
+  } else if not out.is_empty() {
+    walker.fill(@ratio, from, edit out)
+  }
 }
 
 // Gives a span's coordinates one at a time. A copy goes on from the same pixel, by itself.

@@ -1,4 +1,4 @@
-import ./model { Case, Shape, extreme_cases, small_cases }
+import ./model { Case, Shape, case, extreme_cases, small_cases }
 
 fn expect_exact_fill(sample: Case, from: Size, count: Size) {
   var out = List.filled(count, 0x5555)
@@ -25,5 +25,23 @@ test "any stretch of any span is exact" (shape: Shape, size_bits: u8, offset: Si
   count = min(size, most)
   for from in [0, offset % (size - count + 1), size - count] {
     expect_exact_fill(shape.with_size(size), from, count)
+  }
+}
+
+// Vectors take a span whose denominators, times its steps, are at most 2^53, and whose coordinates
+// are at most 2^48. Their estimates are at their worst just inside those limits.
+test "spans on both sides of the vectors' limits are exact" {
+  steps = each(16, 100, 1 << 20, 1 << 40, 1 << 53)
+  widest = (1 << 53) / steps
+  denominators = [1, 3, 32_767, max(widest - 1, 1), widest, widest + 1]
+  coordinates = [-(1 << 48) - 1, -(1 << 48), 1 - (1 << 48), 0, (1 << 48) - 1, 1 << 48, 1 << 53]
+  ends = denominators.flat_map(denominator => {
+    coordinates.map(it => (it.saturating_mul(denominator), denominator))
+  })
+
+  for first in ends {
+    for last in ends {
+      for from in [0, steps - 16] { expect_exact_fill(case(first, last, steps + 1), from, 17) }
+    }
   }
 }
