@@ -29,6 +29,13 @@ pub fn Ratio.denominator_at(self, pixel: Size) -> i128 {
   @first_denominator * @steps + i128(@denominator_slope()) * pixel
 }
 
+// Says that a coordinate is the exact quotient at a pixel, rounded down.
+pub spec fn Ratio.has_coordinate(self, pixel: Int, coordinate: Int) -> Bool {
+  numerator = @first_numerator * (@steps - pixel) + @last_numerator * pixel
+  denominator = @first_denominator * (@steps - pixel) + @last_denominator * pixel
+  coordinate * denominator <= numerator < (coordinate + 1) * denominator
+}
+
 pub inline fn Ratio.divide_at(self, pixel: Size) -> Division {
   require pixel <= @steps
 

@@ -1,3 +1,4 @@
+import random
 import ./model { Case, Shape, case, extreme_cases, small_cases }
 
 fn expect_exact_fill(sample: Case, from: Size, count: Size) {
@@ -31,7 +32,7 @@ test "any stretch of any span is exact" (shape: Shape, size_bits: u8, offset: Si
 // Vectors take a span whose denominators, times its steps, are at most 2^53, and whose coordinates
 // are at most 2^48. Their estimates are at their worst just inside those limits.
 test "spans on both sides of the vectors' limits are exact" {
-  steps = each(16, 100, 1 << 20, 1 << 40, 1 << 53)
+  steps = each(40, 100, 1 << 20, 1 << 40, 1 << 53)
   widest = (1 << 53) / steps
   denominators = [1, 3, 32_767, max(widest - 1, 1), widest, widest + 1]
   coordinates = [-(1 << 48) - 1, -(1 << 48), 1 - (1 << 48), 0, (1 << 48) - 1, 1 << 48, 1 << 53]
@@ -41,7 +42,29 @@ test "spans on both sides of the vectors' limits are exact" {
 
   for first in ends {
     for last in ends {
-      for from in [0, steps - 16] { expect_exact_fill(case(first, last, steps + 1), from, 17) }
+      for from in [0, steps - 40] { expect_exact_fill(case(first, last, steps + 1), from, 41) }
     }
   }
+}
+
+// These pass between predicting and dividing, in both directions.
+test "walls as wide as a screen are exact" (seed: u64, shift: u8, texel_bits: u8) {
+  var rng = random.new(seed)
+  size = 32 + rng.below(2000)
+  start = (rng.below(1 << 33) - (1 << 32)) >> (shift % 33)
+  ends = [0, 1].map(_ => {
+    denominator = 1 + rng.below(1 << rng.below(29))
+    coordinate = start + rng.below(1 << (texel_bits % 16))
+    (coordinate * denominator + rng.below(denominator), denominator)
+  })
+
+  from = rng.below(16)
+  expect_exact_fill(case(ends[0], ends[1], size), from, size - from)
+}
+
+test "the widest remainders that vectors take are walked exactly" {
+  widest = (1 << 53) / 999
+  sample = case((each(-900, 3, 900) * widest + 1, widest), (5, widest / each(1, 2, 50)), 1000)
+  expect_exact_fill(sample, 0, 1000)
+  expect_exact_fill(Case { ..sample, first: sample.last, last: sample.first }, 0, 1000)
 }
