@@ -10,6 +10,9 @@ import ./engine/walker { Walker }
 // that change steadily across the screen, such as u/z and 1/z on a common scale.
 pub data Endpoint { numerator: Int, denominator: Int }
 
+// One end of a wall, as a scene has it: a texture coordinate, and a distance in front of the eye.
+pub data Corner { coordinate: i32, depth: i32 }
+
 pub type Refusal =
   | denominator_reaches_zero
   | coordinate_too_large  // Only Int.min_value() / -1 is too large for an Int.
@@ -48,6 +51,20 @@ pub fn Span.new(first: Endpoint, last: Endpoint, size: Size) -> Span fails Refus
   }
 
   Span { ratio, size }
+}
+
+// Makes the span that shows a wall between two corners, without rounding u/z or 1/z. It's refused
+// if the wall touches the plane of the eye, where the depth is zero.
+pub fn Span.between(first: Corner, last: Corner, size: Size) -> Span fails Refusal {
+  claim fails == (first.depth * last.depth <= 0)
+  claim if succeeds { result.size == size }
+
+  // Multiplying u/z and 1/z by both depths makes them whole.
+  Span.new(
+    Endpoint { numerator: Int(first.coordinate) * last.depth, denominator: last.depth },
+    Endpoint { numerator: Int(last.coordinate) * first.depth, denominator: first.depth },
+    size,
+  )
 }
 
 spec fn overflows(end: Endpoint) -> Bool {

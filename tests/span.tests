@@ -1,4 +1,4 @@
-import perspective { Span }
+import perspective { Corner, Refusal, Span }
 import ./model { Shape, case, extreme_cases, small_cases }
 
 test "coordinates round down, and not toward zero" {
@@ -37,4 +37,29 @@ test "small and extreme spans are exact at their ends and inside" {
 test "any pixel of any span is exact" (shape: Shape, before: Size, after: Size) {
   sample = shape.with_size(before / 2 + after / 4 + 1)
   expect sample.span().at(before / 2) == sample.plain_at(before / 2)
+}
+
+test "a wall's span goes from one corner's coordinate to the other's" (
+  first: Corner,
+  last: Corner,
+) {
+  if Int(first.depth) * last.depth <= 0 {
+    expect Span.between(first, last, 50) fails :denominator_reaches_zero
+    return
+  }
+
+  span = Span.between(first, last, 50)
+  expect span.at(0) == first.coordinate and span.at(49) == last.coordinate
+}
+
+test "a wall's span shows the points that rays from the eye hit" {
+  // The wall runs from (x, z) = (0, 2) to (8, 8), and its coordinate is 10x. The ray x = z * t hits
+  // it at x = 8t / (4 - 3t), and the pixels are at t = 0, 1/4, 1/2, 3/4 and 1.
+  span = Span.between(Corner { coordinate: 0, depth: 2 }, Corner { coordinate: 80, depth: 8 }, 5)
+  expect span.coordinates() == [0, 6, 16, 34, 80]
+}
+
+test "a refusal says why" {
+  expect "{Refusal.denominator_reaches_zero}" == "the span's denominator reaches zero"
+  expect "{Refusal.coordinate_too_large}" == "the span has a coordinate that doesn't fit in an Int"
 }
