@@ -1,0 +1,12 @@
+import system { FakeLog, FakeStdout }
+
+test "the wall and its squares shrink toward the far end" {
+  var stdout = FakeStdout.new()
+  code = with Console = edit stdout, Log = FakeLog.new() { main() }
+  expect code == 0
+  lines = stdout.out.utf8_lossy().lines().map(line => copy line)
+  expect lines[0] == "######"
+  expect lines[12] == "###################..............###########........#######.....#####..."
+  expect lines[24] == "The columns are [19, 14, 11, 8, 7, 5, 5, 3] pixels wide."
+  expect lines[25] == "A wall that's clipped at pixel 40 starts in column 2."
+}
