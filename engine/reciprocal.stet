@@ -18,8 +18,8 @@ pub data Division { quotient: Int, remainder: i128 }
 // in an Int.
 pub inline fn divide(numerator: i128, denominator: i128) -> Division {
   require denominator > 0
-  tested claim result.quotient * denominator + result.remainder == numerator
-  tested claim 0 <= result.remainder < denominator
+  claim result.quotient * denominator + result.remainder == numerator
+  claim 0 <= result.remainder < denominator
 
   reciprocal = 1.0 / to_float(denominator)
   estimate = to_float(numerator) * reciprocal
@@ -39,9 +39,14 @@ fn divide_large(numerator: i128, denominator: i128, reciprocal: F64) -> Division
 
 // Takes a guess that's either the quotient or one more than it.
 inline fn settle(guess: Int, numerator: i128, denominator: i128) -> Division {
-  // The excess is less than one denominator, so the product's low 128 bits are enough to find it.
-  // Testing an i128 product for overflow would double the cost of a division.
-  excess = numerator -% i128(guess) *% denominator
+  // Testing an i128 product for overflow is slow, and a product of two Ints needs no test.
+  product = if Int.of(denominator) is some(narrow) {
+    i128(guess) * narrow
+  } else {
+    guess * denominator
+  }
+
+  excess = numerator - product
   borrow = excess >> 127  // This is -1 or 0. A branch here would be mispredicted half the time.
   remainder = excess + (borrow & denominator)
   if remainder < 0 or remainder >= denominator {

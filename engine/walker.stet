@@ -66,7 +66,7 @@ pub fn fill(ratio: Ratio, from: Size, edit out: [Int]) {
 // Moves to the next pixel.
 pub inline fn Walker.advance(edit self) -> Step {
   require @pixel < @ratio.steps
-  tested claim if result is :predicted(corrections) { corrections <= max_corrections }
+  claim if result is :predicted(corrections) { corrections <= max_corrections }
 
   @pixel += 1
   @denominator += @denominator_slope
