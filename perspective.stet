@@ -2,7 +2,7 @@
 
 pub module
 
-import ./engine/ratio { Ratio }
+import ./engine/ratio { Ratio, has_one_coordinate, is_level_between }
 import ./engine/rows
 import ./engine/walker { Walker }
 
@@ -29,11 +29,27 @@ Refusal is Shown {
 // A line of `size` pixels, numbered from 0.
 pub type Span { ratio: Ratio, pub readonly size: Size } where ratio.steps == max(size - 1, 1)
 
+// Says that a pixel has this coordinate. `Span.new` claims what that means.
+pub spec fn Span.has(self, pixel: Int, coordinate: Int) -> Bool {
+  @ratio.has_coordinate(pixel, coordinate)
+}
+
 // Makes the span whose first and last pixels are at these endpoints. A span of one pixel has just
 // the first.
 pub fn Span.new(first: Endpoint, last: Endpoint, size: Size) -> Span fails Refusal {
   claim fails == (first.denominator * last.denominator <= 0 or overflows(first) or overflows(last))
   claim if succeeds { result.size == size }
+  claim if succeeds {
+    every pixel in 0..size {
+      every coordinate: Int {
+        result.has(pixel, coordinate) == is_floor(
+          coordinate,
+          blend(first.numerator, last.numerator, size, pixel),
+          blend(first.denominator, last.denominator, size, pixel),
+        )
+      }
+    }
+  }
 
   sign = first.denominator.sign()
   if sign == 0 or last.denominator.sign() != sign { fail :denominator_reaches_zero }
@@ -67,6 +83,16 @@ pub fn Span.between(first: Corner, last: Corner, size: Size) -> Span fails Refus
   )
 }
 
+// A number that changes steadily from `first` to `last`, times the number of steps that takes.
+spec fn blend(first: Int, last: Int, size: Int, pixel: Int) -> Int {
+  first * (max(size - 1, 1) - pixel) + last * pixel
+}
+
+spec fn is_floor(quotient: Int, numerator: Int, denominator: Int) -> Bool {
+  (quotient * denominator <= numerator < (quotient + 1) * denominator)
+    or (quotient * denominator >= numerator > (quotient + 1) * denominator)
+}
+
 spec fn overflows(end: Endpoint) -> Bool {
   end.denominator != 0 and end.numerator / end.denominator > Int.max_value()
 }
@@ -74,6 +100,7 @@ spec fn overflows(end: Endpoint) -> Bool {
 // Returns one pixel's coordinate, which takes a reciprocal division.
 pub fn Span.at(self, pixel: Size) -> Int {
   require pixel < @size
+  claim @has(pixel, result)
 
   @ratio.divide_at(pixel).quotient
 }
@@ -97,25 +124,33 @@ pub fn Span.fill(self, edit out: [Int], from: Size = 0) {
   }
 }
 
-// Gives a span's coordinates one at a time. A copy goes on from the same pixel, by itself.
-pub type Cursor { walker: Walker, remaining: Size }
+// Gives a span's coordinates one at a time, starting with that of `pixel`. A copy goes on from the
+// same pixel, by itself.
+pub type Cursor { pub readonly span: Span, pub readonly pixel: Size, walker: Walker }
+  claim @pixel <= @span.size and @walker.ratio == @span.ratio and @walker.is_exact()
+  claim if @pixel < @span.size { @walker.pixel == @pixel }
 
 // Returns a cursor whose first coordinate is that of pixel `from`. It takes no longer to start far
 // along the span than at its beginning.
 pub fn Span.cursor(self, from: Size = 0) -> Cursor {
   require from <= @size
+  claim result.span == self and result.pixel == from
 
-  Cursor { walker: Walker(@ratio, min(from, @ratio.steps)), remaining: @size - from }
+  Cursor { span: self, pixel: from, walker: Walker(@ratio, min(from, @ratio.steps)) }
 }
 
 pub Cursor is Iterator {
   inline fn next(edit self) -> Int? {
-    if @remaining == 0 { return none }
+    claim @span == old @span and (result is none) == (old @pixel == @span.size)
+    claim @pixel == min(old @pixel + 1, @span.size)
+    claim if result is some(coordinate) { @span.has(old @pixel, coordinate) }
+
+    if @pixel == @span.size { return none }
     coordinate = @walker.coordinate
-    @remaining -= 1
+    @pixel += 1
 
     // The denominator may be zero just past the last pixel, so the walker never goes there.
-    if @remaining > 0 { _ = @walker.advance() }
+    if @pixel < @span.size { _ = @walker.advance() }
     coordinate
   }
 }
@@ -123,33 +158,60 @@ pub Cursor is Iterator {
 // The pixels `start..start + size`, which all have one coordinate.
 pub data Run { start: Size, size: Size, coordinate: Int }
 
-// Gives a span's runs in order.
-pub type Runs { walker: Walker, remaining: Size, last_coordinate: Int }
+// Gives a span's runs in order, starting at `pixel`.
+pub type Runs {
+  pub readonly span: Span,
+  pub readonly pixel: Size,
+  walker: Walker,
+  last_coordinate: Int,
+}
+  claim @pixel <= @span.size and @walker.ratio == @span.ratio and @walker.is_exact()
+  claim if @pixel < @span.size {
+    @walker.pixel == @pixel and @span.has(@span.size - 1, @last_coordinate)
+  }
 
 // Returns the runs from pixel `from` to the span's end. Each is as long as it can be, except that
-// the first starts at `from`. A long run takes no longer to find than a short one.
+// the first starts at `from`. The time to find a run doesn't grow with its size.
 pub fn Span.runs(self, from: Size = 0) -> Runs {
   require from <= @size
+  claim result.span == self and result.pixel == from
 
-  cursor = @cursor(from)
   last_coordinate = @ratio.divide_at(max(@size - 1, 0)).quotient
-  Runs { walker: cursor.walker, remaining: cursor.remaining, last_coordinate }
+  Runs { span: self, pixel: from, walker: @cursor(from).walker, last_coordinate }
 }
 
 pub Runs is Iterator {
   inline fn next(edit self) -> Run? {
-    if @remaining == 0 { return none }
-    (start, coordinate) = (@walker.pixel, @walker.coordinate)
-
-    // The coordinate only moves one way, so once it has its last value it stays there.
-    size = if coordinate == @last_coordinate {
-      @remaining
+    claim @span == old @span and (result is none) == (old @pixel == @span.size)
+    claim if result is some(run) {
+      run.start == old @pixel
+        and run.size > 0
+        and @pixel == run.start + run.size
+        and (every pixel in run.start..@pixel { @span.has(pixel, run.coordinate) })
+        and (@pixel == @span.size or not @span.has(@pixel, run.coordinate))
     } else {
-      @walker.leave_coordinate(@last_coordinate)
-      @walker.pixel - start
+      @pixel == old @pixel
     }
 
-    @remaining -= size
-    Run { start, size, coordinate }
+    if @pixel == @span.size { return none }
+    (start, coordinate) = (@pixel, @walker.coordinate)
+
+    // The coordinate only moves one way, so once it has its last value it stays there.
+    if coordinate == @last_coordinate {
+      @pixel = @span.size
+    } else {
+      proof if start == @span.size - 1 {
+        has_one_coordinate(@span.ratio, start, coordinate, @last_coordinate)
+      }
+
+      @walker.leave_coordinate(@last_coordinate)
+      @pixel = @walker.pixel
+      proof if @span.has(@pixel, coordinate) {
+        has_one_coordinate(@span.ratio, @pixel, coordinate, @walker.coordinate)
+      }
+    }
+
+    proof is_level_between(@span.ratio, start, @pixel - 1, coordinate)
+    Run { start, size: @pixel - start, coordinate }
   }
 }

@@ -1,5 +1,6 @@
 // The two steadily changing numbers of a span. Both are scaled by the number of steps, so that they
 // are whole at every pixel. That leaves their ratio as it was.
+import ./lemmas { floor_is_unique, line_stays_up }
 import ./reciprocal { Division }
 
 // These are wider than an Int, since a span with negative denominators has every sign flipped.
@@ -31,13 +32,45 @@ pub fn Ratio.denominator_at(self, pixel: Size) -> i128 {
 
 // Says that a coordinate is the exact quotient at a pixel, rounded down.
 pub spec fn Ratio.has_coordinate(self, pixel: Int, coordinate: Int) -> Bool {
-  numerator = @first_numerator * (@steps - pixel) + @last_numerator * pixel
-  denominator = @first_denominator * (@steps - pixel) + @last_denominator * pixel
-  coordinate * denominator <= numerator < (coordinate + 1) * denominator
+  0 <= @exact_numerator(pixel) - coordinate * @exact_denominator(pixel) < @exact_denominator(pixel)
+}
+
+pub spec fn Ratio.exact_numerator(self, pixel: Int) -> Int {
+  @first_numerator * @steps + (@last_numerator - @first_numerator) * pixel
+}
+
+pub spec fn Ratio.exact_denominator(self, pixel: Int) -> Int {
+  @first_denominator * @steps + (@last_denominator - @first_denominator) * pixel
 }
 
 pub inline fn Ratio.divide_at(self, pixel: Size) -> Division {
   require pixel <= @steps
+  claim @has_coordinate(pixel, result.quotient)
 
   reciprocal.divide(@numerator_at(pixel), @denominator_at(pixel))
+}
+
+// A pixel has only one coordinate, so it can't matter how that was reached.
+pub proof fn has_one_coordinate(ratio: Ratio, pixel: Int, a: Int, b: Int) {
+  require ratio.has_coordinate(pixel, a), ratio.has_coordinate(pixel, b)
+  claim a == b
+
+  floor_is_unique(ratio.exact_numerator(pixel), ratio.exact_denominator(pixel), a, b)
+}
+
+// Two pixels that have the same coordinate have it at every pixel between them.
+pub proof fn is_level_between(ratio: Ratio, first: Int, last: Int, coordinate: Int) {
+  require ratio.has_coordinate(first, coordinate), ratio.has_coordinate(last, coordinate)
+  claim every pixel in first..=last { ratio.has_coordinate(pixel, coordinate) } by {
+    base = ratio.first_numerator * ratio.steps - coordinate * ratio.first_denominator * ratio.steps
+    growth = ratio.numerator_slope() - coordinate * ratio.denominator_slope()
+    line_stays_up(base, growth, first, pixel, last)
+    line_stays_up(
+      ratio.first_denominator * ratio.steps - 1 - base,
+      ratio.denominator_slope() - growth,
+      first,
+      pixel,
+      last,
+    )
+  }
 }

@@ -7,6 +7,7 @@
 //
 // That prediction was right exactly when this lands in 0..denominator. Otherwise each correction
 // moves the change by one, and the remainder by one denominator.
+import ./lemmas { product_keeps_order, room_lasts }
 import ./ratio { Ratio }
 import ./reciprocal
 
@@ -37,8 +38,23 @@ pub type Walker {
   bend: i128 = 0,  // This is 2 * change * denominator_slope, by which the gain falls at each pixel.
 }
 
+// Says that the fields are what their names and comments say.
+pub spec fn Walker.is_exact(self) -> Bool {
+  @pixel <= @ratio.steps
+    and @denominator_slope == @ratio.denominator_slope()
+    and @denominator == @ratio.denominator_at(@pixel)
+    and @coordinate * @denominator + @remainder == @ratio.numerator_at(@pixel)
+    and 0 <= @remainder < @denominator
+    and if @is_predicting {
+      @bend == 2 * @change * @denominator_slope
+        and (@coordinate + @change) * (@denominator + @denominator_slope) + @remainder + @gain
+          == @ratio.numerator_at(@pixel) + @ratio.numerator_slope()
+    }
+}
+
 pub fn Walker.new(ratio: Ratio, pixel: Size) -> Walker {
   require pixel <= ratio.steps
+  claim result.is_exact() and result.ratio == ratio and result.pixel == pixel
 
   division = ratio.divide_at(pixel)
   Walker {
@@ -54,18 +70,24 @@ pub fn Walker.new(ratio: Ratio, pixel: Size) -> Walker {
 // Fills `out` with the coordinates of the pixels that start at `from`.
 pub fn fill(ratio: Ratio, from: Size, edit out: [Int]) {
   require out.size > 0, from + out.size - 1 <= ratio.steps
+  claim every at, coordinate in out { ratio.has_coordinate(from + at, coordinate) }
 
   var walker = Walker(ratio, from)
   out[0] = walker.coordinate
-  for edit coordinate in out[1..] {
+  for at in 1..out.size {
+    invariant walker.is_exact() and walker.ratio == ratio and walker.pixel == from + at - 1
+    invariant every done in 0..at { ratio.has_coordinate(from + done, out[done]) }
+
     _ = walker.advance()
-    coordinate = walker.coordinate
+    out[at] = walker.coordinate
   }
 }
 
 // Moves to the next pixel.
 pub inline fn Walker.advance(edit self) -> Step {
   require @pixel < @ratio.steps
+  proved require @is_exact()
+  claim @is_exact() and @ratio == old @ratio and @pixel == old @pixel + 1
   claim if result is :predicted(corrections) { corrections <= max_corrections }
 
   @pixel += 1
@@ -76,33 +98,59 @@ pub inline fn Walker.advance(edit self) -> Step {
 }
 
 // Moves to the first pixel that has another coordinate, in a time that doesn't depend on how far
-// that is. `later` is a different coordinate that some later pixel has.
-pub inline fn Walker.leave_coordinate(edit self, later: Int) {
-  require later != @coordinate
+// that is. `last` is the coordinate at the ratio's last endpoint.
+pub inline fn Walker.leave_coordinate(edit self, last: Int) {
+  proved require @is_exact() and @ratio.has_coordinate(@ratio.steps, last) and last != @coordinate
+  claim @is_exact() and @ratio == old @ratio and @pixel > old @pixel
+  claim @coordinate != old @coordinate and @ratio.has_coordinate(@pixel - 1, old @coordinate)
 
   coordinate = @coordinate
   loop {
     decreases @ratio.steps - @pixel
+    invariant @is_exact() and @ratio == old @ratio and @pixel >= old @pixel
+    invariant @coordinate == coordinate
 
     _ = @advance()
     if @coordinate != coordinate { return }
-    @leap(later > coordinate)
+    @leap(last)
   }
 }
 
 // Skips to the last pixel that has this coordinate, if that's far enough to be worth a division.
-inline fn Walker.leap(edit self, is_rising: Bool) {
+inline fn Walker.leap(edit self, last: Int) {
   require @is_predicting and @change == 0
+  proved require @is_exact() and @ratio.has_coordinate(@ratio.steps, last) and last != @coordinate
+  claim @is_exact() and @ratio == old @ratio and @pixel >= old @pixel
+  claim @coordinate == old @coordinate
 
   // Until the coordinate moves, the remainder heads steadily for one end of 0..denominator.
+  is_rising = last > @coordinate
   room = if is_rising { @denominator - 1 - @remainder } else { @remainder }
   speed = if is_rising { @gain - @denominator_slope } else { -@gain }
   if room < speed * min_leap { return }
 
   pixels = reciprocal.divide(room, speed).quotient
+  proof {
+    left = @ratio.steps - @pixel
+    end = @ratio.denominator_at(@ratio.steps)
+    prove end == @denominator + @denominator_slope * left
+    prove @gain == @ratio.numerator_slope() - @coordinate * @denominator_slope
+    prove @remainder + @gain * left == @ratio.numerator_at(@ratio.steps) - @coordinate * end
+    behind = @denominator - 1 - room
+    if is_rising {
+      product_keeps_order(@coordinate + 1, last, end)
+      room_lasts(room, speed, behind, @gain, left, pixels)
+    } else {
+      product_keeps_order(last + 1, @coordinate, end)
+      room_lasts(room, speed, behind, @denominator_slope - @gain, left, pixels)
+    }
+  }
+
   @pixel += pixels
   @remainder += @gain * pixels
   @denominator += i128(@denominator_slope) * pixels
+  prove @denominator == @ratio.denominator_at(@pixel)
+  prove @coordinate * @denominator + @remainder == @ratio.numerator_at(@pixel)
 }
 
 // Brings the coordinate up to date by additions, and returns how many corrections that took. If it
@@ -111,6 +159,8 @@ inline fn Walker.predict(edit self) -> Int? {
   var remainder = @remainder + @gain, change = @change, bend = @bend, corrections = 0
   while remainder < 0 or remainder >= @denominator {
     decreases max_corrections - corrections
+    invariant remainder + change * @denominator == @remainder + @gain + @change * @denominator
+    invariant bend - 2 * change * @denominator_slope == @bend - 2 * @change * @denominator_slope
 
     if corrections == max_corrections { return none }
     corrections += 1
