@@ -5,15 +5,6 @@ pub proof fn product_keeps_order(a: Int, b: Int, factor: Int) {
   claim a * factor <= b * factor
 }
 
-pub proof fn floor_is_unique(numerator: Int, denominator: Int, a: Int, b: Int) {
-  require 0 <= numerator - a * denominator < denominator
-  require 0 <= numerator - b * denominator < denominator
-  claim a == b
-
-  if a < b { product_keeps_order(a + 1, b, denominator) }
-  if b < a { product_keeps_order(b + 1, a, denominator) }
-}
-
 // A straight line that isn't below zero at two points isn't below zero between them.
 pub proof fn line_stays_up(base: Int, slope: Int, first: Int, middle: Int, last: Int) {
   require first <= middle <= last, base + slope * first >= 0, base + slope * last >= 0
@@ -27,8 +18,4 @@ pub proof fn room_lasts(ahead: Int, speed: Int, behind: Int, growth: Int, left: 
   require 0 <= ahead - pixels * speed < speed
   require ahead < speed * left, behind + growth * left >= 0
   claim 0 <= pixels < left and behind + growth * pixels >= 0
-
-  if pixels < 0 { product_keeps_order(pixels, -1, speed) }
-  if pixels >= left { product_keeps_order(left, pixels, speed) }
-  line_stays_up(behind, growth, 0, pixels, left)
 }

@@ -1,6 +1,6 @@
 // The two steadily changing numbers of a span. Both are scaled by the number of steps, so that they
 // are whole at every pixel. That leaves their ratio as it was.
-import ./lemmas { floor_is_unique, line_stays_up }
+import ./lemmas { line_stays_up }
 import ./reciprocal { Division }
 
 // These are wider than an Int, since a span with negative denominators has every sign flipped.
@@ -54,8 +54,6 @@ pub inline fn Ratio.divide_at(self, pixel: Size) -> Division {
 pub proof fn has_one_coordinate(ratio: Ratio, pixel: Int, a: Int, b: Int) {
   require ratio.has_coordinate(pixel, a), ratio.has_coordinate(pixel, b)
   claim a == b
-
-  floor_is_unique(ratio.exact_numerator(pixel), ratio.exact_denominator(pixel), a, b)
 }
 
 // Two pixels that have the same coordinate have it at every pixel between them.

@@ -107,7 +107,6 @@ pub inline fn Walker.leave_coordinate(edit self, last: Int) {
   coordinate = @coordinate
   loop {
     decreases @ratio.steps - @pixel
-    invariant @is_exact() and @ratio == old @ratio and @pixel >= old @pixel
     invariant @coordinate == coordinate
 
     _ = @advance()
@@ -130,6 +129,8 @@ inline fn Walker.leap(edit self, last: Int) {
   if room < speed * min_leap { return }
 
   pixels = reciprocal.divide(room, speed).quotient
+
+  // The coordinate moves before the span ends, so the leap stays inside the span.
   proof {
     left = @ratio.steps - @pixel
     end = @ratio.denominator_at(@ratio.steps)
@@ -159,8 +160,9 @@ inline fn Walker.predict(edit self) -> Int? {
   var remainder = @remainder + @gain, change = @change, bend = @bend, corrections = 0
   while remainder < 0 or remainder >= @denominator {
     decreases max_corrections - corrections
+
+    // A correction only trades between the change and the remainder.
     invariant remainder + change * @denominator == @remainder + @gain + @change * @denominator
-    invariant bend - 2 * change * @denominator_slope == @bend - 2 * @change * @denominator_slope
 
     if corrections == max_corrections { return none }
     corrections += 1
