@@ -1,6 +1,5 @@
 // Exact division of 128-bit integers by way of a floating-point reciprocal. The floats only
 // estimate the quotient, and the integer remainder settles it.
-import hint
 
 // The largest quotient that one estimate is trusted with. An estimate's roundings add up to less
 // than 12 parts in 2^53, so up to here it's less than a half from the truth.
@@ -29,8 +28,6 @@ pub inline fn divide(numerator: i128, denominator: i128) -> Division {
 
 // A float can't hold every bit of this quotient, so find the high ones, and divide what's left.
 fn divide_large(numerator: i128, denominator: i128, reciprocal: F64) -> Division {
-  hint.no_inline()
-
   high = i128(nearest(to_float(numerator) * reciprocal / 65_536.0)) << 16
   rest = numerator - high * denominator
   low = settle(nearest(to_float(rest) * reciprocal), rest, denominator)
