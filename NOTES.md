@@ -15,3 +15,9 @@
 5. A span whose denominator reaches zero is refused. Any other is accepted, if its coordinates fit
    in an Int.
 6. A span that was accepted never overflows or panics, however large its numbers are.
+
+## Other rules
+- A span of one pixel has its first endpoint's coordinate, and a span of none has no coordinates.
+  Both are still refused for endpoints that a longer span would be refused for.
+- A cursor or runs may start just past the last pixel, and then give nothing.
+- A wall that's wholly behind the eye, with both depths negative, is accepted.
