@@ -2,8 +2,8 @@
 
 pub module
 
+import ./engine/blocks { Block }
 import ./engine/ratio { Ratio, has_one_coordinate, is_level_between }
-import ./engine/rows
 import ./engine/walker { Walker }
 
 // One end of a span, where the coordinate is numerator / denominator. These are the two numbers
@@ -117,40 +117,37 @@ pub fn Span.coordinates(self) -> List<Int> {
 pub fn Span.fill(self, edit out: [Int], from: Size = 0) {
   require from + out.size <= @size
 
-  if out.size >= rows.width and rows.fits(@ratio) {
-    rows.fill(@ratio, from, edit out)
-  } else if not out.is_empty() {
-    walker.fill(@ratio, from, edit out)
-  }
+  blocks.fill(@ratio, from, edit out)
 }
 
 // Gives a span's coordinates one at a time, starting with that of `pixel`. A copy goes on from the
 // same pixel, by itself.
-pub type Cursor { pub readonly span: Span, pub readonly pixel: Size, walker: Walker }
-  claim @pixel <= @span.size and @walker.ratio == @span.ratio and @walker.is_exact()
-  claim if @pixel < @span.size { @walker.pixel == @pixel }
+pub type Cursor { pub readonly span: Span, pub readonly pixel: Size, block: Block }
+  claim @block.start <= @pixel <= @block.end <= @span.size
+  tested claim @block.is_exact(@span.ratio)
 
 // Returns a cursor whose first coordinate is that of pixel `from`. It takes no longer to start far
 // along the span than at its beginning.
-pub fn Span.cursor(self, from: Size = 0) -> Cursor {
+pub inline fn Span.cursor(self, from: Size = 0) -> Cursor {
   require from <= @size
   claim result.span == self and result.pixel == from
 
-  Cursor { span: self, pixel: from, walker: Walker(@ratio, min(from, @ratio.steps)) }
+  Cursor { span: self, pixel: from, block: Block(from) }
 }
 
 pub Cursor is Iterator {
   inline fn next(edit self) -> Int? {
     claim @span == old @span and (result is none) == (old @pixel == @span.size)
     claim @pixel == min(old @pixel + 1, @span.size)
-    claim if result is some(coordinate) { @span.has(old @pixel, coordinate) }
+    tested claim if result is some(coordinate) { @span.has(old @pixel, coordinate) }
 
-    if @pixel == @span.size { return none }
-    coordinate = @walker.coordinate
+    if @pixel == @block.end {
+      if @pixel == @span.size { return none }
+      @block.move_to(@span.ratio, @pixel, @span.size)
+    }
+
+    coordinate = @block.coordinates[@pixel - @block.start]
     @pixel += 1
-
-    // The denominator may be zero just past the last pixel, so the walker never goes there.
-    if @pixel < @span.size { _ = @walker.advance() }
     coordinate
   }
 }
@@ -177,7 +174,8 @@ pub fn Span.runs(self, from: Size = 0) -> Runs {
   claim result.span == self and result.pixel == from
 
   last_coordinate = @ratio.divide_at(max(@size - 1, 0)).quotient
-  Runs { span: self, pixel: from, walker: @cursor(from).walker, last_coordinate }
+  walker = Walker(@ratio, min(from, @ratio.steps))
+  Runs { span: self, pixel: from, walker, last_coordinate }
 }
 
 pub Runs is Iterator {

@@ -16,7 +16,7 @@ fn expect_exact_from(sample: Case, from: Size) {
 }
 
 test "a cursor gives each pixel's coordinate, and then ends" {
-  size = each(0, 1, 2, 3, 4, 5, 30)
+  size = each(0, 1, 2, 3, 4, 5, 30, 64, 65)
   for sample in small_cases(size) + extreme_cases(size) {
     expect sample.span().cursor().list() == sample.plain(0, size)
   }
@@ -47,4 +47,13 @@ test "a cursor that has ended stays ended" {
   expect cursor.next() == 9
   expect cursor.next() is none
   expect cursor.next() is none
+}
+
+test "a copy of a cursor goes on by itself, from anywhere in a block" {
+  sample = case((-900, 7), (4000, 5), 300)
+  from = each(1, 63, 64, 65, 200)
+  var cursor = sample.span().cursor()
+  for _ in 0..from { _ = cursor.next() }
+  expect next_few(cursor, 100) == sample.plain(from, 100)
+  expect cursor.pixel == from and (copy cursor).list() == sample.plain(from, 300 - from)
 }

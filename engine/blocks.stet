@@ -1,0 +1,42 @@
+// Works out coordinates a block at a time, so that readers who want one at a time still get the
+// speed of vectors.
+import ./ratio { Ratio }
+import ./rows
+import ./walker
+
+pub const block_size = 64
+
+// The coordinates of the pixels `start..end`.
+pub type Block {
+  pub readonly start: Size,
+  pub readonly end: Size,
+  pub readonly coordinates: [Int; block_size],
+}
+
+pub spec fn Block.is_exact(self, ratio: Ratio) -> Bool {
+  @end - @start <= block_size
+    and every pixel in @start..@end { ratio.has_coordinate(pixel, @coordinates[pixel - @start]) }
+}
+
+// Makes a block with no pixels, which ends at this one.
+pub inline fn Block.new(end: Size) -> Block {
+  Block { start: end, end, coordinates: [0; block_size] }
+}
+
+// Moves to the pixels that start at `from`, and takes as many as fit from a span of `size`.
+pub inline fn Block.move_to(edit self, ratio: Ratio, from: Size, size: Size) {
+  require from < size
+
+  count = min(size - from, block_size)
+  fill(ratio, from, edit @coordinates[..count])
+  (@start, @end) = (from, from + count)
+}
+
+// Fills `out` with the coordinates of the pixels that start at `from`.
+pub fn fill(ratio: Ratio, from: Size, edit out: [Int]) {
+  if out.size >= rows.width and rows.fits(ratio) {
+    rows.fill(ratio, from, edit out)
+  } else if not out.is_empty() {
+    walker.fill(ratio, from, edit out)
+  }
+}
