@@ -3,7 +3,8 @@
 pub module
 
 import ./engine/blocks { Block }
-import ./engine/ratio { Ratio, has_one_coordinate, is_level_between }
+import ./engine/narrow { Narrow }
+import ./engine/ratio { Ends, has_one_coordinate, is_level_between }
 import ./engine/walker { Walker }
 
 // One end of a span, where the coordinate is numerator / denominator. These are the two numbers
@@ -27,16 +28,18 @@ Refusal is Shown {
 }
 
 // A line of `size` pixels, numbered from 0.
-pub type Span { ratio: Ratio, pub readonly size: Size } where ratio.steps == max(size - 1, 1)
+pub type Span { ends: Ends, narrow: Narrow, pub readonly size: Size }
+  where ends.steps == max(size - 1, 1)
+  claim identical(@narrow, Narrow(@ends))
 
 // Says that a pixel has this coordinate. `Span.new` claims what that means.
 pub spec fn Span.has(self, pixel: Int, coordinate: Int) -> Bool {
-  @ratio.has_coordinate(pixel, coordinate)
+  @ends.ratio().has_coordinate(pixel, coordinate)
 }
 
 // Makes the span whose first and last pixels are at these endpoints. A span of one pixel has just
 // the first.
-pub fn Span.new(first: Endpoint, last: Endpoint, size: Size) -> Span fails Refusal {
+pub inline fn Span.new(first: Endpoint, last: Endpoint, size: Size) -> Span fails Refusal {
   claim fails == (first.denominator * last.denominator <= 0 or overflows(first) or overflows(last))
   claim if succeeds { result.size == size }
   claim if succeeds {
@@ -51,22 +54,23 @@ pub fn Span.new(first: Endpoint, last: Endpoint, size: Size) -> Span fails Refus
     }
   }
 
-  sign = first.denominator.sign()
-  if sign == 0 or last.denominator.sign() != sign { fail :denominator_reaches_zero }
+  is_positive = first.denominator > 0 and last.denominator > 0
+  is_negative = first.denominator < 0 and last.denominator < 0
+  if not (is_positive or is_negative) { fail :denominator_reaches_zero }
 
   // The coordinate only moves one way, so if both ends fit in an Int then every pixel does.
   too_large = Endpoint { numerator: Int.min_value(), denominator: -1 }
   if first == too_large or last == too_large { fail :coordinate_too_large }
 
-  ratio = Ratio {
-    first_numerator: i128(first.numerator) * sign,
-    first_denominator: i128(first.denominator) * sign,
-    last_numerator: i128(last.numerator) * sign,
-    last_denominator: i128(last.denominator) * sign,
+  ends = Ends {
+    first_numerator: first.numerator,
+    first_denominator: first.denominator,
+    last_numerator: last.numerator,
+    last_denominator: last.denominator,
     steps: max(size - 1, 1),
   }
 
-  Span { ratio, size }
+  Span { ends, narrow: Narrow(ends), size }
 }
 
 // Makes the span that shows a wall between two corners, without rounding u/z or 1/z. It's refused
@@ -102,7 +106,7 @@ pub fn Span.at(self, pixel: Size) -> Int {
   require pixel < @size
   claim @has(pixel, result)
 
-  @ratio.divide_at(pixel).quotient
+  @ends.ratio().divide_at(pixel).quotient
 }
 
 // Returns every pixel's coordinate.
@@ -114,17 +118,22 @@ pub fn Span.coordinates(self) -> List<Int> {
 
 // Fills `out` with the coordinates of the pixels that start at `from`. This is the fastest way to
 // get many.
-pub fn Span.fill(self, edit out: [Int], from: Size = 0) {
+pub inline fn Span.fill(self, edit out: [Int], from: Size = 0) {
   require from + out.size <= @size
+  tested claim every at, coordinate in out { @has(from + at, coordinate) }
 
-  blocks.fill(@ratio, from, edit out)
+  if @narrow.fits {
+    @narrow.fill(from, edit out)
+  } else if not out.is_empty() {
+    walker.fill(@ends.ratio(), from, edit out)
+  }
 }
 
 // Gives a span's coordinates one at a time, starting with that of `pixel`. A copy goes on from the
 // same pixel, by itself.
 pub type Cursor { pub readonly span: Span, pub readonly pixel: Size, block: Block }
   claim @block.start <= @pixel <= @block.end <= @span.size
-  tested claim @block.is_exact(@span.ratio)
+  tested claim @block.is_exact(@span.ends.ratio())
 
 // Returns a cursor whose first coordinate is that of pixel `from`. It takes no longer to start far
 // along the span than at its beginning.
@@ -143,7 +152,7 @@ pub Cursor is Iterator {
 
     if @pixel == @block.end {
       if @pixel == @span.size { return none }
-      @block.move_to(@span.ratio, @pixel, @span.size)
+      @block.move_to(@span.ends, @span.narrow, @pixel, @span.size)
     }
 
     coordinate = @block.coordinates[@pixel - @block.start]
@@ -162,7 +171,7 @@ pub type Runs {
   walker: Walker,
   last_coordinate: Int,
 }
-  claim @pixel <= @span.size and @walker.ratio == @span.ratio and @walker.is_exact()
+  claim @pixel <= @span.size and @walker.ratio == @span.ends.ratio() and @walker.is_exact()
   claim if @pixel < @span.size {
     @walker.pixel == @pixel and @span.has(@span.size - 1, @last_coordinate)
   }
@@ -173,8 +182,8 @@ pub fn Span.runs(self, from: Size = 0) -> Runs {
   require from <= @size
   claim result.span == self and result.pixel == from
 
-  last_coordinate = @ratio.divide_at(max(@size - 1, 0)).quotient
-  walker = Walker(@ratio, min(from, @ratio.steps))
+  last_coordinate = @ends.ratio().divide_at(max(@size - 1, 0)).quotient
+  walker = Walker(@ends.ratio(), min(from, @ends.steps))
   Runs { span: self, pixel: from, walker, last_coordinate }
 }
 
@@ -199,17 +208,17 @@ pub Runs is Iterator {
       @pixel = @span.size
     } else {
       proof if start == @span.size - 1 {
-        has_one_coordinate(@span.ratio, start, coordinate, @last_coordinate)
+        has_one_coordinate(@span.ends.ratio(), start, coordinate, @last_coordinate)
       }
 
       @walker.leave_coordinate(@last_coordinate)
       @pixel = @walker.pixel
       proof if @span.has(@pixel, coordinate) {
-        has_one_coordinate(@span.ratio, @pixel, coordinate, @walker.coordinate)
+        has_one_coordinate(@span.ends.ratio(), @pixel, coordinate, @walker.coordinate)
       }
     }
 
-    proof is_level_between(@span.ratio, start, @pixel - 1, coordinate)
+    proof is_level_between(@span.ends.ratio(), start, @pixel - 1, coordinate)
     Run { start, size: @pixel - start, coordinate }
   }
 }

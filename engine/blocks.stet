@@ -1,10 +1,9 @@
 // Works out coordinates a block at a time, so that readers who want one at a time still get the
 // speed of vectors.
-import ./ratio { Ratio }
-import ./rows
+import ./narrow { Narrow }
+import ./ratio { Ends, Ratio }
+import ./rows { block_size }
 import ./walker
-
-pub const block_size = 64
 
 // The coordinates of the pixels `start..end`.
 pub type Block {
@@ -24,19 +23,15 @@ pub inline fn Block.new(end: Size) -> Block {
 }
 
 // Moves to the pixels that start at `from`, and takes as many as fit from a span of `size`.
-pub inline fn Block.move_to(edit self, ratio: Ratio, from: Size, size: Size) {
-  require from < size
+pub inline fn Block.move_to(edit self, ends: Ends, narrow: Narrow, from: Size, size: Size) {
+  require @start <= from <= @end, from < size
 
   count = min(size - from, block_size)
-  fill(ratio, from, edit @coordinates[..count])
-  (@start, @end) = (from, from + count)
-}
-
-// Fills `out` with the coordinates of the pixels that start at `from`.
-pub fn fill(ratio: Ratio, from: Size, edit out: [Int]) {
-  if out.size >= rows.width and rows.fits(ratio) {
-    rows.fill(ratio, from, edit out)
-  } else if not out.is_empty() {
-    walker.fill(ratio, from, edit out)
+  if narrow.fits {
+    narrow.refill(from, from - @start, edit @coordinates)
+  } else {
+    walker.fill(ends.ratio(), from, edit @coordinates[..count])
   }
+
+  (@start, @end) = (from, from + count)
 }

@@ -17,6 +17,28 @@ pub data Ratio {
   steps: Steps,
 }
 
+// A span's endpoints as they were given, which is quicker to make than a Ratio and half its size.
+pub data Ends {
+  first_numerator: Int,
+  first_denominator: Int,
+  last_numerator: Int,
+  last_denominator: Int,
+  steps: Steps,
+}
+  where (first_denominator > 0 and last_denominator > 0)
+    or (first_denominator < 0 and last_denominator < 0)
+
+pub inline fn Ends.ratio(self) -> Ratio {
+  sign = @first_denominator.sign()
+  Ratio {
+    first_numerator: i128(@first_numerator) * sign,
+    first_denominator: i128(@first_denominator) * sign,
+    last_numerator: i128(@last_numerator) * sign,
+    last_denominator: i128(@last_denominator) * sign,
+    steps: @steps,
+  }
+}
+
 pub fn Ratio.numerator_slope(self) -> i128 { @last_numerator - @first_numerator }
 pub fn Ratio.denominator_slope(self) -> Int { Int(@last_denominator - @first_denominator) }
 

@@ -54,7 +54,10 @@ inline fn settle(guess: Int, numerator: i128, denominator: i128) -> Division {
 }
 
 // Rounds to the nearest integer, in a way that vectorizes. The magnitude has to be below 2^51.
-pub inline fn nearest(x: F64) -> Int { Int.wrap((x + rounder).bits()) -% rounder_bits }
+pub inline fn nearest(x: F64) -> Int {
+  // The sum is always above 1. Saying so spares `bits` a test for NaN, which is slower.
+  Int.wrap((x + rounder).max_ignoring_nan(1.0).bits()) -% rounder_bits
+}
 
 // Converts to within 4 parts in 2^53. The low half is signed, so that the halves of a small
 // negative number don't cancel.

@@ -8,7 +8,7 @@ fn expect_exact_fill(sample: Case, from: Size, count: Size) {
 }
 
 test "whole spans are exact" {
-  size = each(0, 1, 2, 3, 7, 8, 9, 33, 100)
+  size = each(0, 1, 2, 3, 7, 8, 9, 33, 72, 73, 100, 130)
   for sample in small_cases(size) + extreme_cases(size) {
     expect sample.span().coordinates() == sample.plain(0, size)
   }
@@ -29,13 +29,15 @@ test "any stretch of any span is exact" (shape: Shape, size_bits: u8, offset: Si
   }
 }
 
-// Vectors take a span whose denominators, times its steps, are at most 2^53, and whose coordinates
-// are at most 2^48. Their estimates are at their worst just inside those limits.
+// Vectors take a narrow span if its denominators, times its steps, are at most 2^59, and its
+// coordinates are at most about 2^45. Their estimates are at their worst just inside those limits.
+// Past 2^53 and 2^48, a float stops holding a denominator exactly, or estimating well enough.
 test "spans on both sides of the vectors' limits are exact" {
   steps = each(40, 100, 1 << 20, 1 << 40, 1 << 53)
-  widest = (1 << 53) / steps
+  (denominator_bits, coordinate_bits) = each((59, 45), (59, 44), (53, 48))
+  (widest, most) = ((1 << denominator_bits) / steps, 1 << coordinate_bits)
   denominators = [1, 3, 32_767, max(widest - 1, 1), widest, widest + 1]
-  coordinates = [-(1 << 48) - 1, -(1 << 48), 1 - (1 << 48), 0, (1 << 48) - 1, 1 << 48, 1 << 53]
+  coordinates = [-most - 1, -most, 1 - most, 0, most - 1, most, 1 << 53]
   ends = denominators.flat_map(denominator => {
     coordinates.map(it => (it.saturating_mul(denominator), denominator))
   })
@@ -63,7 +65,7 @@ test "walls as wide as a screen are exact" (seed: u64, shift: u8, texel_bits: u8
 }
 
 test "the widest remainders that vectors take are walked exactly" {
-  widest = (1 << 53) / 999
+  widest = (1 << each(53, 59)) / 999
   sample = case((each(-900, 3, 900) * widest + 1, widest), (5, widest / each(1, 2, 50)), 1000)
   expect_exact_fill(sample, 0, 1000)
   expect_exact_fill(Case { ..sample, first: sample.last, last: sample.first }, 0, 1000)
