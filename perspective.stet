@@ -6,6 +6,7 @@ import ./engine/blocks { Block }
 import ./engine/narrow { Narrow }
 import ./engine/ratio { Ends, has_one_coordinate, is_level_between }
 import ./engine/walker { Walker }
+import ./engine/wide
 
 // One end of a span, where the coordinate is numerator / denominator. These are the two numbers
 // that change steadily across the screen, such as u/z and 1/z on a common scale.
@@ -122,11 +123,7 @@ pub inline fn Span.fill(self, edit out: [Int], from: Size = 0) {
   require from + out.size <= @size
   tested claim every at, coordinate in out { @has(from + at, coordinate) }
 
-  if @narrow.fits {
-    @narrow.fill(from, edit out)
-  } else if not out.is_empty() {
-    walker.fill(@ends.ratio(), from, edit out)
-  }
+  if @narrow.fits { @narrow.fill(from, edit out) } else { wide.fill(@ends, from, edit out) }
 }
 
 // Gives a span's coordinates one at a time, starting with that of `pixel`. A copy goes on from the

@@ -3,7 +3,7 @@
 import ./narrow { Narrow }
 import ./ratio { Ends, Ratio }
 import ./rows { block_size }
-import ./walker
+import ./wide
 
 // The coordinates of the pixels `start..end`.
 pub type Block {
@@ -30,7 +30,7 @@ pub inline fn Block.move_to(edit self, ends: Ends, narrow: Narrow, from: Size, s
   if narrow.fits {
     narrow.refill(from, from - @start, edit @coordinates)
   } else {
-    walker.fill(ends.ratio(), from, edit @coordinates[..count])
+    wide.refill(ends, from, count, edit @coordinates)
   }
 
   (@start, @end) = (from, from + count)

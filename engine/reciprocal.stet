@@ -59,6 +59,8 @@ pub inline fn nearest(x: F64) -> Int {
   Int.wrap((x + rounder).max_ignoring_nan(1.0).bits()) -% rounder_bits
 }
 
+pub inline fn nearest_float(x: F64) -> F64 { (x + rounder) - rounder }
+
 // Converts to within 4 parts in 2^53. The low half is signed, so that the halves of a small
 // negative number don't cancel.
 pub inline fn to_float(x: i128) -> F64 {

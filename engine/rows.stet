@@ -16,6 +16,15 @@ pub type Lanes = [Int; width]
 // A numerator and a denominator at pixel 0, and what each gains at every pixel.
 pub data Line<T> { numerator: T, numerator_slope: T, denominator: T, denominator_slope: T }
 
+pub inline fn Line.map<T: Copy, U>(self, f: fn(T) -> U) -> Line<U> {
+  Line {
+    numerator: f(@numerator),
+    numerator_slope: f(@numerator_slope),
+    denominator: f(@denominator),
+    denominator_slope: f(@denominator_slope),
+  }
+}
+
 pub inline fn store(lanes: Lanes, edit out: [Int], at: Size) {
   require at + width <= out.size
 
@@ -65,6 +74,24 @@ pub inline fn Row.divide(self) -> Lanes {
     guess = reciprocal.nearest(@float_numerators[k] * (1.0 / @float_denominators[k]))
     excess = @numerators[k] -% guess *% @denominators[k]
     quotients[k] = guess +% (excess >> 63)
+  }
+
+  quotients
+}
+
+// Returns `base` plus each quotient, for denominators that may not fit in an Int. The estimates
+// have to be within `margin` of the truth. One that's farther than that from a whole number is
+// settled already. A nearer one leaves a remainder so small that its low bits tell its sign, as
+// long as `margin` denominators are at most 2^61.
+pub inline fn Row.divide_wide(self, base: Int, margin: F64) -> Lanes {
+  var quotients = [0; width]
+  for k in 0..width {
+    estimate = @float_numerators[k] * (1.0 / @float_denominators[k])
+    guess = reciprocal.nearest(estimate)
+    fraction = estimate - reciprocal.nearest_float(estimate)
+    excess = @numerators[k] -% guess *% @denominators[k]
+    is_over = (fraction < -margin) | ((fraction <= margin) & (excess < 0))
+    quotients[k] = base +% guess -% Int(is_over)
   }
 
   quotients

@@ -70,3 +70,33 @@ test "the widest remainders that vectors take are walked exactly" {
   expect_exact_fill(sample, 0, 1000)
   expect_exact_fill(Case { ..sample, first: sample.last, last: sample.first }, 0, 1000)
 }
+
+// Scaling both numbers leaves many quotients whole, and nudging one then moves them by less than a
+// float can show.
+test "wide spans are exact where a quotient is whole, or a hair from it" {
+  size = each(5, 201, (1 << 20) + 1, (1 << 45) + 1, Size.largest())
+  for sample in small_cases(size) {
+    for nudge in -1..=1 {
+      scale = (1 << 56) - 3
+      first = (sample.first.numerator * scale + nudge, sample.first.denominator * scale)
+      last = (sample.last.numerator * scale + nudge, sample.last.denominator * scale)
+      count = min(size, 5)
+      for from in [0, (size - count) / 2, size - count] {
+        expect_exact_fill(case(first, last, size), from, count)
+      }
+    }
+  }
+}
+
+test "wide walls as wide as a screen are exact" (seed: u64, texel_bits: u8) {
+  var rng = random.new(seed)
+  size = 32 + rng.below(2000)
+  texels = 1 << (texel_bits % 40)
+  ends = [0, 1].map(_ => {
+    denominator = 1 + rng.below((1 << 62) / texels)
+    ((rng.below(2 * texels) - texels) * denominator + rng.below(2), denominator)
+  })
+
+  from = rng.below(16)
+  expect_exact_fill(case(ends[0], ends[1], size), from, size - from)
+}

@@ -1,0 +1,71 @@
+// Spans that aren't narrow. Each block starts from an exact quotient and a 128-bit remainder, so
+// its lanes only have to find how far the coordinate moves from there.
+import ./ratio { Ends, Ratio }
+import ./reciprocal { to_float }
+import ./rows { Line, Row, block_size, rows_per_block, store, width }
+import ./walker
+
+// An estimate's roundings add up to less than this part of the scale that narrow.stet describes.
+const rounding = 1.0 / F64(1 << 47)
+
+// A span as it's seen from one pixel. The coordinate k pixels on is `base` plus the line's
+// quotient.
+pub data Stretch { base: Int, line: Line<i128> }
+
+pub inline fn Stretch.new(ratio: Ratio, pixel: Size) -> Stretch {
+  require pixel <= ratio.steps
+
+  division = ratio.divide_at(pixel)
+  line = Line {
+    numerator: division.remainder,
+    numerator_slope: ratio.numerator_slope() - i128(division.quotient) * ratio.denominator_slope(),
+    denominator: ratio.denominator_at(pixel),
+    denominator_slope: i128(ratio.denominator_slope()),
+  }
+
+  Stretch { base: division.quotient, line }
+}
+
+// Finds the first `count` coordinates, and leaves numbers that mean nothing after them. Returns
+// false and changes nothing if floats can't estimate them well enough.
+pub inline fn Stretch.divide(self, count: Size, edit block: [Int; block_size]) -> Bool {
+  require 1 <= count <= block_size
+
+  (low, float) = (@line.map(it => Int.wrap(it)), @line.map(it => to_float(it)))
+  last = float.denominator + float.denominator_slope * F64(count - 1)
+  (least, most) =
+    (float.denominator.min_ignoring_nan(last), float.denominator.max_ignoring_nan(last))
+  largest = float.numerator.abs() + float.numerator_slope.abs() * F64(count - 1) + least.abs()
+  margin = rounding * largest * most / (least * least)
+  if not (margin <= 0.25 and margin * most <= F64(1 << 61)) { return false }
+
+  var row = Row(low, float, 0)
+  for index in 0..rows_per_block {
+    store(row.divide_wide(@base, margin), edit block, index * width)
+    row.advance(low, float)
+  }
+
+  true
+}
+
+// Replaces a block's first `count` coordinates with those that start at `from`.
+pub simd fn refill(ends: Ends, from: Size, count: Size, edit block: [Int; block_size]) {
+  require 1 <= count <= block_size, from + count - 1 <= ends.steps
+
+  ratio = ends.ratio()
+  if not Stretch(ratio, from).divide(count, edit block) {
+    walker.fill(ratio, from, edit block[..count])
+  }
+}
+
+// Fills `out` with the coordinates of the pixels that start at `from`.
+pub fn fill(ends: Ends, from: Size, edit out: [Int]) {
+  require from + out.size - 1 <= ends.steps
+
+  var block = [0; block_size]
+  for at in 0..out.size by block_size {
+    count = min(out.size - at, block_size)
+    refill(ends, from + at, count, edit block)
+    out[at..at + count].copy_from(block[..count])
+  }
+}
