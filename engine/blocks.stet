@@ -30,7 +30,7 @@ pub inline fn Block.move_to(edit self, ends: Ends, narrow: Narrow, from: Size, s
   if narrow.fits {
     narrow.refill(from, from - @start, edit @coordinates)
   } else {
-    wide.refill(ends, from, count, edit @coordinates)
+    wide.refill(ends, from, count, from - @start, edit @coordinates)
   }
 
   (@start, @end) = (from, from + count)

@@ -62,7 +62,7 @@ pub simd fn Narrow.fill(self, from: Size, edit out: [Int]) {
 
     if at >= last { break }
     if at + block_size <= out.size and is_calm(@float, from + at) {
-      var lanes = Walk(@low, from + at, out[at - history_size..at])
+      var lanes = Walk(0, [@low], from + at, out[at - history_size..at])
       while at + block_size <= out.size and lanes.predict(edit out[at..at + block_size]) {
         at += block_size
       }
@@ -80,7 +80,7 @@ pub simd fn Narrow.refill(self, from: Size, known: Size, edit block: [Int; block
   require known <= block_size
 
   if known >= history_size and is_calm(@float, from) {
-    var lanes = Walk(@low, from, block[known - history_size..known])
+    var lanes = Walk(0, [@low], from, block[known - history_size..known])
     if lanes.predict(edit block) { return }
   }
 

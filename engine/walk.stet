@@ -1,9 +1,18 @@
 // Predicts eight pixels at a time. Each lane does what a Walker does, in steps of eight pixels, and
 // with one correction at most. The lanes wrap for the reason that rows.stet gives.
+import arrays
 import ./rows { Lanes, Line, block_size, rows_per_block, store, width }
 
 // A walk learns its first changes from the two rows before it.
 pub const history_size = 2 * width
+
+// The least denominator in the block that starts at `from`, or in its history.
+pub inline fn least_denominator(line: Line<F64>, from: Size) -> F64 {
+  start = F64(from)
+  before = line.denominator + line.denominator_slope * (start - F64(history_size))
+  after = line.denominator + line.denominator_slope * (start + F64(block_size))
+  before.min_ignoring_nan(after)
+}
 
 // Says whether the block that starts at `from` will seldom need more than one correction. A walk
 // may only start where this holds, since it's also what keeps every prediction within seven of the
@@ -13,16 +22,38 @@ pub inline fn is_calm(line: Line<F64>, from: Size) -> Bool {
   cross = line.numerator_slope * line.denominator - line.numerator * line.denominator_slope
   curvature = (cross * line.denominator_slope).abs() * F64(2 * width * width)
 
-  start = F64(from)
-  before = line.denominator + line.denominator_slope * (start - F64(history_size))
-  after = line.denominator + line.denominator_slope * (start + F64(block_size))
-  least = before.min_ignoring_nan(after)
+  least = least_denominator(line, from)
   4.0 * curvature < least * least * least
 }
 
-pub type Walk {
-  coordinates: Lanes,
-  changes: Lanes,
+// A remainder that's too wide for a lane is kept in two limbs, as high * 2^limb_bits + low. The low
+// limb has bits to spare, so that it can be added to for a whole block without carrying.
+pub const limb_bits = 28
+
+// Returns lanes that are negative where the numbers with these limbs are. The low limb is first.
+inline fn signs<n>(limbs: [Lanes; n]) -> Lanes {
+  var lanes = limbs[0]
+  for index in 1..n {
+    for k in 0..width { lanes[k] = limbs[index][k] +% (lanes[k] >> limb_bits) }
+  }
+
+  lanes
+}
+
+// Returns two sets of lanes, which are negative where a remainder is too low, and where too high.
+inline fn overruns<n>(remainders: [Lanes; n], denominators: [Lanes; n]) -> (Lanes, Lanes) {
+  var room = denominators
+  for index in 0..n {
+    for k in 0..width {
+      room[index][k] = room[index][k] -% Int(index == 0) -% remainders[index][k]
+    }
+  }
+
+  (signs(remainders), signs(room))
+}
+
+// One limb of each of a walk's wide numbers.
+type Limb {
   remainders: Lanes,
   bends: Lanes,
   denominators: Lanes,  // These and the predicted remainders are for the next row.
@@ -30,24 +61,58 @@ pub type Walk {
   slope: Int,
 }
 
-// Starts at pixel `from`, given the coordinates of the pixels just before it.
-pub inline fn Walk.new(line: Line<Int>, from: Size, history: [Int]) -> Walk {
-  require history.size == history_size
-
+inline fn Limb.new(line: Line<Int>, from: Size, quotients: Lanes, changes: Lanes) -> Limb {
   (growth, slope) = (line.numerator_slope *% width, line.denominator_slope *% width)
-  var coordinates = [0; width], changes = [0; width], remainders = [0; width]
-  var bends = [0; width], denominators = [0; width], predictions = [0; width]
+  var remainders = [0; width], bends = [0; width]
+  var denominators = [0; width], predictions = [0; width]
   for k in 0..width {
     numerator = line.numerator +% line.numerator_slope *% (from +% k)
     denominators[k] = line.denominator +% line.denominator_slope *% (from +% k)
-    coordinates[k] = history[width + k]
-    changes[k] = coordinates[k] -% history[k]
     bends[k] = changes[k] *% (2 *% slope)
-    remainders[k] = numerator -% growth -% coordinates[k] *% (denominators[k] -% slope)
-    predictions[k] = numerator -% (coordinates[k] +% changes[k]) *% denominators[k]
+    remainders[k] = numerator -% growth -% quotients[k] *% (denominators[k] -% slope)
+    predictions[k] = numerator -% (quotients[k] +% changes[k]) *% denominators[k]
   }
 
-  Walk { coordinates, changes, remainders, bends, denominators, predictions, slope }
+  Limb { remainders, bends, denominators, predictions, slope }
+}
+
+// Moves to the next row. `downs` and `ups` are -1 in the lanes that need that correction, or
+// else 0.
+inline fn Limb.advance(edit self, downs: Lanes, ups: Lanes) {
+  for k in 0..width {
+    (predicted, denominator, down, up) = (@predictions[k], @denominators[k], downs[k], ups[k])
+
+    // The next prediction is 2 * remainder - the last remainder - the new bend. It's worked out
+    // from the uncorrected values so that the next row doesn't have to wait for those.
+    next = denominator +% @slope
+    uncorrected = predicted +% predicted -% (@remainders[k] +% @bends[k])
+    @predictions[k] = uncorrected +% (down & (next +% next)) -% (up & (next +% next))
+
+    @remainders[k] = predicted +% (down & denominator) -% (up & denominator)
+    @bends[k] = @bends[k] -% (down & (2 *% @slope)) +% (up & (2 *% @slope))
+    @denominators[k] = next
+  }
+}
+
+pub type Walk<n> { coordinates: Lanes, changes: Lanes, limbs: [Limb; n] }
+
+// Starts at pixel `from`, given the coordinates of the pixels just before it. A coordinate is
+// `base` plus the quotient of the line whose limbs are `lines`.
+pub inline fn Walk.new(base: Int, lines: [Line<Int>; n], from: Size, history: [Int]) -> Walk<n> {
+  require history.size == history_size
+
+  var coordinates = [0; width], quotients = [0; width], changes = [0; width]
+  for k in 0..width {
+    coordinates[k] = history[width + k]
+    quotients[k] = coordinates[k] -% base
+    changes[k] = coordinates[k] -% history[k]
+  }
+
+  Walk {
+    coordinates,
+    changes,
+    limbs: arrays.map(lines, line => Limb(line, from, quotients, changes)),
+  }
 }
 
 // Fills the next block. Returns false if one correction wasn't enough for some pixel, and then
@@ -57,27 +122,20 @@ pub inline fn Walk.predict(edit self, edit out: [Int]) -> Bool {
 
   var misses = [0; width]
   for row in 0..rows_per_block {
+    denominators = arrays.map(@limbs, limb => limb.denominators)
+    (too_low, too_high) = overruns(arrays.map(@limbs, limb => limb.predictions), denominators)
+
+    // Masks from shifts are ready sooner than those from comparisons, and each row waits on them.
+    var downs = [0; width], ups = [0; width]
     for k in 0..width {
-      // Masks from shifts are ready sooner than those from comparisons, and each row waits on them.
-      (predicted, denominator) = (@predictions[k], @denominators[k])
-      top = denominator -% 1
-      (down, up) = (predicted >> 63, (top -% predicted) >> 63)
-      remainder = predicted +% (down & denominator) -% (up & denominator)
-      misses[k] |= remainder | (top -% remainder)
-
-      // The next prediction is 2 * remainder - the last remainder - the new bend. It's worked out
-      // from the uncorrected values so that the next row doesn't have to wait for those.
-      next = denominator +% @slope
-      uncorrected = predicted +% predicted -% (@remainders[k] +% @bends[k])
-      @predictions[k] = uncorrected +% (down & (next +% next)) -% (up & (next +% next))
-
-      @changes[k] = @changes[k] +% down -% up
-      @bends[k] = @bends[k] -% (down & (2 *% @slope)) +% (up & (2 *% @slope))
+      (downs[k], ups[k]) = (too_low[k] >> 63, too_high[k] >> 63)
+      @changes[k] = @changes[k] +% downs[k] -% ups[k]
       @coordinates[k] = @coordinates[k] +% @changes[k]
-      @remainders[k] = remainder
-      @denominators[k] = next
     }
 
+    for index in 0..n { @limbs[index].advance(downs, ups) }
+    (still_low, still_high) = overruns(arrays.map(@limbs, limb => limb.remainders), denominators)
+    for k in 0..width { misses[k] |= still_low[k] | still_high[k] }
     store(@coordinates, edit out, row * width)
   }
 

@@ -3,10 +3,15 @@
 import ./ratio { Ends, Ratio }
 import ./reciprocal { to_float }
 import ./rows { Line, Row, block_size, rows_per_block, store, width }
+import ./walk { Walk, history_size, is_calm, least_denominator, limb_bits }
 import ./walker
 
 // An estimate's roundings add up to less than this part of the scale that narrow.stet describes.
 const rounding = 1.0 / F64(1 << 47)
+
+// Within these limits, neither of a walk's limbs overflows in one block.
+const max_walked_denominator = F64(1 << 58) * F64(1 << limb_bits)
+const max_walked_distance = F64(1 << (54 - limb_bits))
 
 // A span as it's seen from one pixel. The coordinate k pixels on is `base` plus the line's
 // quotient.
@@ -48,14 +53,39 @@ pub inline fn Stretch.divide(self, count: Size, edit block: [Int; block_size]) -
   true
 }
 
-// Replaces a block's first `count` coordinates with those that start at `from`.
-pub simd fn refill(ends: Ends, from: Size, count: Size, edit block: [Int; block_size]) {
-  require 1 <= count <= block_size, from + count - 1 <= ends.steps
+// Replaces a block with the one that starts here, given that its first `known` coordinates are
+// those just before. Returns false, and may spoil the block, if they move too quickly to predict.
+inline fn Stretch.predict(self, known: Size, edit block: [Int; block_size]) -> Bool {
+  require history_size <= known <= block_size
+
+  float = @line.map(it => to_float(it))
+  reach = float.denominator + float.numerator_slope.abs() * F64(block_size)
+  is_walkable = is_calm(float, 0)
+    and float.denominator <= max_walked_denominator
+    and reach <= max_walked_distance * least_denominator(float, 0)
+  if not is_walkable { return false }
+
+  low = @line.map(it => Int.wrap(it) & ((1 << limb_bits) - 1))
+  high = @line.map(it => Int.wrap(it >> limb_bits))
+  var lanes = Walk(@base, [low, high], 0, block[known - history_size..known])
+  lanes.predict(edit block)
+}
+
+// Replaces a block's first `count` coordinates with those that start at `from`, given that its
+// first `known` are those just before that pixel.
+pub simd fn refill(
+  ends: Ends,
+  from: Size,
+  count: Size,
+  known: Size,
+  edit block: [Int; block_size],
+) {
+  require 1 <= count <= block_size, from + count - 1 <= ends.steps, known <= block_size
 
   ratio = ends.ratio()
-  if not Stretch(ratio, from).divide(count, edit block) {
-    walker.fill(ratio, from, edit block[..count])
-  }
+  stretch = Stretch(ratio, from)
+  if known >= history_size and stretch.predict(known, edit block) { return }
+  if not stretch.divide(count, edit block) { walker.fill(ratio, from, edit block[..count]) }
 }
 
 // Fills `out` with the coordinates of the pixels that start at `from`.
@@ -65,7 +95,7 @@ pub fn fill(ends: Ends, from: Size, edit out: [Int]) {
   var block = [0; block_size]
   for at in 0..out.size by block_size {
     count = min(out.size - at, block_size)
-    refill(ends, from + at, count, edit block)
+    refill(ends, from + at, count, min(at, block_size), edit block)
     out[at..at + count].copy_from(block[..count])
   }
 }
