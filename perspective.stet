@@ -4,8 +4,8 @@ pub module
 
 import ./engine/blocks { Block }
 import ./engine/narrow { Narrow }
-import ./engine/ratio { Ends, has_one_coordinate, is_level_between }
-import ./engine/walker { Walker }
+import ./engine/ratio { Ends }
+import ./engine/runs { Batch }
 import ./engine/wide
 
 // One end of a span, where the coordinate is numerator / denominator. These are the two numbers
@@ -162,32 +162,23 @@ pub Cursor is Iterator {
 pub data Run { start: Size, size: Size, coordinate: Int }
 
 // Gives a span's runs in order, starting at `pixel`.
-pub type Runs {
-  pub readonly span: Span,
-  pub readonly pixel: Size,
-  walker: Walker,
-  last_coordinate: Int,
-}
-  claim @pixel <= @span.size and @walker.ratio == @span.ends.ratio() and @walker.is_exact()
-  claim if @pixel < @span.size {
-    @walker.pixel == @pixel and @span.has(@span.size - 1, @last_coordinate)
-  }
+pub type Runs { pub readonly span: Span, pub readonly pixel: Size, batch: Batch }
+  tested claim @pixel <= @span.size and @batch.is_exact(@span.ends.ratio(), @pixel, @span.size)
 
 // Returns the runs from pixel `from` to the span's end. Each is as long as it can be, except that
 // the first starts at `from`. The time to find a run doesn't grow with its size.
-pub fn Span.runs(self, from: Size = 0) -> Runs {
+pub inline fn Span.runs(self, from: Size = 0) -> Runs {
   require from <= @size
   claim result.span == self and result.pixel == from
 
-  last_coordinate = @ends.ratio().divide_at(max(@size - 1, 0)).quotient
-  walker = Walker(@ends.ratio(), min(from, @ends.steps))
-  Runs { span: self, pixel: from, walker, last_coordinate }
+  Runs { span: self, pixel: from, batch: Batch() }
 }
 
 pub Runs is Iterator {
   inline fn next(edit self) -> Run? {
-    claim @span == old @span and (result is none) == (old @pixel == @span.size)
-    claim if result is some(run) {
+    claim @span == old @span
+    tested claim (result is none) == (old @pixel == @span.size)
+    tested claim if result is some(run) {
       run.start == old @pixel
         and run.size > 0
         and @pixel == run.start + run.size
@@ -197,25 +188,14 @@ pub Runs is Iterator {
       @pixel == old @pixel
     }
 
-    if @pixel == @span.size { return none }
-    (start, coordinate) = (@pixel, @walker.coordinate)
-
-    // The coordinate only moves one way, so once it has its last value it stays there.
-    if coordinate == @last_coordinate {
-      @pixel = @span.size
-    } else {
-      proof if start == @span.size - 1 {
-        has_one_coordinate(@span.ends.ratio(), start, coordinate, @last_coordinate)
-      }
-
-      @walker.leave_coordinate(@last_coordinate)
-      @pixel = @walker.pixel
-      proof if @span.has(@pixel, coordinate) {
-        has_one_coordinate(@span.ends.ratio(), @pixel, coordinate, @walker.coordinate)
-      }
+    if @batch.is_empty() {
+      if @pixel == @span.size { return none }
+      @batch.move_to(@span.ends, @span.narrow, @pixel, @span.size)
     }
 
-    proof is_level_between(@span.ends.ratio(), start, @pixel - 1, coordinate)
-    Run { start, size: @pixel - start, coordinate }
+    (coordinate, stop) = @batch.pop()
+    start = @pixel
+    @pixel = stop
+    Run { start, size: stop - start, coordinate }
   }
 }

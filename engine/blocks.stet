@@ -27,11 +27,23 @@ pub inline fn Block.move_to(edit self, ends: Ends, narrow: Narrow, from: Size, s
   require @start <= from <= @end, from < size
 
   count = min(size - from, block_size)
-  if narrow.fits {
-    narrow.refill(from, from - @start, edit @coordinates)
-  } else {
-    wide.refill(ends, from, count, from - @start, edit @coordinates)
-  }
-
+  refill(ends, narrow, from, count, from - @start, edit @coordinates)
   (@start, @end) = (from, from + count)
+}
+
+// Replaces a block's first `count` coordinates with those that start at `from`, given that its
+// first `known` are those just before that pixel. The numbers after them mean nothing.
+pub inline fn refill(
+  ends: Ends,
+  narrow: Narrow,
+  from: Size,
+  count: Size,
+  known: Size,
+  edit block: [Int; block_size],
+) {
+  if narrow.fits {
+    narrow.refill(from, known, edit block)
+  } else {
+    wide.refill(ends, from, count, known, edit block)
+  }
 }

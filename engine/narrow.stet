@@ -84,6 +84,11 @@ pub simd fn Narrow.refill(self, from: Size, known: Size, edit block: [Int; block
     if lanes.predict(edit block) { return }
   }
 
+  @divide(from, edit block)
+}
+
+// Fills a block as `refill` does, without predicting.
+pub inline fn Narrow.divide(self, from: Size, edit block: [Int; block_size]) {
   var row = Row(@low, @float, from)
   for index in 0..rows_per_block {
     store(row.divide(), edit block, index * width)

@@ -7,18 +7,13 @@
 //
 // That prediction was right exactly when this lands in 0..denominator. Otherwise each correction
 // moves the change by one, and the remainder by one denominator.
-import ./lemmas { product_keeps_order, room_lasts }
 import ./ratio { Ratio }
-import ./reciprocal
 
 // How far off a prediction may be. Past that, the pixel is divided instead.
 pub const max_corrections = 2
 
 // A larger change isn't predicted, so that correcting it can't overflow.
 const max_change = 1 << 61
-
-// One division costs about as much as walking this many pixels.
-const min_leap = 8
 
 // How a pixel's coordinate was found.
 pub type Step = predicted(Int) | divided
@@ -95,63 +90,6 @@ pub inline fn Walker.advance(edit self) -> Step {
   if @is_predicting and @predict() is some(corrections) { return :predicted(corrections) }
   @divide()
   :divided
-}
-
-// Moves to the first pixel that has another coordinate, in a time that doesn't depend on how far
-// that is. `last` is the coordinate at the ratio's last endpoint.
-pub inline fn Walker.leave_coordinate(edit self, last: Int) {
-  proved require @is_exact() and @ratio.has_coordinate(@ratio.steps, last) and last != @coordinate
-  claim @is_exact() and @ratio == old @ratio and @pixel > old @pixel
-  claim @coordinate != old @coordinate and @ratio.has_coordinate(@pixel - 1, old @coordinate)
-
-  coordinate = @coordinate
-  loop {
-    decreases @ratio.steps - @pixel
-    invariant @coordinate == coordinate
-
-    _ = @advance()
-    if @coordinate != coordinate { return }
-    @leap(last)
-  }
-}
-
-// Skips to the last pixel that has this coordinate, if that's far enough to be worth a division.
-inline fn Walker.leap(edit self, last: Int) {
-  require @is_predicting and @change == 0
-  proved require @is_exact() and @ratio.has_coordinate(@ratio.steps, last) and last != @coordinate
-  claim @is_exact() and @ratio == old @ratio and @pixel >= old @pixel
-  claim @coordinate == old @coordinate
-
-  // Until the coordinate moves, the remainder heads steadily for one end of 0..denominator.
-  is_rising = last > @coordinate
-  room = if is_rising { @denominator - 1 - @remainder } else { @remainder }
-  speed = if is_rising { @gain - @denominator_slope } else { -@gain }
-  if room < speed * min_leap { return }
-
-  pixels = reciprocal.divide(room, speed).quotient
-
-  // The coordinate moves before the span ends, so the leap stays inside the span.
-  proof {
-    left = @ratio.steps - @pixel
-    end = @ratio.denominator_at(@ratio.steps)
-    prove end == @denominator + @denominator_slope * left
-    prove @gain == @ratio.numerator_slope() - @coordinate * @denominator_slope
-    prove @remainder + @gain * left == @ratio.numerator_at(@ratio.steps) - @coordinate * end
-    behind = @denominator - 1 - room
-    if is_rising {
-      product_keeps_order(@coordinate + 1, last, end)
-      room_lasts(room, speed, behind, @gain, left, pixels)
-    } else {
-      product_keeps_order(last + 1, @coordinate, end)
-      room_lasts(room, speed, behind, @denominator_slope - @gain, left, pixels)
-    }
-  }
-
-  @pixel += pixels
-  @remainder += @gain * pixels
-  @denominator += i128(@denominator_slope) * pixels
-  prove @denominator == @ratio.denominator_at(@pixel)
-  prove @coordinate * @denominator + @remainder == @ratio.numerator_at(@pixel)
 }
 
 // Brings the coordinate up to date by additions, and returns how many corrections that took. If it

@@ -1,4 +1,5 @@
 import perspective { Run }
+import random
 import ./model { Case, Shape, case, extreme_cases, small_cases }
 
 fn plain_runs(sample: Case, from: Size) -> List<Run> {
@@ -39,7 +40,7 @@ test "runs get shorter as a wall recedes" {
 }
 
 test "runs are the plain coordinates, grouped" {
-  size = each(0, 1, 2, 3, 50)
+  size = each(0, 1, 2, 3, 50, 64, 65, 140)
   for sample in small_cases(size) + extreme_cases(size) {
     for from in [0, size / 2, size] {
       expect sample.span().runs(from).list() == plain_runs(sample, from)
@@ -63,4 +64,33 @@ test "runs too long to walk end at the right pixels" {
 test "the runs of any long span" (shape: Shape, size_bits: u8, offset: Size) {
   size = 1 << (size_bits % 57)
   expect_exact_edges(shape.with_size(size), offset % size)
+}
+
+// These pass between finding runs by their texels and by their pixels, in both directions.
+test "the runs of walls as wide as a screen" (seed: u64, texel_bits: u8, is_wide: Bool) {
+  var rng = random.new(seed)
+  size = 32 + rng.below(2000)
+  texels = 1 << (texel_bits % 15)
+  most = if is_wide { (1 << 62) / texels } else { 1 << 20 }
+  ends = [0, 1].map(_ => {
+    denominator = 1 + rng.below(most >> rng.below(8))
+    ((rng.below(2 * texels) - texels) * denominator + rng.below(2), denominator)
+  })
+
+  sample = case(ends[0], ends[1], size)
+  from = rng.below(16)
+  expect sample.span().runs(from).list() == plain_runs(sample, from)
+}
+
+test "a span may have a block's worth of texels, or one more or less, up to an Int's limits" {
+  texels = each(62, 63, 64, 65, 128)
+  low = each(Int.min_value(), -40, Int.max_value() - texels)
+  for size in [texels, texels + 1, 500] {
+    for sample in [
+      case((low, 1), (low + texels, 1), size),
+      case((low + texels, 1), (low, 1), size),
+    ] {
+      expect sample.span().runs().list() == plain_runs(sample, 0)
+    }
+  }
 }
