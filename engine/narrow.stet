@@ -41,9 +41,15 @@ pub inline fn Narrow.new(ends: Ends) -> Narrow {
 
 // Fills `out` with the coordinates of the pixels that start at `from`.
 pub simd fn Narrow.fill(self, from: Size, edit out: [Int]) {
+  if out.is_empty() { return }
   if out.size < width {
+    // Storing the last pixel several times is quicker than a loop whose end is mispredicted.
     coordinates = Row(@low, @float, from).divide()
-    for k in 0..out.size { out[k] = coordinates[k] }
+    for k in 0..width - 1 {
+      at = min(k, out.size - 1)
+      out[at] = coordinates[at]
+    }
+
     return
   }
 
