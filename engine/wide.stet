@@ -1,5 +1,6 @@
 // Spans that aren't narrow. Each block starts from an exact quotient and a 128-bit remainder, so
 // its lanes only have to find how far the coordinate moves from there.
+import hint
 import ./ratio { Ends, Ratio }
 import ./reciprocal { to_float }
 import ./rows { Line, Row, block_size, rows_per_block, store, width }
@@ -12,6 +13,9 @@ const rounding = 1.0 / F64(1 << 47)
 // Within these limits, neither of a walk's limbs overflows in one block.
 const max_walked_denominator = F64(1 << 58) * F64(1 << limb_bits)
 const max_walked_distance = F64(1 << (54 - limb_bits))
+
+// How many pixels `fill` walks one at a time before it tries vectors again.
+const single_walk = 16 * block_size
 
 // A span as it's seen from one pixel. The coordinate k pixels on is `base` plus the line's
 // quotient.
@@ -73,29 +77,48 @@ inline fn Stretch.predict(self, known: Size, edit block: [Int; block_size]) -> B
 
 // Replaces a block's first `count` coordinates with those that start at `from`, given that its
 // first `known` are those just before that pixel.
-pub simd fn refill(
-  ends: Ends,
-  from: Size,
-  count: Size,
-  known: Size,
-  edit block: [Int; block_size],
-) {
-  require 1 <= count <= block_size, from + count - 1 <= ends.steps, known <= block_size
-
-  ratio = ends.ratio()
-  stretch = Stretch(ratio, from)
-  if known >= history_size and stretch.predict(known, edit block) { return }
-  if not stretch.divide(count, edit block) { walker.fill(ratio, from, edit block[..count]) }
+pub fn refill(ends: Ends, from: Size, count: Size, known: Size, edit block: [Int; block_size]) {
+  if not try_vectors(ends, from, count, known, edit block) {
+    walk_singly(ends, from, edit block[..count])
+  }
 }
 
 // Fills `out` with the coordinates of the pixels that start at `from`.
 pub fn fill(ends: Ends, from: Size, edit out: [Int]) {
   require from + out.size - 1 <= ends.steps
 
-  var block = [0; block_size]
-  for at in 0..out.size by block_size {
+  var block = [0; block_size], at: Size = 0, known: Size = 0
+  while at < out.size {
+    decreases out.size - at
+
     count = min(out.size - at, block_size)
-    refill(ends, from + at, count, min(at, block_size), edit block)
-    out[at..at + count].copy_from(block[..count])
+    if try_vectors(ends, from + at, count, known, edit block) {
+      out[at..at + count].copy_from(block[..count])
+      (at, known) = (at + count, count)
+    } else {
+      end = min(at + single_walk, out.size)
+      walk_singly(ends, from + at, edit out[at..end])
+      (at, known) = (end, 0)
+    }
   }
+}
+
+// Does what `refill` does, unless the numbers are too large for vectors.
+simd fn try_vectors(
+  ends: Ends,
+  from: Size,
+  count: Size,
+  known: Size,
+  edit block: [Int; block_size],
+) -> Bool {
+  require 1 <= count <= block_size, from + count - 1 <= ends.steps, known <= block_size
+
+  stretch = Stretch(ends.ratio(), from)
+  (known >= history_size and stretch.predict(known, edit block))
+    or stretch.divide(count, edit block)
+}
+
+fn walk_singly(ends: Ends, from: Size, edit out: [Int]) {
+  hint.no_inline()  // This is long and rare, and would otherwise be copied into each caller.
+  walker.fill(ends.ratio(), from, edit out)
 }

@@ -100,3 +100,10 @@ test "wide walls as wide as a screen are exact" (seed: u64, texel_bits: u8) {
   from = rng.below(16)
   expect_exact_fill(case(ends[0], ends[1], size), from, size - from)
 }
+
+// The coordinate moves by more than 2^48 a pixel at the far end, and by far less at the near one.
+test "a span may be too steep for vectors at one end only" {
+  sample = case((each(-1, 1) << 62, 1), (0, each(30, 5000)), 2500)
+  expect_exact_fill(sample, 0, 2500)
+  expect_exact_fill(Case { ..sample, first: sample.last, last: sample.first }, 0, 2500)
+}
