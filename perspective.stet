@@ -136,14 +136,14 @@ pub type Cursor { pub readonly span: Span, pub readonly pixel: Size, block: Bloc
 // along the span than at its beginning.
 pub inline fn Span.cursor(self, from: Size = 0) -> Cursor {
   require from <= @size
-  claim result.span == self and result.pixel == from
+  claim identical(result.span, self) and result.pixel == from
 
   Cursor { span: self, pixel: from, block: Block(from) }
 }
 
 pub Cursor is Iterator {
   inline fn next(edit self) -> Int? {
-    claim @span == old @span and (result is none) == (old @pixel == @span.size)
+    claim identical(@span, old @span) and (result is none) == (old @pixel == @span.size)
     claim @pixel == min(old @pixel + 1, @span.size)
     tested claim if result is some(coordinate) { @span.has(old @pixel, coordinate) }
 
@@ -169,23 +169,25 @@ pub type Runs { pub readonly span: Span, pub readonly pixel: Size, batch: Batch 
 // the first starts at `from`. The time to find a run doesn't grow with its size.
 pub inline fn Span.runs(self, from: Size = 0) -> Runs {
   require from <= @size
-  claim result.span == self and result.pixel == from
+  claim identical(result.span, self) and result.pixel == from
 
   Runs { span: self, pixel: from, batch: Batch() }
 }
 
 pub Runs is Iterator {
   inline fn next(edit self) -> Run? {
-    claim @span == old @span
+    claim identical(@span, old @span)
+    claim if result is some(run) {
+      run.start == old @pixel and @pixel == run.start + run.size
+    } else {
+      @pixel == old @pixel and @pixel == @span.size
+    }
+
     tested claim (result is none) == (old @pixel == @span.size)
     tested claim if result is some(run) {
-      run.start == old @pixel
-        and run.size > 0
-        and @pixel == run.start + run.size
+      run.size > 0
         and (every pixel in run.start..@pixel { @span.has(pixel, run.coordinate) })
         and (@pixel == @span.size or not @span.has(@pixel, run.coordinate))
-    } else {
-      @pixel == old @pixel
     }
 
     if @batch.is_empty() {
