@@ -1,6 +1,5 @@
 // Predicts eight pixels at a time. Each lane does what a Walker does, in steps of eight pixels, and
 // with one correction at most. The lanes wrap for the reason that rows.stet gives.
-import arrays
 import ./rows { Lanes, Line, block_size, rows_per_block, store, width }
 
 // A walk learns its first changes from the two rows before it.
@@ -33,8 +32,8 @@ pub const limb_bits = 28
 // Returns lanes that are negative where the numbers with these limbs are. The low limb is first.
 inline fn signs<n>(limbs: [Lanes; n]) -> Lanes {
   var lanes = limbs[0]
-  for index in 1..n {
-    for k in 0..width { lanes[k] = limbs[index][k] +% (lanes[k] >> limb_bits) }
+  for limb in 1..n {
+    for k in 0..width { lanes[k] = limbs[limb][k] +% (lanes[k] >> limb_bits) }
   }
 
   lanes
@@ -43,76 +42,55 @@ inline fn signs<n>(limbs: [Lanes; n]) -> Lanes {
 // Returns two sets of lanes, which are negative where a remainder is too low, and where too high.
 inline fn overruns<n>(remainders: [Lanes; n], denominators: [Lanes; n]) -> (Lanes, Lanes) {
   var room = denominators
-  for index in 0..n {
+  for limb in 0..n {
     for k in 0..width {
-      room[index][k] = room[index][k] -% Int(index == 0) -% remainders[index][k]
+      room[limb][k] = room[limb][k] -% Int(limb == 0) -% remainders[limb][k]
     }
   }
 
   (signs(remainders), signs(room))
 }
 
-// One limb of each of a walk's wide numbers.
-type Limb {
-  remainders: Lanes,
-  bends: Lanes,
-  denominators: Lanes,  // These and the predicted remainders are for the next row.
-  predictions: Lanes,
-  slope: Int,
+// Each of a walk's wide numbers has `n` limbs.
+pub type Walk<n> {
+  coordinates: Lanes,
+  changes: Lanes,
+  remainders: [Lanes; n],
+  bends: [Lanes; n],
+  denominators: [Lanes; n],  // These and the predicted remainders are for the next row.
+  predictions: [Lanes; n],
+  slopes: [Int; n],
 }
-
-inline fn Limb.new(line: Line<Int>, from: Size, quotients: Lanes, changes: Lanes) -> Limb {
-  (growth, slope) = (line.numerator_slope *% width, line.denominator_slope *% width)
-  var remainders = [0; width], bends = [0; width]
-  var denominators = [0; width], predictions = [0; width]
-  for k in 0..width {
-    numerator = line.numerator +% line.numerator_slope *% (from +% k)
-    denominators[k] = line.denominator +% line.denominator_slope *% (from +% k)
-    bends[k] = changes[k] *% (2 *% slope)
-    remainders[k] = numerator -% growth -% quotients[k] *% (denominators[k] -% slope)
-    predictions[k] = numerator -% (quotients[k] +% changes[k]) *% denominators[k]
-  }
-
-  Limb { remainders, bends, denominators, predictions, slope }
-}
-
-// Moves to the next row. `downs` and `ups` are -1 in the lanes that need that correction, or
-// else 0.
-inline fn Limb.advance(edit self, downs: Lanes, ups: Lanes) {
-  for k in 0..width {
-    (predicted, denominator, down, up) = (@predictions[k], @denominators[k], downs[k], ups[k])
-
-    // The next prediction is 2 * remainder - the last remainder - the new bend. It's worked out
-    // from the uncorrected values so that the next row doesn't have to wait for those.
-    next = denominator +% @slope
-    uncorrected = predicted +% predicted -% (@remainders[k] +% @bends[k])
-    @predictions[k] = uncorrected +% (down & (next +% next)) -% (up & (next +% next))
-
-    @remainders[k] = predicted +% (down & denominator) -% (up & denominator)
-    @bends[k] = @bends[k] -% (down & (2 *% @slope)) +% (up & (2 *% @slope))
-    @denominators[k] = next
-  }
-}
-
-pub type Walk<n> { coordinates: Lanes, changes: Lanes, limbs: [Limb; n] }
 
 // Starts at pixel `from`, given the coordinates of the pixels just before it. A coordinate is
 // `base` plus the quotient of the line whose limbs are `lines`.
 pub inline fn Walk.new(base: Int, lines: [Line<Int>; n], from: Size, history: [Int]) -> Walk<n> {
   require history.size == history_size
 
-  var coordinates = [0; width], quotients = [0; width], changes = [0; width]
+  var coordinates = [0; width], changes = [0; width]
   for k in 0..width {
     coordinates[k] = history[width + k]
-    quotients[k] = coordinates[k] -% base
     changes[k] = coordinates[k] -% history[k]
   }
 
-  Walk {
-    coordinates,
-    changes,
-    limbs: arrays.map(lines, line => Limb(line, from, quotients, changes)),
+  var remainders = [[0; width]; n], bends = [[0; width]; n], slopes = [0; n]
+  var denominators = [[0; width]; n], predictions = [[0; width]; n]
+  for limb in 0..n {
+    line = lines[limb]
+    (growth, slope) = (line.numerator_slope *% width, line.denominator_slope *% width)
+    slopes[limb] = slope
+    for k in 0..width {
+      numerator = line.numerator +% line.numerator_slope *% (from +% k)
+      denominator = line.denominator +% line.denominator_slope *% (from +% k)
+      quotient = coordinates[k] -% base
+      remainders[limb][k] = numerator -% growth -% quotient *% (denominator -% slope)
+      bends[limb][k] = changes[k] *% (2 *% slope)
+      denominators[limb][k] = denominator
+      predictions[limb][k] = numerator -% (quotient +% changes[k]) *% denominator
+    }
   }
+
+  Walk { coordinates, changes, remainders, bends, denominators, predictions, slopes }
 }
 
 // Fills the next block. Returns false if one correction wasn't enough for some pixel, and then
@@ -122,19 +100,10 @@ pub inline fn Walk.predict(edit self, edit out: [Int]) -> Bool {
 
   var misses = [0; width]
   for row in 0..rows_per_block {
-    denominators = arrays.map(@limbs, limb => limb.denominators)
-    (too_low, too_high) = overruns(arrays.map(@limbs, limb => limb.predictions), denominators)
-
-    // Masks from shifts are ready sooner than those from comparisons, and each row waits on them.
-    var downs = [0; width], ups = [0; width]
-    for k in 0..width {
-      (downs[k], ups[k]) = (too_low[k] >> 63, too_high[k] >> 63)
-      @changes[k] = @changes[k] +% downs[k] -% ups[k]
-      @coordinates[k] = @coordinates[k] +% @changes[k]
-    }
-
-    for index in 0..n { @limbs[index].advance(downs, ups) }
-    (still_low, still_high) = overruns(arrays.map(@limbs, limb => limb.remainders), denominators)
+    denominators = @denominators
+    (too_low, too_high) = overruns(@predictions, denominators)
+    @advance(too_low, too_high)
+    (still_low, still_high) = overruns(@remainders, denominators)
     for k in 0..width { misses[k] |= still_low[k] | still_high[k] }
     store(@coordinates, edit out, row * width)
   }
@@ -145,4 +114,33 @@ pub inline fn Walk.predict(edit self, edit out: [Int]) -> Bool {
   }
 
   missed == 0
+}
+
+// Moves to the next row, with one correction in each lane whose prediction overran.
+inline fn Walk.advance(edit self, too_low: Lanes, too_high: Lanes) {
+  // Masks from shifts are ready sooner than those from comparisons, and each row waits on them.
+  var downs = [0; width], ups = [0; width]
+  for k in 0..width {
+    (downs[k], ups[k]) = (too_low[k] >> 63, too_high[k] >> 63)
+    @changes[k] = @changes[k] +% downs[k] -% ups[k]
+    @coordinates[k] = @coordinates[k] +% @changes[k]
+  }
+
+  for limb in 0..n {
+    slope = @slopes[limb]
+    for k in 0..width {
+      (predicted, denominator) = (@predictions[limb][k], @denominators[limb][k])
+      (down, up, bend) = (downs[k], ups[k], @bends[limb][k])
+
+      // The next prediction is 2 * remainder - the last remainder - the new bend. It's worked out
+      // from the uncorrected values so that the next row doesn't have to wait for those.
+      next = denominator +% slope
+      uncorrected = predicted +% predicted -% (@remainders[limb][k] +% bend)
+      @predictions[limb][k] = uncorrected +% (down & (next +% next)) -% (up & (next +% next))
+
+      @remainders[limb][k] = predicted +% (down & denominator) -% (up & denominator)
+      @bends[limb][k] = bend -% (down & (2 *% slope)) +% (up & (2 *% slope))
+      @denominators[limb][k] = next
+    }
+  }
 }

@@ -1,6 +1,5 @@
 // Spans that aren't narrow. Each block starts from an exact quotient and a 128-bit remainder, so
 // its lanes only have to find how far the coordinate moves from there.
-import hint
 import ./ratio { Ends, Ratio }
 import ./reciprocal { to_float }
 import ./rows { Line, Row, block_size, rows_per_block, store, width }
@@ -79,7 +78,7 @@ inline fn Stretch.predict(self, known: Size, edit block: [Int; block_size]) -> B
 // first `known` are those just before that pixel.
 pub fn refill(ends: Ends, from: Size, count: Size, known: Size, edit block: [Int; block_size]) {
   if not try_vectors(ends, from, count, known, edit block) {
-    walk_singly(ends, from, edit block[..count])
+    walker.fill(ends.ratio(), from, edit block[..count])
   }
 }
 
@@ -97,7 +96,7 @@ pub fn fill(ends: Ends, from: Size, edit out: [Int]) {
       (at, known) = (at + count, count)
     } else {
       end = min(at + single_walk, out.size)
-      walk_singly(ends, from + at, edit out[at..end])
+      walker.fill(ends.ratio(), from + at, edit out[at..end])
       (at, known) = (end, 0)
     }
   }
@@ -116,9 +115,4 @@ simd fn try_vectors(
   stretch = Stretch(ends.ratio(), from)
   (known >= history_size and stretch.predict(known, edit block))
     or stretch.divide(count, edit block)
-}
-
-fn walk_singly(ends: Ends, from: Size, edit out: [Int]) {
-  hint.no_inline()  // This is long and rare, and would otherwise be copied into each caller.
-  walker.fill(ends.ratio(), from, edit out)
 }
