@@ -129,7 +129,8 @@ pub inline fn Span.fill(self, edit out: [Int], from: Size = 0) {
 // Gives a span's coordinates one at a time, starting with that of `pixel`. A copy goes on from the
 // same pixel, by itself.
 pub type Cursor { pub readonly span: Span, pub readonly pixel: Size, block: Block }
-  claim @block.start <= @pixel <= @block.end <= @span.size
+  where block.start <= pixel <= block.end
+  claim @block.end <= @span.size
   tested claim @block.is_exact(@span.ends.ratio())
 
 // Returns a cursor whose first coordinate is that of pixel `from`. It takes no longer to start far

@@ -10,11 +10,10 @@ pub type Block {
   pub readonly start: Size,
   pub readonly end: Size,
   pub readonly coordinates: [Int; block_size],
-}
+} where end - start <= block_size
 
 pub spec fn Block.is_exact(self, ratio: Ratio) -> Bool {
-  @end - @start <= block_size
-    and every pixel in @start..@end { ratio.has_coordinate(pixel, @coordinates[pixel - @start]) }
+  every pixel in @start..@end { ratio.has_coordinate(pixel, @coordinates[pixel - @start]) }
 }
 
 // Makes a block with no pixels, which ends at this one.
