@@ -70,5 +70,6 @@ fn main() {
   compare("A magnified texture", 1920, 16)
   compare("16.16 fixed point, which moves too quickly to predict", 1920, 512 << 16)
   compare("A short span", 20, 8)
+  compare("A tiny span", 3, 2)
   compare("Numbers that need 128 bits", 1920, 512, scale: 1 << 36)
 }
