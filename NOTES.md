@@ -6,6 +6,10 @@
 - **Is a denominator that's negative all the way allowed?** Here it is, since it never reaches zero.
 - **Does a denominator "reach zero" if it changes sign between two pixels?** Here it does, and the
   span is refused, since the wall passes through the plane of the eye.
+- **How quick is too quick to predict?** The spec doesn't say. Here pixels are predicted eight apart,
+  wherever one correction is nearly always enough for that, after a first block that's divided. On a
+  processor with fast vector division, dividing every pixel would take about a tenth less time, but
+  the spec calls for prediction, so it stays.
 
 ## Rules that must always hold
 1. Every coordinate I get is the exact quotient, rounded down, and that goes for negative ones too.

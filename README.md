@@ -6,6 +6,10 @@ A pixel's coordinate is their exact quotient, rounded down. The package keeps th
 128-bit remainder, predicts the next change from the last, and corrects it by additions. Where the
 coordinate moves too quickly to predict, it multiplies by a reciprocal instead, and is just as exact.
 
+It works on eight pixels at a time, in blocks of 64. A prediction needs the pixels before it, so the
+first block that you read is divided, and so is the whole of a shorter span. Runs take a division for
+each texel, and not for each pixel, except in a span's last block or where texels outnumber pixels.
+
 ## Using it
 Add it with `stet add PATH/TO/THIS/FOLDER graphics/perspective`.
 
@@ -51,37 +55,49 @@ demo/main.stet draws a checkered wall in the terminal. Build it with
 ## What's proved
 - A span is refused exactly when its denominator reaches zero or an end's coordinate doesn't fit in
   an Int.
-- Every coordinate from `at`, a cursor or a run is the exact quotient of the numbers that `Span.new`
-  was given, rounded down, whatever their signs. A cursor gives each pixel once, in order, so
-  starting midway gives the same values as walking there.
-- Runs cover each pixel once, in order, and each ends only where the coordinate changes or the span
-  does.
-- A cursor or a run corrects a prediction at most twice, before it divides that pixel instead.
+- The coordinate from `at` is the exact quotient of the numbers that `Span.new` was given, rounded
+  down, whatever their signs.
+- A cursor gives one number for each pixel from where it starts, and then ends.
+- Each run starts where the one before it stopped, and the runs don't end before the span does.
+- The code that walks one pixel at a time is exact, and corrects a prediction at most twice before it
+  divides that pixel instead. Only numbers that are too large for the vectors go that way.
 
-The proofs are about calls that return. A reciprocal division makes one correction at most, and that
-this was enough is checked on every call, as is overflow. Either would panic.
+The proofs are about calls that return. A division outside the vectors makes one correction at most,
+and that this was enough is checked on every call, as is overflow there. Either would panic.
 
 ## What's only tested
-- `fill` and `coordinates` are exact. They work on eight pixels at a time when the remainders fit in
-  64 bits, with one correction for a prediction, and one more if the pixel then has to be divided.
+- The coordinates from `fill`, `coordinates`, a cursor and runs are exact, so starting midway gives
+  the same values as walking there. The vectors make one correction for a prediction, and one more if
+  the pixel then has to be divided.
+- No run is empty or goes past the span, and each ends only where the coordinate changes or the span
+  does.
 - `Span.between` turns corners into the right endpoints.
-- Ordinary walls are predicted, and not divided.
+- Gentle walls are predicted after their first block, and not divided.
 - No accepted span overflows or panics.
 
 The tests compare the package with a plain division at each pixel, on generated spans and on the
 extremes of every number.
 
 ## Speed
-These are nanoseconds a pixel on one core of an AMD Zen 5, from bench/main.stet. They include making
-the span, which has 1,920 pixels unless the row says otherwise.
+These times are from one core of an AMD Zen 5, and include making the spans.
+
+bench/frames.stet draws a renderer's frames, each of 20,000 spans and 2.7 million visible pixels, and
+adds up their coordinates. A frame takes 2.0 ms, or 3.3 without AVX-512. About a fifth of its pixels
+are predicted. The rest move too quickly, are in a span's first block, or are read as runs.
+
+These are nanoseconds a pixel, from bench/main.stet. A span has 1,920 pixels unless its row says
+otherwise.
 
 | Span | Integer division | `fill` | `fill` without AVX-512 | `cursor` | `runs` |
 |-|-:|-:|-:|-:|-:|
-| About a texel a pixel | 2.0 | 0.55 | 0.8 | 3.2 | 4.3 |
-| A magnified texture | 1.8 | 0.55 | 0.8 | 2.6 | 0.55 |
-| 16.16 fixed point, too quick to predict | 2.2 | 0.35 | 0.9 | 9.5 | 11 |
-| 20 pixels | 1.8 | 1.4 | 2.2 | 4.5 | 5.7 |
-| Numbers that need 128 bits | 4.3 | 2.9 | 2.9 | 3.4 | 4.6 |
+| About a texel a pixel | 2.1 | 0.42 | 0.6 | 0.8 | 1.6 |
+| A magnified texture | 1.8 | 0.41 | 0.6 | 0.8 | 0.08 |
+| 16.16 fixed point, too quick to predict | 2.1 | 0.27 | 0.75 | 0.6 | 1.9 |
+| 20 pixels | 1.8 | 0.8 | 1.7 | 1.4 | 3.3 |
+| 3 pixels | 2.3 | 4.3 | 6.3 | 8.1 | 11 |
+| Numbers that need 128 bits | 4.0 | 1.0 | 2.2 | 1.3 | 1.7 |
 
-This processor divides quickly, so on it a cursor only beats division when the numbers need 128 bits.
-Use `fill` in an inner loop, and `runs` when each texel covers many pixels.
+Use `fill` in an inner loop, `runs` when each texel covers many pixels, and `at` for a single pixel.
+
+Only `coordinates` allocates. A Span takes about 120 bytes. A cursor holds a block, in about 650
+bytes, and runs hold two, in about 1,200.
