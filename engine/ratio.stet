@@ -16,6 +16,9 @@ pub data Ratio {
   last_denominator: Denominator,
   steps: Steps,
 }
+  // Both ends' coordinates fit in an Int.
+  where (first_numerator < 1 << 63 or first_denominator > 1)
+    and (last_numerator < 1 << 63 or last_denominator > 1)
 
 // A span's endpoints as they were given, which is quicker to make than a Ratio and half its size.
 pub data Ends {
@@ -26,7 +29,9 @@ pub data Ends {
   steps: Steps,
 }
   where (first_denominator > 0 and last_denominator > 0)
-    or (first_denominator < 0 and last_denominator < 0)
+      or (first_denominator < 0 and last_denominator < 0),
+    first_numerator != Int.min_value() or first_denominator != -1,
+    last_numerator != Int.min_value() or last_denominator != -1
 
 pub inline fn Ends.ratio(self) -> Ratio {
   sign = @first_denominator.sign()
@@ -68,8 +73,28 @@ pub spec fn Ratio.exact_denominator(self, pixel: Int) -> Int {
 pub inline fn Ratio.divide_at(self, pixel: Size) -> Division {
   require pixel <= @steps
   claim @has_coordinate(pixel, result.quotient)
+  claim result.remainder == @exact_numerator(pixel) - result.quotient * @exact_denominator(pixel)
 
+  proof is_divisible_at(self, pixel)
   reciprocal.divide(@numerator_at(pixel), @denominator_at(pixel))
+}
+
+// Between the ends, the numbers are no larger than at the ends, and nor is their quotient.
+pub proof fn is_divisible_at(ratio: Ratio, pixel: Int) {
+  require 0 <= pixel <= ratio.steps
+
+  spec numerator = ratio.exact_numerator(pixel)
+  spec denominator = ratio.exact_denominator(pixel)
+  claim 1 <= denominator <= 1 << 119 and -(1 << 119) <= numerator <= 1 << 119
+  claim -(1 << 63) * denominator <= numerator < (1 << 63) * denominator
+
+  (ahead, steps) = (ratio.steps - pixel, ratio.steps)
+  (n0, d0) = (ratio.first_numerator, ratio.first_denominator)
+  (n1, d1) = (ratio.last_numerator, ratio.last_denominator)
+  prove numerator == n0 * ahead + n1 * pixel and denominator == d0 * ahead + d1 * pixel
+  prove -(1 << 63) * steps <= numerator <= (1 << 63) * steps
+  prove steps <= denominator <= (1 << 63) * steps
+  prove ((1 << 63) * d0 - n0) * ahead + ((1 << 63) * d1 - n1) * pixel >= steps
 }
 
 // A pixel has only one coordinate, so it can't matter how that was reached.

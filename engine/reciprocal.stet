@@ -1,41 +1,92 @@
 // Exact division of 128-bit integers by way of a floating-point reciprocal. The floats only
 // estimate the quotient, and the integer remainder settles it.
+import ./proofs/near { is_near }
+import ./proofs/quotients { is_rounded, max_parts }
+import ./proofs/rounding { rounder, rounder_bits }
+import ./proofs/within { is_bounded }
 
-// The largest quotient that one estimate is trusted with. An estimate's roundings add up to less
-// than 12 parts in 2^53, so up to here it's less than a half from the truth.
-pub const max_estimate = 1 << 48
+// One estimate is trusted with a quotient of up to this many bits.
+const estimate_bits = 43
+
+// A larger quotient takes a second estimate, for this many of its low bits.
+const low_bits = 21
 
 const two_to_64 = 18_446_744_073_709_551_616.0
 
-// Floats near 1.5 * 2^52 are one apart, so adding this rounds a number into the sum's low bits.
-const rounder = 6_755_399_441_055_744.0
-const rounder_bits = 0x4338_0000_0000_0000
-
 pub data Division { quotient: Int, remainder: i128 }
 
-// Divides and rounds down, with at most two estimates and one correction. The quotient has to fit
-// in an Int.
+// Says that these can be divided, and that their quotient fits in an Int.
+pub spec fn can_divide(numerator: Int, denominator: Int) -> Bool {
+  1 <= denominator < 1 << 121
+    and -(1 << 121) < numerator < 1 << 121
+    and -(1 << 63) * denominator <= numerator < (1 << 63) * denominator
+}
+
+// Divides and rounds down, with at most two estimates and one correction.
 pub inline fn divide(numerator: i128, denominator: i128) -> Division {
-  require denominator > 0
+  proved require can_divide(numerator, denominator)
   claim result.quotient * denominator + result.remainder == numerator
   claim 0 <= result.remainder < denominator
+  claim never panics
 
-  reciprocal = 1.0 / to_float(denominator)
-  estimate = to_float(numerator) * reciprocal
-  if estimate.abs() > F64(max_estimate) { return divide_large(numerator, denominator, reciprocal) }
-  settle(nearest(estimate), numerator, denominator)
+  if numerator.abs() >> estimate_bits >= denominator { return divide_large(numerator, denominator) }
+  settle(estimate(numerator, denominator), numerator, denominator)
 }
 
 // A float can't hold every bit of this quotient, so find the high ones, and divide what's left.
-fn divide_large(numerator: i128, denominator: i128, reciprocal: F64) -> Division {
-  high = i128(nearest(to_float(numerator) * reciprocal / 65_536.0)) << 16
-  rest = numerator - high * denominator
-  low = settle(nearest(to_float(rest) * reciprocal), rest, denominator)
-  Division { quotient: Int(high + low.quotient), remainder: low.remainder }
+fn divide_large(numerator: i128, denominator: i128) -> Division {
+  proved require can_divide(numerator, denominator) and denominator < 1 << (121 - estimate_bits)
+  claim result.quotient * denominator + result.remainder == numerator
+  claim 0 <= result.remainder < denominator
+  claim never panics
+
+  coarse = denominator * (1 << low_bits)
+  high = estimate(numerator, coarse)
+  rest = numerator - high * coarse
+  low = settle(estimate(rest, denominator), rest, denominator)
+  quotient = i128(high) * (1 << low_bits) + low.quotient
+  prove quotient * denominator + low.remainder == numerator
+  Division { quotient: Int(quotient), remainder: low.remainder }
+}
+
+// Returns either the quotient or one more than it.
+inline fn estimate(numerator: i128, denominator: i128) -> Int {
+  proved require can_divide(numerator, denominator)
+  proved require magnitude(numerator) <= (1 << estimate_bits) * denominator
+  claim -denominator < numerator - result * denominator < denominator
+  claim -(1 << 48) <= result <= 1 << 48
+  claim never panics
+
+  (x, y) = (to_float(numerator), to_float(denominator))
+  spec most = magnitude(numerator) / denominator + 1
+  proof is_divisible(x, numerator, y, denominator, most)
+  proof quotients.is_roundable(x, numerator, y, denominator, most, denominator)
+  guess = nearest(x * (1.0 / y))
+  proof quotients.is_one_off(x, numerator, y, denominator, most, denominator, guess)
+  guess
+}
+
+proof fn is_divisible(x: F64, numerator: Int, y: F64, denominator: Int, most: Int) {
+  require can_divide(numerator, denominator), most == magnitude(numerator) / denominator + 1
+  require magnitude(numerator) <= (1 << estimate_bits) * denominator
+  require is_near(x, numerator, max(magnitude(numerator), 1), 9)
+  require is_near(y, denominator, denominator, 9)
+  claim quotients.is_divisible(x, numerator, y, denominator, most, denominator)
+
+  prove magnitude(numerator) < most * denominator <= magnitude(numerator) + denominator
+
+  near.loosen(x, numerator, max(magnitude(numerator), 1), 9, most * denominator, max_parts)
+  near.loosen(y, denominator, denominator, 9, denominator, max_parts)
 }
 
 // Takes a guess that's either the quotient or one more than it.
 inline fn settle(guess: Int, numerator: i128, denominator: i128) -> Division {
+  proved require can_divide(numerator, denominator) and -(1 << 48) <= guess <= 1 << 48
+  proved require -denominator < numerator - guess * denominator < denominator
+  claim result.quotient * denominator + result.remainder == numerator
+  claim 0 <= result.remainder < denominator and guess - 1 <= result.quotient <= guess
+  claim never panics
+
   // Testing an i128 product for overflow is slow, and a product of two Ints needs no test.
   product = if Int.of(denominator) is some(narrow) {
     i128(guess) * narrow
@@ -45,25 +96,30 @@ inline fn settle(guess: Int, numerator: i128, denominator: i128) -> Division {
 
   excess = numerator - product
   borrow = excess >> 127  // This is -1 or 0. A branch here would be mispredicted half the time.
-  remainder = excess + (borrow & denominator)
-  if remainder < 0 or remainder >= denominator {
-    panic("an estimate is within one of the quotient")
-  }
-
-  Division { quotient: guess + Int.wrap(borrow), remainder }
+  prove if excess < 0 { borrow == -1 } else { borrow == 0 }
+  Division { quotient: guess + Int.wrap(borrow), remainder: excess + (borrow & denominator) }
 }
 
-// Rounds to the nearest integer, in a way that vectorizes. The magnitude has to be below 2^51.
+pub spec fn magnitude(n: Int) -> Int { max(n, -n) }
+
+// Rounds to the nearest integer, in a way that vectorizes.
 pub inline fn nearest(x: F64) -> Int {
+  claim if is_bounded(x, 2e13) { is_rounded(x, result) and F64(result) == nearest_float(x) }
+
+  proof if is_bounded(x, 2e13) { rounding.rounds(x) }
+
   // The sum is always above 1. Saying so spares `bits` a test for NaN, which is slower.
   Int.wrap((x + rounder).max_ignoring_nan(1.0).bits()) -% rounder_bits
 }
 
 pub inline fn nearest_float(x: F64) -> F64 { (x + rounder) - rounder }
 
-// Converts to within 4 parts in 2^53. The low half is signed, so that the halves of a small
-// negative number don't cancel.
+// The low half is signed, so that the halves of a small negative number don't cancel.
 pub inline fn to_float(x: i128) -> F64 {
+  claim if magnitude(x) < 1 << 124 { is_near(result, x, max(magnitude(x), 1), 9) }
+
   low = Int.wrap(x)
-  F64(Int.wrap(x >> 64) - (low >> 63)) * two_to_64 + F64(low)
+  high = Int.wrap(x >> 64) -% (low >> 63)
+  proof if magnitude(x) < 1 << 124 { near.of_halves(high, low, x, max(magnitude(x), 1)) }
+  F64(high) * two_to_64 + F64(low)
 }

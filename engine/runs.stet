@@ -90,7 +90,8 @@ simd fn Batch.find(edit self, ends: Ends, narrow: Narrow, from: Size, size: Size
   turned = turn(here.line, direction, from)
 
   // A block of pixels only has a whole run for certain if the first run is a single pixel.
-  if turned.line.numerator < turned.line.denominator and texels > size - from {
+  is_single = turned.line.numerator < turned.line.denominator
+  if is_single and texels > size - from {
     known = if @origin is some(origin) { from - origin } else { 0 }
     blocks.refill(ends, narrow, from, min(size - from, block_size), known, edit @coordinates)
     return @mark_pixels(from, size)
@@ -98,6 +99,7 @@ simd fn Batch.find(edit self, ends: Ends, narrow: Narrow, from: Size, size: Size
 
   count = Int(min(texels, block_size))
   if not turned.divide(count, edit @stops) {
+    if is_single { return @keep_one(here.base, from + 1) }
     more = reciprocal.divide(turned.line.numerator, turned.line.denominator).quotient
     return @keep_one(here.base, turned.base + more)
   }
