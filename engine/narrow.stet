@@ -1,50 +1,248 @@
 // Spans whose remainders fit in 64 bits, as those of nearly every span on a real screen do.
+import ./proofs/near { is_near }
+import ./proofs/quotients
+import ./proofs/scales { is_about, max_float_scale }
+import ./proofs/wrapping { is_int }
 import ./ratio { Ends }
-import ./rows { Line, Row, block_size, rows_per_block, store, width }
+import ./reciprocal { magnitude }
+import ./rows { Line, Row, Task, block_size, is_low, is_tracked, rows_per_block, store, width }
 import ./walk { Walk, history_size, is_calm }
 
 // This leaves a walk room for a prediction that's several denominators out.
 const max_denominator = F64(1 << 59)
 
-// An estimate's roundings add up to less than 40 parts in 2^53 of the largest numerator over the
-// least denominator, times the ratio of the denominators. Up to here, that's less than a half.
-const max_scale = F64(1 << 46)
+// Up to here, an estimate is near enough for one correction. A span's scale is its largest
+// numerator over its least denominator, times the ratio of its denominators.
+const max_scale = 0.99 * max_float_scale
 
 // A span's numbers in the types that vectors have. They're of no use unless it `fits`.
-pub type Narrow { low: Line<Int>, pub readonly float: Line<F64>, pub readonly fits: Bool }
+pub type Narrow {
+  low: Line<Int>,
+  pub readonly float: Line<F64>,
+  pub readonly fits: Bool,
+  pub readonly task: ProofOnly<Task>,
+}
+  claim if @fits { @task.is_given_by(@low, @float) and @task.most <= 1 << 60 }
+
+// Says that this was made from these ends.
+pub spec fn Narrow.is_of(self, ends: Ends) -> Bool {
+  @task.exact == ends.ratio().exact() and @task.last == ends.steps
+}
 
 pub inline fn Narrow.new(ends: Ends) -> Narrow {
-  // Negative denominators have every sign flipped. Only the low 64 bits are wanted.
+  claim result.is_of(ends)
+
+  // Negative denominators have every sign flipped.
   sign = (ends.first_denominator >> 63) | 1
-  low = Line {
+  prove sign == if ends.first_denominator < 0 { -1 } else { 1 }
+  (low, float, fits) = (low_line(ends, sign), float_line(ends, sign), is_narrow(ends))
+  prove every pixel in 0..=ends.steps {
+    if fits { task_of(ends).is_estimated(float, pixel) }
+  } by {
+    is_estimated(ends, sign, pixel)
+  }
+
+  Narrow { low, float, fits, task: proof_only(task_of(ends)) }
+}
+
+inline fn low_line(ends: Ends, sign: Int) -> Line<Int> {
+  proved require sign == ends.first_denominator.sign()
+  claim is_low(result, ends.ratio().exact())
+
+  proof {
+    low_bits(ends.first_numerator, ends.last_numerator, sign, ends.steps)
+    low_bits(ends.first_denominator, ends.last_denominator, sign, ends.steps)
+  }
+
+  Line {
     numerator: ends.first_numerator *% sign *% ends.steps,
     numerator_slope: (ends.last_numerator -% ends.first_numerator) *% sign,
     denominator: ends.first_denominator *% sign *% ends.steps,
     denominator_slope: (ends.last_denominator -% ends.first_denominator) *% sign,
   }
+}
 
+proof fn low_bits(first: Int, last: Int, sign: Int, steps: Size) {
+  require is_int(first), is_int(last), sign == 1 or sign == -1
+  claim wrapping.wraps_to(first * sign * steps, first *% sign *% steps)
+  claim wrapping.wraps_to(last * sign - first * sign, (last -% first) *% sign)
+
+  wrapping.product(first, first, sign, sign)
+  wrapping.product(first * sign, first *% sign, steps, steps)
+  wrapping.product(last - first, last -% first, sign, sign)
+}
+
+inline fn float_line(ends: Ends, sign: Int) -> Line<F64> {
   (first_numerator, last_numerator) = (F64(ends.first_numerator), F64(ends.last_numerator))
-  (first, last) = (F64(ends.first_denominator).abs(), F64(ends.last_denominator).abs())
-  steps = F64(ends.steps)
-  float = Line {
-    numerator: first_numerator * (steps * F64(sign)),
+  (first, last) = (F64(ends.first_denominator), F64(ends.last_denominator))
+  Line {
+    numerator: first_numerator * F64(sign) * F64(ends.steps),
     numerator_slope: (last_numerator - first_numerator) * F64(sign),
-    denominator: first * steps,
-    denominator_slope: last - first,
+    denominator: first * F64(sign) * F64(ends.steps),
+    denominator_slope: (last - first) * F64(sign),
   }
+}
 
+inline fn is_narrow(ends: Ends) -> Bool {
+  claim if result { is_in_scale(ends) and task_of(ends).most <= 1 << 60 }
+
+  (first, last) = (F64(ends.first_denominator).abs(), F64(ends.last_denominator).abs())
   (least, most) = (first.min_ignoring_nan(last), first.max_ignoring_nan(last))
-  largest = first_numerator.abs() + last_numerator.abs() + least
-  fits = (most * steps <= max_denominator) & (largest * most <= max_scale * least * least)
-  Narrow { low, float, fits }
+  largest = F64(ends.first_numerator).abs() + F64(ends.last_numerator).abs() + least
+  is_small = most * F64(ends.steps) <= max_denominator
+  is_estimable = largest * most <= max_scale * least * least
+  proof if is_small and is_estimable { tests_hold(ends, first, last, largest) }
+  is_small & is_estimable
+}
+
+spec fn least_of(ends: Ends) -> Int {
+  claim result >= 1
+
+  min(magnitude(ends.first_denominator), magnitude(ends.last_denominator))
+}
+
+spec fn most_of(ends: Ends) -> Int {
+  max(magnitude(ends.first_denominator), magnitude(ends.last_denominator))
+}
+
+spec fn largest_of(ends: Ends) -> Int {
+  magnitude(ends.first_numerator) + magnitude(ends.last_numerator) + least_of(ends)
+}
+
+spec fn task_of(ends: Ends) -> Task {
+  Task {
+    exact: ends.ratio().exact(),
+    last: ends.steps,
+    quotient: largest_of(ends) / least_of(ends),
+    most: most_of(ends) * ends.steps,
+  }
+}
+
+spec fn is_in_scale(ends: Ends) -> Bool {
+  task_of(ends).quotient * most_of(ends) <= quotients.max_scale * least_of(ends)
+}
+
+proof fn tests_hold(ends: Ends, first: F64, last: F64, largest: F64) {
+  require identical(first, F64(ends.first_denominator).abs())
+  require identical(last, F64(ends.last_denominator).abs())
+
+  spec least = first.min_ignoring_nan(last)
+  spec most = first.max_ignoring_nan(last)
+
+  require identical(
+    largest,
+    F64(ends.first_numerator).abs() + F64(ends.last_numerator).abs() + least,
+  )
+  require most * F64(ends.steps) <= max_denominator, largest * most <= max_scale * least * least
+
+  claim is_in_scale(ends) and task_of(ends).most <= 1 << 60
+
+  (a, b) = (magnitude(ends.first_denominator), magnitude(ends.last_denominator))
+  near.of_magnitude(ends.first_denominator, a)
+  near.of_magnitude(ends.last_denominator, b)
+  scales.about_both(first, a, last, b)
+  scales.about_sum(ends.first_numerator, ends.last_numerator, least, least_of(ends))
+  scales.is_in_scale_without_dividing(
+    largest,
+    largest_of(ends),
+    least,
+    least_of(ends),
+    most,
+    most_of(ends),
+  )
+  scales.is_small(most, most_of(ends), ends.steps)
+}
+
+proof fn is_estimated(ends: Ends, sign: Int, pixel: Int) {
+  require sign == ends.first_denominator.sign(), 0 <= pixel <= ends.steps
+
+  spec task = task_of(ends)
+
+  require is_in_scale(ends), task.most <= 1 << 60
+
+  claim task.is_estimated(float_line(ends, sign), pixel)
+
+  (ratio, steps, q) = (ends.ratio(), ends.steps, task.quotient)
+  (least, most) = (least_of(ends), most_of(ends))
+  steep = max(largest_of(ends) - least, 1)
+  prove 1 <= q and steep <= q * least
+  has_bounds(
+    ratio.first_numerator, ratio.last_numerator, ratio.first_denominator, ratio.last_denominator,
+    steps, pixel, q,
+  )
+  prove q * least <= q * most and q <= quotients.max_scale
+  prove steep * steps <= q * task.most <= quotients.max_scale * (least * steps)
+  prove q * task.most <= quotients.max_scale * (1 << 60)
+  tracks(ends.first_numerator, ends.last_numerator, sign, steps, pixel, steep, q * task.most)
+  tracks(ends.first_denominator, ends.last_denominator, sign, steps, pixel, most, task.most)
+  (exact, float, size) = (task.exact, float_line(ends, sign), q * task.most)
+  (numerator, denominator) = (exact.numerator_at(pixel), exact.denominator_at(pixel))
+  prove least * steps <= denominator <= task.most
+  prove -q * denominator <= numerator <= q * denominator
+  prove size <= quotients.max_scale * denominator
+  prove is_tracked(
+    float.numerator, exact.numerator, float.numerator_slope, exact.numerator_slope, pixel, size,
+  )
+  prove is_tracked(
+    float.denominator, exact.denominator, float.denominator_slope, exact.denominator_slope, pixel,
+    task.most,
+  )
+  unfold task.is_estimated(float, pixel)
+}
+
+proof fn has_bounds(n0: Int, n1: Int, d0: Int, d1: Int, steps: Int, pixel: Int, q: Int) {
+  require 0 <= pixel <= steps, 1 <= d0, 1 <= d1, 1 <= q
+  require magnitude(n0) <= q * min(d0, d1), magnitude(n1) <= q * min(d0, d1)
+
+  spec numerator = n0 * steps + (n1 - n0) * pixel
+  spec denominator = d0 * steps + (d1 - d0) * pixel
+  claim min(d0, d1) * steps <= denominator <= max(d0, d1) * steps
+  claim -q * denominator <= numerator <= q * denominator
+
+  ahead = steps - pixel
+  prove (q * d0 - n0) * ahead + (q * d1 - n1) * pixel >= 0
+  prove (q * d0 + n0) * ahead + (q * d1 + n1) * pixel >= 0
+}
+
+proof fn tracks(first: Int, last: Int, sign: Int, steps: Size, pixel: Int, steep: Int, size: Int) {
+  require is_int(first), is_int(last), sign == 1 or sign == -1, 0 <= pixel <= steps, 1 <= steps
+  require magnitude(first) <= steep, magnitude(last) <= steep, magnitude(last - first) <= steep
+  require 1 <= steep, steep * steps <= size < 1 << 122
+
+  spec slope = (F64(last) - F64(first)) * F64(sign)
+  claim is_tracked(
+    F64(first) * F64(sign) * F64(steps),
+    first * sign * steps,
+    slope,
+    last * sign - first * sign,
+    pixel,
+    size,
+  )
+
+  prove steep <= size and steep * pixel <= size
+  near.of_int(first, steep)
+  near.times_sign(F64(first), first, steep, 4, sign)
+  near.multiply(F64(first) * F64(sign), first * sign, steep, 5, steps, size)
+  near.of_difference(last, first, steep)
+  near.times_sign(F64(last) - F64(first), last - first, steep, 20, sign)
+  near.scaled_slope(slope, (last - first) * sign, steep, 21, pixel, size)
+}
+
+// Says that these are the coordinates from pixel `from` on, as far as the span goes.
+pub spec fn Narrow.has_pixels(self, from: Int, coordinates: [Int]) -> Bool {
+  every k in 0..coordinates.size {
+    if from + k <= @task.last { @task.exact.has_quotient(from + k, coordinates[k]) }
+  }
 }
 
 // Fills `out` with the coordinates of the pixels that start at `from`.
 pub simd fn Narrow.fill(self, from: Size, edit out: [Int]) {
+  proved require @fits and from + out.size - 1 <= @task.last
+
   if out.is_empty() { return }
   if out.size < width {
     // Storing the last pixel several times is quicker than a loop whose end is mispredicted.
-    coordinates = Row(@low, @float, from).divide()
+    coordinates = Row(@low, @float, from).divide(@task)
     for k in 0..width - 1 {
       at = min(k, out.size - 1)
       out[at] = coordinates[at]
@@ -60,8 +258,12 @@ pub simd fn Narrow.fill(self, from: Size, edit out: [Int]) {
 
     var row = Row(@low, @float, from + at)
     end = min(at + block_size, last)
+    spec first = at
     while at < end {
-      store(row.divide(), edit out, at)
+      invariant at >= first and (at - first) % width == 0
+      invariant row.is_at(@low, @float, from + first, (at - first) / width)
+
+      store(row.divide(@task), edit out, at)
       row.advance(@low, @float)
       at += width
     }
@@ -76,7 +278,7 @@ pub simd fn Narrow.fill(self, from: Size, edit out: [Int]) {
   }
 
   // The last few pixels get a row that overlaps the one before.
-  store(Row(@low, @float, from + last).divide(), edit out, last)
+  store(Row(@low, @float, from + last).divide(@task), edit out, last)
 }
 
 // Replaces a block with the one that starts at `from`, given that its first `known` coordinates are
@@ -84,6 +286,7 @@ pub simd fn Narrow.fill(self, from: Size, edit out: [Int]) {
 // nothing, since that takes less time than a mispredicted branch would.
 pub simd fn Narrow.refill(self, from: Size, known: Size, edit block: [Int; block_size]) {
   require known <= block_size
+  proved require @fits
 
   if known >= history_size and is_calm(@float, from) {
     var lanes = Walk(0, [@low], from, block[known - history_size..known])
@@ -95,9 +298,15 @@ pub simd fn Narrow.refill(self, from: Size, known: Size, edit block: [Int; block
 
 // Fills a block as `refill` does, without predicting.
 pub inline fn Narrow.divide(self, from: Size, edit block: [Int; block_size]) {
+  proved require @fits
+  claim @has_pixels(from, block)
+
   var row = Row(@low, @float, from)
   for index in 0..rows_per_block {
-    store(row.divide(), edit block, index * width)
+    invariant row.is_at(@low, @float, from, index)
+    invariant @has_pixels(from, block[..index * width])
+
+    store(row.divide(@task), edit block, index * width)
     row.advance(@low, @float)
   }
 }

@@ -1,5 +1,6 @@
 // The two steadily changing numbers of a span. Both are scaled by the number of steps, so that they
 // are whole at every pixel. That leaves their ratio as it was.
+import ./exact { Exact }
 import ./lemmas { line_stays_up }
 import ./reciprocal { Division }
 
@@ -68,6 +69,15 @@ pub spec fn Ratio.exact_numerator(self, pixel: Int) -> Int {
 
 pub spec fn Ratio.exact_denominator(self, pixel: Int) -> Int {
   @first_denominator * @steps + (@last_denominator - @first_denominator) * pixel
+}
+
+pub spec fn Ratio.exact(self) -> Exact {
+  Exact {
+    numerator: @first_numerator * @steps,
+    numerator_slope: @last_numerator - @first_numerator,
+    denominator: @first_denominator * @steps,
+    denominator_slope: @last_denominator - @first_denominator,
+  }
 }
 
 pub inline fn Ratio.divide_at(self, pixel: Size) -> Division {

@@ -3,6 +3,13 @@
 //
 // The lanes keep just the low 64 bits of each number, so they wrap on purpose. A remainder is a
 // small difference of two large numbers, and their low bits are enough to find it.
+import ./exact { Exact }
+import ./proofs/drift { stepped }
+import ./proofs/near { is_near }
+import ./proofs/quotients { is_divisible, max_parts, max_scale }
+import ./proofs/scales { is_margin }
+import ./proofs/within { is_bounded }
+import ./proofs/wrapping { is_int, wraps_to }
 import ./reciprocal
 
 pub const width = 8
@@ -31,17 +38,99 @@ pub inline fn store(lanes: Lanes, edit out: [Int], at: Size) {
   for k in 0..width { out[at + k] = lanes[k] }
 }
 
+// Says that a line has the low 64 bits of an exact one.
+pub spec fn is_low(low: Line<Int>, exact: Exact) -> Bool {
+  wraps_to(exact.numerator, low.numerator)
+    and wraps_to(exact.numerator_slope, low.numerator_slope)
+    and wraps_to(exact.denominator, low.denominator)
+    and wraps_to(exact.denominator_slope, low.denominator_slope)
+}
+
+// The line that some rows are to divide, from pixel 0 to `last`. No quotient there is larger than
+// `quotient`, and no denominator is larger than `most`.
+pub spec data Task { exact: Exact, last: Int, quotient: Int, most: Int }
+
+// Says that floats can estimate a pixel's quotient well enough, starting from this line.
+pub spec fn Task.is_estimated(self, float: Line<F64>, pixel: Int) -> Bool {
+  opaque
+  (size, exact) = (@quotient * @most, @exact)
+  (numerator, denominator) = (exact.numerator_at(pixel), exact.denominator_at(pixel))
+  0 <= pixel <= 1 << 56
+    and 1 <= @quotient
+    and 1 <= denominator <= @most
+    and -@quotient * denominator <= numerator <= @quotient * denominator
+    and size <= max_scale * denominator
+    and size < 1 << 122
+    and is_tracked(
+      float.numerator, exact.numerator, float.numerator_slope, exact.numerator_slope, pixel, size,
+    )
+    and is_tracked(
+      float.denominator, exact.denominator, float.denominator_slope, exact.denominator_slope, pixel,
+      @most,
+    )
+}
+
+pub spec fn is_tracked(start: F64, a: Int, slope: F64, b: Int, pixel: Int, size: Int) -> Bool {
+  0 <= pixel <= 1 << 56
+    and is_bounded(slope, 1e38)
+    and is_near(start, a, size, 14)
+    and is_near(slope * F64(pixel), b * pixel, size, 31)
+}
+
+pub spec fn Task.is_given_by(self, low: Line<Int>, float: Line<F64>) -> Bool {
+  is_low(low, @exact) and every pixel in 0..=@last { @is_estimated(float, pixel) }
+}
+
 // The numbers at eight pixels in a row.
 pub type Row {
   numerators: Lanes,
   denominators: Lanes,
   float_numerators: [F64; width],
   float_denominators: [F64; width],
+  pub readonly place: ProofOnly<Place>,
+}
+
+// The lines that a row was made from, the pixel where it began, and how often it has advanced.
+pub spec data Place { low: Line<Int>, float: Line<F64>, from: Size, rows: Int }
+
+pub spec fn Row.is_at(self, low: Line<Int>, float: Line<F64>, from: Size, rows: Int) -> Bool {
+  identical(@place, Place { low, float, from, rows }) and @is_in_place()
+}
+
+spec fn Row.is_in_place(self) -> Bool {
+  @place.rows >= 0 and every k in 0..width { @has_lane(k) }
+}
+
+pub spec fn Row.pixel(self) -> Int { @place.from + width * @place.rows }
+
+spec fn Row.has_lane(self, k: Int) -> Bool {
+  require 0 <= k < width
+
+  (low, float, from, rows) = (@place.low, @place.float, @place.from, @place.rows)
+  pixel = @pixel() + k
+  wraps_to(low.numerator + low.numerator_slope * pixel, @numerators[k])
+    and wraps_to(low.denominator + low.denominator_slope * pixel, @denominators[k])
+    and identical(
+      @float_numerators[k],
+      float_at(float.numerator, float.numerator_slope, from, k, rows),
+    )
+    and identical(
+      @float_denominators[k],
+      float_at(float.denominator, float.denominator_slope, from, k, rows),
+    )
+}
+
+spec fn float_at(start: F64, slope: F64, from: Size, k: Int, rows: Int) -> F64 {
+  require 0 <= k < width
+
+  stepped(start + slope * (F64(from) + float_offsets[k]), slope * F64(width), rows)
 }
 
 const float_offsets: [F64; width] = [0.0, 1.0, 2.0, 3.0, 4.0, 5.0, 6.0, 7.0]
 
 pub inline fn Row.new(low: Line<Int>, float: Line<F64>, from: Size) -> Row {
+  claim result.is_at(low, float, from, 0)
+
   var numerators = [0; width], denominators = [0; width]
   var float_numerators = [0.0; width], float_denominators = [0.0; width]
   start = F64(from)
@@ -53,30 +142,151 @@ pub inline fn Row.new(low: Line<Int>, float: Line<F64>, from: Size) -> Row {
     float_denominators[k] = float.denominator + float.denominator_slope * pixel
   }
 
-  Row { numerators, denominators, float_numerators, float_denominators }
+  place: ProofOnly<Place> = proof_only(Place { low, float, from, rows: 0 })
+  row = Row { numerators, denominators, float_numerators, float_denominators, place }
+  prove every k in 0..width { row.has_lane(k) } by {
+    wrapping.line(low.numerator, low.numerator, low.numerator_slope, low.numerator_slope, from + k)
+    wrapping.line(
+      low.denominator,
+      low.denominator,
+      low.denominator_slope,
+      low.denominator_slope,
+      from + k,
+    )
+  }
+
+  row
 }
 
 // The floats gather a rounding error at each step, so a Row only lasts for one block.
 pub inline fn Row.advance(edit self, low: Line<Int>, float: Line<F64>) {
+  proved require @is_at(low, float, @place.from, @place.rows)
+  claim @is_at(low, float, old @place.from, old @place.rows + 1)
+
   for k in 0..width {
     @numerators[k] = @numerators[k] +% low.numerator_slope *% width
     @denominators[k] = @denominators[k] +% low.denominator_slope *% width
     @float_numerators[k] += float.numerator_slope * F64(width)
     @float_denominators[k] += float.denominator_slope * F64(width)
   }
+
+  @place = proof_only(Place { ..@place, rows: @place.rows + 1 })
 }
 
-// Returns the quotients, with one correction for each. The estimates have to be less than a half
-// from the truth, and the denominators have to fit in an Int.
-pub inline fn Row.divide(self) -> Lanes {
+// Says that a row's lanes can do their part of a task.
+pub spec fn Row.can_do(self, task: Task) -> Bool {
+  @is_in_place() and @place.rows < rows_per_block and task.is_given_by(@place.low, @place.float)
+}
+
+proof fn lane_is_divisible(row: Row, task: Task, k: Int) {
+  require 0 <= k < width, row.has_lane(k), 0 <= row.place.rows < rows_per_block
+
+  spec pixel = row.pixel() + k
+
+  require is_low(row.place.low, task.exact), task.is_estimated(row.place.float, pixel)
+
+  spec numerator = task.exact.numerator_at(pixel)
+  spec denominator = task.exact.denominator_at(pixel)
+  claim wraps_to(numerator, row.numerators[k]) and wraps_to(denominator, row.denominators[k])
+  claim is_divisible(
+    row.float_numerators[k],
+    numerator,
+    row.float_denominators[k],
+    denominator,
+    task.quotient,
+    task.most,
+  )
+
+  (exact, place, size) = (task.exact, row.place, task.quotient * task.most)
+  (low, float) = (place.low, place.float)
+  unfold task.is_estimated(float, pixel)
+  wrapping.exact_product(exact.numerator_slope, low.numerator_slope, pixel, pixel)
+  wrapping.exact_product(exact.denominator_slope, low.denominator_slope, pixel, pixel)
+  prove task.quotient * denominator <= size
+  float_is_near(
+    float.numerator, exact.numerator, float.numerator_slope, exact.numerator_slope, place.from, k,
+    place.rows, size,
+  )
+  float_is_near(
+    float.denominator, exact.denominator, float.denominator_slope, exact.denominator_slope,
+    place.from, k, place.rows, task.most,
+  )
+}
+
+proof fn float_is_near(
+  start: F64,
+  a: Int,
+  slope: F64,
+  b: Int,
+  from: Size,
+  k: Int,
+  rows: Int,
+  size: Int,
+) {
+  require 0 <= k < width, 0 <= rows < rows_per_block
+
+  spec pixel = from + k + width * rows
+
+  require is_tracked(start, a, slope, b, pixel, size), -size <= a + b * pixel <= size
+
+  claim is_near(float_at(start, slope, from, k, rows), a + b * pixel, size, max_parts)
+
+  prove identical(float_offsets[k], F64(k)) by { cases k }
+  drift.stays_near(start, a, slope, b, from, k, rows, size)
+  near.open(start, a, size, 14)
+  near.loosen(float_at(start, slope, from, k, rows), a + b * pixel, size, 84, size, max_parts)
+}
+
+// Returns the quotients, with one correction for each. The denominators have to fit in an Int.
+pub inline fn Row.divide(self, task: ProofOnly<Task>) -> Lanes {
+  proved require @can_do(task) and task.most < 1 << 63
+  claim every k in 0..width {
+    if @pixel() + k <= task.last { task.exact.has_quotient(@pixel() + k, result[k]) }
+  }
+
   var quotients = [0; width]
   for k in 0..width {
-    guess = reciprocal.nearest(@float_numerators[k] * (1.0 / @float_denominators[k]))
-    excess = @numerators[k] -% guess *% @denominators[k]
-    quotients[k] = guess +% (excess >> 63)
+    quotients[k] =
+      divide_lane(@numerators[k], @denominators[k], @float_numerators[k], @float_denominators[k])
+  }
+
+  prove every k in 0..width {
+    if @pixel() + k <= task.last { task.exact.has_quotient(@pixel() + k, quotients[k]) }
+  } by {
+    lane_is_divisible(self, task, k)
+    lane_is_exact(
+      @numerators[k],
+      @denominators[k],
+      @float_numerators[k],
+      @float_denominators[k],
+      task,
+      @pixel() + k,
+    )
   }
 
   quotients
+}
+
+inline fn divide_lane(numerator: Int, denominator: Int, x: F64, y: F64) -> Int {
+  guess = reciprocal.nearest(x * (1.0 / y))
+  excess = numerator -% guess *% denominator
+  guess +% (excess >> 63)
+}
+
+proof fn lane_is_exact(numerator: Int, denominator: Int, x: F64, y: F64, task: Task, pixel: Int) {
+  spec n = task.exact.numerator_at(pixel)
+  spec d = task.exact.denominator_at(pixel)
+
+  require is_int(numerator), is_int(denominator), wraps_to(n, numerator), wraps_to(d, denominator)
+  require is_divisible(x, n, y, d, task.quotient, task.most), task.most < 1 << 63
+
+  claim task.exact.has_quotient(pixel, divide_lane(numerator, denominator, x, y))
+
+  guess = reciprocal.nearest(x * (1.0 / y))
+  quotients.is_roundable(x, n, y, d, task.quotient, task.most)
+  quotients.is_one_off(x, n, y, d, task.quotient, task.most, guess)
+  wrapping.remainder(n, numerator, guess, guess, d, denominator)
+  prove numerator -% guess *% denominator == n - guess * d
 }
 
 // Returns `base` plus each quotient, for denominators that may not fit in an Int. The estimates

@@ -72,6 +72,7 @@ pub inline fn Batch.move_to(edit self, ends: Ends, narrow: Narrow, from: Size, s
 // Most spans have only one block, which is quicker to divide than to choose a way for.
 simd fn Batch.find_last(edit self, narrow: Narrow, from: Size, size: Size) {
   require from < size <= from + block_size
+  proved require narrow.fits
 
   narrow.divide(from, edit @coordinates)
   @mark_pixels(from, size)

@@ -30,11 +30,11 @@ test "any stretch of any span is exact" (shape: Shape, size_bits: u8, offset: Si
 }
 
 // Vectors take a narrow span if its denominators, times its steps, are at most 2^59, and its
-// coordinates are at most about 2^45. Their estimates are at their worst just inside those limits.
+// coordinates are at most about 2^42. Their estimates are at their worst just inside those limits.
 // Past 2^53 and 2^48, a float stops holding a denominator exactly, or estimating well enough.
 test "spans on both sides of the vectors' limits are exact" {
   steps = each(40, 100, 1 << 20, 1 << 40, 1 << 53)
-  (denominator_bits, coordinate_bits) = each((59, 45), (59, 44), (53, 48))
+  (denominator_bits, coordinate_bits) = each((59, 41), (59, 42), (59, 45), (59, 44), (53, 48))
   (widest, most) = ((1 << denominator_bits) / steps, 1 << coordinate_bits)
   denominators = [1, 3, 32_767, max(widest - 1, 1), widest, widest + 1]
   coordinates = [-most - 1, -most, 1 - most, 0, most - 1, most, 1 << 53]

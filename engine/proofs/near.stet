@@ -222,3 +222,26 @@ pub proof fn times_sign(x: F64, n: Int, size: Int, parts: Int, sign: Int) {
     same(-x, x * -1.0, -n, size, parts + 1)
   }
 }
+
+pub proof fn of_difference(a: Int, b: Int, size: Int) {
+  require is_size(size), -size <= a <= size, -size <= b <= size, -size <= a - b <= size
+  require -(1 << 63) <= a < 1 << 63, -(1 << 63) <= b < 1 << 63
+  claim is_near(F64(a) - F64(b), a - b, size, 20)
+
+  of_int(a, size)
+  of_negated_int(b, size)
+  add(F64(a), a, 4, -F64(b), -b, 4, size)
+  same(F64(a) + -F64(b), F64(a) - F64(b), a - b, size, 20)
+}
+
+// What a slope adds up to by some pixel.
+pub proof fn scaled_slope(slope: F64, n: Int, steep: Int, parts: Int, pixel: Int, size: Int) {
+  require is_near(slope, n, steep, parts), parts <= 21, 0 <= pixel <= 1 << 56
+  require is_size(size), steep * pixel <= size
+  claim is_near(slope * F64(pixel), n * pixel, size, 31) and is_bounded(slope, 1e38)
+
+  multiply(slope, n, steep, parts, pixel, size)
+  loosen(slope * F64(pixel), n * pixel, size, parts + 9, size, 31)
+  bounded(slope, n, steep, parts)
+  reals.positive(steep)
+}

@@ -349,8 +349,10 @@ pub proof fn subtrahend(a: Int, b: Int, size: Int) {
 
 pub proof fn is_large() {
   claim real(1 << 60) >= 1.15e18 and real(1 << 63) >= 9.2e18 and real(1 << 122) >= 5e36
+  claim real(1 << 63) <= 9.3e18 and real(1 << 65) <= 3.7e19
 
   split(1 << 60)
+  split(1 << 65)
   split(1 << 63)
   split(1 << 122)
 }

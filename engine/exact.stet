@@ -1,0 +1,49 @@
+// A numerator and a denominator that change steadily, as integers of any size. The claims say what
+// the code's wrapped integers and rounded floats stand for in terms of these.
+import ./lemmas { line_stays_up }
+
+pub spec data Exact {
+  numerator: Int,
+  numerator_slope: Int,
+  denominator: Int,
+  denominator_slope: Int,
+}
+
+pub spec fn Exact.numerator_at(self, pixel: Int) -> Int { @numerator + @numerator_slope * pixel }
+
+pub spec fn Exact.denominator_at(self, pixel: Int) -> Int {
+  @denominator + @denominator_slope * pixel
+}
+
+pub spec fn Exact.remainder(self, pixel: Int, quotient: Int) -> Int {
+  @numerator_at(pixel) - quotient * @denominator_at(pixel)
+}
+
+// Says that this is the quotient at a pixel, rounded down.
+pub spec fn Exact.has_quotient(self, pixel: Int, quotient: Int) -> Bool {
+  0 <= @remainder(pixel, quotient) < @denominator_at(pixel)
+}
+
+// A quotient only moves one way, so between two pixels it's between their quotients.
+pub proof fn is_between(
+  exact: Exact,
+  first: Int,
+  a: Int,
+  pixel: Int,
+  quotient: Int,
+  last: Int,
+  b: Int,
+) {
+  require first <= pixel <= last, exact.has_quotient(pixel, quotient)
+  require exact.has_quotient(first, a), exact.has_quotient(last, b)
+  claim min(a, b) <= quotient <= max(a, b)
+
+  (low, high) = (min(a, b), max(a, b) + 1)
+  (n, d) = (exact.numerator, exact.denominator)
+  (dn, dd) = (exact.numerator_slope, exact.denominator_slope)
+  prove exact.remainder(first, low) >= 0 and exact.remainder(last, low) >= 0
+  prove exact.remainder(first, high) < 0 and exact.remainder(last, high) < 0
+  line_stays_up(n - low * d, dn - low * dd, first, pixel, last)
+  line_stays_up(high * d - n - 1, high * dd - dn, first, pixel, last)
+  prove exact.remainder(pixel, low) >= 0 and exact.remainder(pixel, high) < 0
+}
