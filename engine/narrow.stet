@@ -1,4 +1,5 @@
 // Spans whose remainders fit in 64 bits, as those of nearly every span on a real screen do.
+import ./proofs/lanes as lane_proofs { Course }
 import ./proofs/near { is_near }
 import ./proofs/quotients
 import ./proofs/scales { is_about, max_float_scale }
@@ -6,7 +7,7 @@ import ./proofs/wrapping { is_int }
 import ./ratio { Ends }
 import ./reciprocal { magnitude }
 import ./rows { Line, Row, Task, block_size, is_low, is_tracked, rows_per_block, store, width }
-import ./walk { Walk, history_size, is_calm }
+import ./walk { Walk, history_size, is_calm, is_steady }
 
 // This leaves a walk room for a prediction that's several denominators out.
 const max_denominator = F64(1 << 59)
@@ -237,13 +238,16 @@ pub spec fn Narrow.has_pixels(self, from: Int, coordinates: [Int]) -> Bool {
 
 // Fills `out` with the coordinates of the pixels that start at `from`.
 pub simd fn Narrow.fill(self, from: Size, edit out: [Int]) {
-  proved require @fits and from + out.size - 1 <= @task.last
+  proved require @fits and from + out.size - 1 <= @task.last and from + out.size <= 1 << 56
+  claim @has_pixels(from, out)
 
   if out.is_empty() { return }
   if out.size < width {
     // Storing the last pixel several times is quicker than a loop whose end is mispredicted.
     coordinates = Row(@low, @float, from).divide(@task)
     for k in 0..width - 1 {
+      invariant every done in 0..min(k, out.size) { out[done] == coordinates[done] }
+
       at = min(k, out.size - 1)
       out[at] = coordinates[at]
     }
@@ -254,26 +258,13 @@ pub simd fn Narrow.fill(self, from: Size, edit out: [Int]) {
   last = out.size - width
   var at: Size = 0
   loop {
-    decreases last - at
+    invariant at <= out.size and @has_pixels(from, out[..at])
+    decreases out.size - at
 
-    var row = Row(@low, @float, from + at)
-    end = min(at + block_size, last)
-    spec first = at
-    while at < end {
-      invariant at >= first and (at - first) % width == 0
-      invariant row.is_at(@low, @float, from + first, (at - first) / width)
-
-      store(row.divide(@task), edit out, at)
-      row.advance(@low, @float)
-      at += width
-    }
-
+    at = @divide_block(from, at, edit out)
     if at >= last { break }
-    if at + block_size <= out.size and is_calm(@float, from + at) {
-      var lanes = Walk(0, [@low], from + at, out[at - history_size..at])
-      while at + block_size <= out.size and lanes.predict(edit out[at..at + block_size]) {
-        at += block_size
-      }
+    if at + block_size <= out.size and @can_predict(from + at, out[at - history_size..at]) {
+      at = @predict_blocks(from, at, edit out)
     }
   }
 
@@ -281,15 +272,115 @@ pub simd fn Narrow.fill(self, from: Size, edit out: [Int]) {
   store(Row(@low, @float, from + last).divide(@task), edit out, last)
 }
 
+// Divides up to a block of `out` from `start` on, short of its last row, and returns where it ends.
+inline fn Narrow.divide_block(self, from: Size, start: Size, edit out: [Int]) -> Size {
+  require width <= out.size, start <= out.size
+  proved require @fits and from + out.size <= 1 << 56 and @has_pixels(from, out[..start])
+  claim start <= result <= out.size and (result >= out.size - width or result == start + block_size)
+  claim @has_pixels(from, out[..result])
+
+  var row = Row(@low, @float, from + start), at = start
+  end = min(start + block_size, out.size - width)
+  while at < end {
+    invariant start <= at <= min(out.size, start + block_size)
+      and at == start + width * row.place.rows
+    invariant row.is_at(@low, @float, from + start, row.place.rows)
+    invariant @has_pixels(from, out[..at])
+
+    store(row.divide(@task), edit out, at)
+    row.advance(@low, @float)
+    at += width
+  }
+
+  at
+}
+
+// Predicts whole blocks of `out` from `start` on, until one misses, and returns where they end.
+inline fn Narrow.predict_blocks(self, from: Size, start: Size, edit out: [Int]) -> Size {
+  require history_size <= start <= out.size
+  proved require @fits and from + out.size - 1 <= @task.last and from + out.size <= 1 << 56
+  proved require @has_pixels(from, out[..start])
+  proved require @is_steady(out[start - history_size..start])
+  claim start <= result <= out.size and @has_pixels(from, out[..result])
+
+  var lanes = @walk(from + start, out[start - history_size..start]), at = start
+  while at + block_size <= out.size {
+    invariant start <= at <= out.size and @has_pixels(from, out[..at])
+    invariant lanes.is_sound() and lanes.course == @course(from + at)
+
+    if not lanes.predict(edit out[at..at + block_size]) { break }
+    at += block_size
+  }
+
+  at
+}
+
+// Says whether to predict the block that starts at `from`, after these coordinates.
+inline fn Narrow.can_predict(self, from: Size, history: [Int]) -> Bool {
+  require history.size == history_size
+
+  is_calm(@float, from) and @is_steady(history)
+}
+
+inline fn Narrow.is_steady(self, history: [Int]) -> Bool {
+  require history.size == history_size
+
+  is_steady(history, @low.denominator_slope, 1 << 60)
+}
+
+spec fn Narrow.course(self, pixel: Int) -> Course {
+  Course { exact: @task.exact, limbs: 1, base: 0, first: 0, pixel, last: @task.last }
+}
+
+// Starts a walk at pixel `from`, given the coordinates just before it.
+inline fn Narrow.walk(self, from: Size, history: [Int]) -> Walk<1> {
+  require history.size == history_size
+  proved require @fits and history_size <= from <= @task.last + 1
+  proved require @has_pixels(from - history_size, history) and @is_steady(history)
+  claim result.is_sound() and result.course == @course(from)
+
+  spec course = @course(from)
+  prove every pixel in 0..=@task.last { course.is_walkable_at(pixel) } by {
+    is_walkable(course, @task, @float, pixel)
+  }
+
+  prove course.is_walkable_at(0) and course.is_walkable_at(1)
+  prove @low.denominator_slope == course.exact.denominator_slope
+  proof {
+    lane_proofs.is_small(course, from - history_size, history[0])
+    lane_proofs.is_small(course, from - 1, history[history_size - 1])
+  }
+
+  Walk(0, [@low], from, history, proof_only(course))
+}
+
+proof fn is_walkable(course: Course, task: Task, float: Line<F64>, pixel: Int) {
+  require course.exact == task.exact, course.limbs == 1, task.most <= 1 << 60
+  require task.is_estimated(float, pixel)
+  claim course.is_walkable_at(pixel)
+
+  denominator = task.exact.denominator_at(pixel)
+  unfold task.is_estimated(float, pixel)
+  prove task.quotient * denominator <= task.quotient * task.most
+}
+
+// Says that a block's first `known` coordinates are those just before pixel `from`.
+pub spec fn Narrow.leads_to(self, from: Size, known: Size, block: [Int; block_size]) -> Bool {
+  known <= min(from, block_size)
+    and from <= @task.last
+    and @has_pixels(from - known, block[..known])
+}
+
 // Replaces a block with the one that starts at `from`, given that its first `known` coordinates are
 // those just before that pixel. Whatever is past the span's end is worked out too, and means
 // nothing, since that takes less time than a mispredicted branch would.
 pub simd fn Narrow.refill(self, from: Size, known: Size, edit block: [Int; block_size]) {
   require known <= block_size
-  proved require @fits
+  proved require @fits and @leads_to(from, known, block)
+  claim @has_pixels(from, block)
 
-  if known >= history_size and is_calm(@float, from) {
-    var lanes = Walk(0, [@low], from, block[known - history_size..known])
+  if known >= history_size and @can_predict(from, block[known - history_size..known]) {
+    var lanes = @walk(from, block[known - history_size..known])
     if lanes.predict(edit block) { return }
   }
 

@@ -30,7 +30,7 @@ fn exact_line(ends: Ends) -> List<Int> {
 fn walked(ends: Ends) -> Size {
   (narrow, exact) = (Narrow(ends), exact_line(ends))
   expect narrow.fits and is_calm(narrow.float, block_size)
-  var lanes = Walk(0, [narrow.low], block_size, exact[block_size - history_size..block_size])
+  var lanes = narrow.walk(block_size, exact[block_size - history_size..block_size])
   var block = [0; block_size], at = block_size
   while at < exact.size and lanes.predict(edit block) {
     expect block[..] == exact[at..at + block_size]

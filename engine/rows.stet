@@ -34,6 +34,9 @@ pub inline fn Line.map<T: Copy, U>(self, f: fn(T) -> U) -> Line<U> {
 
 pub inline fn store(lanes: Lanes, edit out: [Int], at: Size) {
   require at + width <= out.size
+  claim every k in 0..out.size {
+    out[k] == if at <= k < at + width { lanes[k - at] } else { old out[k] }
+  }
 
   for k in 0..width { out[at + k] = lanes[k] }
 }

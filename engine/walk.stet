@@ -1,21 +1,24 @@
 // Predicts eight pixels at a time. Each lane does what a Walker does, in steps of eight pixels, and
 // with one correction at most. The lanes wrap for the reason that rows.stet gives.
-import ./rows { Lanes, Line, block_size, rows_per_block, store, width }
+import ./exact { is_between }
+import ./limb { Limb, limb_bits }
+import ./proofs/lanes as lane_proofs { Course, Lane, Slopes, is_at_most, sign }
+import ./proofs/wrapping { is_int }
+import ./rows { Lanes, Line, block_size, is_low, rows_per_block, store, width }
 
 // A walk learns its first changes from the two rows before it.
 pub const history_size = 2 * width
 
 // The least denominator in the block that starts at `from`, or in its history.
-pub inline fn least_denominator(line: Line<F64>, from: Size) -> F64 {
+inline fn least_denominator(line: Line<F64>, from: Size) -> F64 {
   start = F64(from)
   before = line.denominator + line.denominator_slope * (start - F64(history_size))
   after = line.denominator + line.denominator_slope * (start + F64(block_size))
   before.min_ignoring_nan(after)
 }
 
-// Says whether the block that starts at `from` will seldom need more than one correction. A walk
-// may only start where this holds, since it's also what keeps every prediction within seven of the
-// span's largest denominators, so that a wrong one can't wrap around and look right.
+// Says whether the block that starts at `from` will seldom need more than one correction. This
+// only saves time. It's `is_steady` that keeps a walk exact.
 pub inline fn is_calm(line: Line<F64>, from: Size) -> Bool {
   // Over a denominator's cube, this is how much a lane's change changes in a row.
   cross = line.numerator_slope * line.denominator - line.numerator * line.denominator_slope
@@ -25,15 +28,23 @@ pub inline fn is_calm(line: Line<F64>, from: Size) -> Bool {
   4.0 * curvature < least * least * least
 }
 
-// A remainder that's too wide for a lane is kept in two limbs, as high * 2^limb_bits + low. The low
-// limb has bits to spare, so that it can be added to for a whole block without carrying.
-pub const limb_bits = 28
+// Says whether a walk may start after these coordinates. If they travel no farther than this, every
+// prediction is within a few of the largest denominators, so a wrong one can't wrap around and look
+// right. A calm block always passes, but `is_calm` has only floats to go by.
+pub inline fn is_steady(history: [Int], denominator_slope: Int, max_denominator: i128) -> Bool {
+  require history.size == history_size
+
+  bend = i128(history[history_size - 1] -% history[0]) * denominator_slope
+  -(max_denominator >> 2) <= bend <= max_denominator >> 2
+}
 
 // Returns lanes that are negative where the numbers with these limbs are. The low limb is first.
 inline fn signs<n>(limbs: [Lanes; n]) -> Lanes {
+  claim every k in 0..width { result[k] == sign(n, limbs[0][k], limbs[n - 1][k]) }
+
   var lanes = limbs[0]
-  for limb in 1..n {
-    for k in 0..width { lanes[k] = limbs[limb][k] +% (lanes[k] >> limb_bits) }
+  for index in 1..n {
+    for k in 0..width { lanes[k] = limbs[index][k] +% (lanes[k] >> limb_bits) }
   }
 
   lanes
@@ -41,31 +52,106 @@ inline fn signs<n>(limbs: [Lanes; n]) -> Lanes {
 
 // Returns two sets of lanes, which are negative where a remainder is too low, and where too high.
 inline fn overruns<n>(remainders: [Lanes; n], denominators: [Lanes; n]) -> (Lanes, Lanes) {
+  claim every k in 0..width {
+    (low, high) = (remainders[0][k], remainders[n - 1][k])
+    result.0[k] == sign(n, low, high)
+      and result.1[k]
+        == sign(n, denominators[0][k] -% 1 -% low, denominators[n - 1][k] -% 0 -% high)
+  }
+
   var room = denominators
-  for limb in 0..n {
+  for index in 0..n {
     for k in 0..width {
-      room[limb][k] = room[limb][k] -% Int(limb == 0) -% remainders[limb][k]
+      room[index][k] = room[index][k] -% Int(index == 0) -% remainders[index][k]
     }
   }
 
   (signs(remainders), signs(room))
 }
 
-// Each of a walk's wide numbers has `n` limbs.
+// Each of a walk's wide numbers has `n` limbs. limb.stet says what the numbers are.
 pub type Walk<n> {
   coordinates: Lanes,
   changes: Lanes,
   remainders: [Lanes; n],
   bends: [Lanes; n],
-  denominators: [Lanes; n],  // These and the predicted remainders are for the next row.
+  denominators: [Lanes; n],
   predictions: [Lanes; n],
   slopes: [Int; n],
+  pub readonly course: ProofOnly<Course>,
+}
+
+inline fn Walk.limb(self, index: Int, k: Int) -> Limb {
+  require 0 <= index < n, 0 <= k < width
+
+  Limb {
+    remainder: @remainders[index][k],
+    bend: @bends[index][k],
+    denominator: @denominators[index][k],
+    prediction: @predictions[index][k],
+  }
+}
+
+inline fn Walk.set_limb(edit self, index: Int, k: Int, value: Limb) {
+  require 0 <= index < n, 0 <= k < width
+
+  @predictions[index][k] = value.prediction
+  @remainders[index][k] = value.remainder
+  @bends[index][k] = value.bend
+  @denominators[index][k] = value.denominator
+}
+
+spec fn Walk.lane(self, k: Int) -> Lane {
+  require 0 <= k < width, is_int(@course.base)
+
+  quotient = @coordinates[k] -% @course.base
+  Lane { low: @limb(0, k), high: @limb(n - 1, k), quotient, change: @changes[k] }
+}
+
+spec fn Walk.row_slopes(self) -> Slopes { Slopes { low: @slopes[0], high: @slopes[n - 1] } }
+
+// Says that each lane has the right coordinate, unless that's past the course's end.
+pub spec fn Walk.is_sound(self) -> Bool {
+  @course.limbs == n
+    and @course.is_walkable()
+    and @row_slopes().follow(@course)
+    and every k in 0..width {
+      if @course.pixel + k - width <= @course.last { @lane(k).is_sound(@course, k) }
+    }
+}
+
+// Says that these are the coordinates from pixel `from` on, as far as the course goes.
+pub spec fn has_pixels(course: Course, from: Int, coordinates: [Int]) -> Bool {
+  is_int(course.base) and every k in 0..coordinates.size {
+    if from + k <= course.last {
+      is_int(coordinates[k]) and course.exact.has_quotient(from + k, coordinates[k] -% course.base)
+    }
+  }
+}
+
+// Says that a walk may start on a course, after these coordinates.
+pub spec fn can_start(course: Course, history: [Int]) -> Bool {
+  history.size == history_size
+    and course.is_walkable()
+    and course.pixel - 1 <= course.last
+    and has_pixels(course, course.pixel - history_size, history)
+    and course.has_history(history[0] -% course.base, history[history_size - 1] -% course.base)
 }
 
 // Starts at pixel `from`, given the coordinates of the pixels just before it. A coordinate is
 // `base` plus the quotient of the line whose limbs are `lines`.
-pub inline fn Walk.new(base: Int, lines: [Line<Int>; n], from: Size, history: [Int]) -> Walk<n> {
+pub inline fn Walk.new(
+  base: Int,
+  lines: [Line<Int>; n],
+  from: Size,
+  history: [Int],
+  course: ProofOnly<Course>,
+) -> Walk<n> {
   require history.size == history_size
+  proved require course.limbs == n and course.base == base and course.pixel == from
+  proved require can_start(course, history)
+  proved require is_low(lines[0], course.line(0)) and is_low(lines[n - 1], course.line(n - 1))
+  claim result.is_sound() and result.course == course
 
   var coordinates = [0; width], changes = [0; width]
   for k in 0..width {
@@ -73,51 +159,195 @@ pub inline fn Walk.new(base: Int, lines: [Line<Int>; n], from: Size, history: [I
     changes[k] = coordinates[k] -% history[k]
   }
 
-  var remainders = [[0; width]; n], bends = [[0; width]; n], slopes = [0; n]
-  var denominators = [[0; width]; n], predictions = [[0; width]; n]
-  for limb in 0..n {
-    line = lines[limb]
-    (growth, slope) = (line.numerator_slope *% width, line.denominator_slope *% width)
-    slopes[limb] = slope
-    for k in 0..width {
-      numerator = line.numerator +% line.numerator_slope *% (from +% k)
-      denominator = line.denominator +% line.denominator_slope *% (from +% k)
-      quotient = coordinates[k] -% base
-      remainders[limb][k] = numerator -% growth -% quotient *% (denominator -% slope)
-      bends[limb][k] = changes[k] *% (2 *% slope)
-      denominators[limb][k] = denominator
-      predictions[limb][k] = numerator -% (quotient +% changes[k]) *% denominator
+  blank = [[0; width]; n]
+  var walk = Walk<n> {
+    coordinates,
+    changes,
+    remainders: blank,
+    bends: blank,
+    denominators: blank,
+    predictions: blank,
+    slopes: [0; n],
+    course,
+  }
+
+  for index in 0..n {
+    invariant every done in 0..index {
+      walk.slopes[done] == lines[done].denominator_slope *% width and every k in 0..width {
+        walk.limb(done, k) == Limb(lines[done], from +% k, coordinates[k] -% base, changes[k])
+      }
+    }
+
+    walk.start_limb(index, lines[index], base, from)
+  }
+
+  prove walk.row_slopes().follow(course) by {
+    wrapping.product(course.line(0).denominator_slope, lines[0].denominator_slope, width, width)
+    wrapping.product(
+      course.line(n - 1).denominator_slope,
+      lines[n - 1].denominator_slope,
+      width,
+      width,
+    )
+  }
+
+  prove every k in 0..width { walk.lane(k).is_sound(course, k) } by {
+    lane_starts(walk.lane(k), course, k, lines[0], lines[n - 1], history)
+  }
+
+  walk
+}
+
+inline fn Walk.start_limb(edit self, index: Int, line: Line<Int>, base: Int, from: Size) {
+  require 0 <= index < n
+  claim @slopes[index] == line.denominator_slope *% width
+  claim every k in 0..width {
+    @limb(index, k) == Limb(line, from +% k, @coordinates[k] -% base, @changes[k])
+  }
+
+  claim every other in 0..n {
+    if other != index {
+      @slopes[other] == old @slopes[other]
+        and every k in 0..width { @limb(other, k) == (old self).limb(other, k) }
     }
   }
 
-  Walk { coordinates, changes, remainders, bends, denominators, predictions, slopes }
+  @slopes[index] = line.denominator_slope *% width
+  for k in 0..width {
+    @set_limb(index, k, Limb(line, from +% k, @coordinates[k] -% base, @changes[k]))
+  }
+}
+
+proof fn lane_starts(
+  lane: Lane,
+  course: Course,
+  k: Int,
+  low: Line<Int>,
+  high: Line<Int>,
+  history: [Int],
+) {
+  require can_start(course, history), 0 <= k < width, 0 <= course.pixel <= 1 << 56
+  require is_low(low, course.line(0)), is_low(high, course.line(course.limbs - 1))
+
+  spec pixel = course.pixel + k
+
+  require is_int(history[k]), is_int(history[width + k])
+  require lane.quotient == history[width + k] -% course.base,
+    lane.change == history[width + k] -% history[k]
+  require lane.low == Limb(low, pixel, lane.quotient, lane.change)
+  require lane.high == Limb(high, pixel, lane.quotient, lane.change)
+
+  claim lane.is_sound(course, k)
+
+  (exact, first, last) = (course.exact, course.pixel - history_size, course.pixel - 1)
+  (oldest, newest) = (history[0] -% course.base, history[history_size - 1] -% course.base)
+  before = history[k] -% course.base
+  prove exact.has_quotient(pixel - width, lane.quotient)
+    and exact.has_quotient(pixel - 2 * width, before)
+  if course.limbs == 1 {
+    lane_proofs.is_small(course, pixel - width, lane.quotient)
+    lane_proofs.is_small(course, pixel - 2 * width, before)
+  } else {
+    is_between(exact, first, oldest, pixel - width, lane.quotient, last, newest)
+    is_between(exact, first, oldest, pixel - 2 * width, before, last, newest)
+  }
+
+  prove lane.quotient - lane.change == before
+  limb.starts(low, course.line(0), pixel, lane.quotient, lane.change)
+  limb.starts(high, course.line(course.limbs - 1), pixel, lane.quotient, lane.change)
+  lane_proofs.starts_sound(lane, course, k, oldest, newest)
 }
 
 // Fills the next block. Returns false if one correction wasn't enough for some pixel, and then
 // neither the block nor the walk is of any use.
 pub inline fn Walk.predict(edit self, edit out: [Int]) -> Bool {
   require out.size == block_size
+  proved require @is_sound() and (n == 1 or @course.pixel == 0)
+  claim @course == Course { ..old @course, pixel: old @course.pixel + block_size }
+  claim if result {
+    @is_sound() and has_pixels(old @course, old @course.pixel, out)
+  }
 
+  spec start = @course
   var misses = [0; width]
   for row in 0..rows_per_block {
-    denominators = @denominators
-    (too_low, too_high) = overruns(@predictions, denominators)
-    @advance(too_low, too_high)
-    (still_low, still_high) = overruns(@remainders, denominators)
-    for k in 0..width { misses[k] |= still_low[k] | still_high[k] }
+    invariant @course == Course { ..start, pixel: start.pixel + row * width }
+    invariant if has_no_miss(misses) {
+      @is_sound() and has_pixels(start, start.pixel, out[..row * width])
+    }
+
+    spec before = misses
+    overran = @step()
+    for k in 0..width { misses[k] |= overran[k] }
+    prove every k in 0..width { misses[k] == before[k] | overran[k] }
+    prove if has_no_miss(misses) { has_no_miss(before) and has_no_miss(overran) }
     store(@coordinates, edit out, row * width)
   }
 
+  is_all_clear(misses)
+}
+
+spec fn has_no_miss(misses: Lanes) -> Bool {
+  every k in 0..width { misses[k] >= 0 }
+}
+
+inline fn is_all_clear(misses: Lanes) -> Bool {
+  claim result == has_no_miss(misses)
+
   var missed: u8 = 0
   for k in 0..width {
+    invariant (missed == 0) == every done in 0..k { misses[done] >= 0 }
+
     missed |= if misses[k] < 0 { u8(1) << k } else { 0 }
   }
 
   missed == 0
 }
 
-// Moves to the next row, with one correction in each lane whose prediction overran.
+// Moves to the next row. Returns lanes that are negative where one correction wasn't enough.
+inline fn Walk.step(edit self) -> Lanes {
+  spec was_sound = (old self).is_sound() and (n == 1 or old @course.pixel + width <= block_size)
+  claim @course == (old @course).advanced()
+  claim if was_sound and has_no_miss(result) {
+    @is_sound() and has_pixels(@course, old @course.pixel, @coordinates)
+  }
+
+  spec before = self
+  denominators = @denominators
+  (too_low, too_high) = overruns(@predictions, denominators)
+  @advance(too_low, too_high)
+  (still_low, still_high) = overruns(@remainders, denominators)
+  var overran = [0; width]
+  for k in 0..width { overran[k] = still_low[k] | still_high[k] }
+  @course = proof_only(@course.advanced())
+
+  prove every k in 0..width {
+    if was_sound and overran[k] >= 0 and before.course.pixel + k <= before.course.last {
+      @lane(k).is_sound(@course, k)
+        and @course.exact.has_quotient(before.course.pixel + k, @lane(k).quotient)
+    }
+  } by {
+    lane_proofs.stays_sound(before.lane(k), before.course, k, before.row_slopes())
+    prove @lane(k) == before.lane(k).advanced(n, before.row_slopes())
+    prove before.lane(k).is_followed_by(@lane(k), n)
+    lane_proofs.has_its_quotient(@lane(k), @course, k)
+  }
+
+  overran
+}
+
+// Moves each lane on by its last change, with one correction if that overran.
 inline fn Walk.advance(edit self, too_low: Lanes, too_high: Lanes) {
+  claim @slopes == old @slopes and @course == old @course
+  claim every k in 0..width {
+    (down, up) = (if too_low[k] < 0 { -1 } else { 0 }, if too_high[k] < 0 { -1 } else { 0 })
+    @changes[k] == old @changes[k] +% down -% up
+      and @coordinates[k] == old @coordinates[k] +% @changes[k]
+      and every index in 0..n {
+        @limb(index, k) == (old self).limb(index, k).advanced(@slopes[index], down, up)
+      }
+  }
+
   // Masks from shifts are ready sooner than those from comparisons, and each row waits on them.
   var downs = [0; width], ups = [0; width]
   for k in 0..width {
@@ -126,21 +356,38 @@ inline fn Walk.advance(edit self, too_low: Lanes, too_high: Lanes) {
     @coordinates[k] = @coordinates[k] +% @changes[k]
   }
 
-  for limb in 0..n {
-    slope = @slopes[limb]
-    for k in 0..width {
-      (predicted, denominator) = (@predictions[limb][k], @denominators[limb][k])
-      (down, up, bend) = (downs[k], ups[k], @bends[limb][k])
-
-      // The next prediction is 2 * remainder - the last remainder - the new bend. It's worked out
-      // from the uncorrected values so that the next row doesn't have to wait for those.
-      next = denominator +% slope
-      uncorrected = predicted +% predicted -% (@remainders[limb][k] +% bend)
-      @predictions[limb][k] = uncorrected +% (down & (next +% next)) -% (up & (next +% next))
-
-      @remainders[limb][k] = predicted +% (down & denominator) -% (up & denominator)
-      @bends[limb][k] = bend -% (down & (2 *% slope)) +% (up & (2 *% slope))
-      @denominators[limb][k] = next
+  spec before = self
+  for index in 0..n {
+    invariant every other in 0..n {
+      every k in 0..width {
+        @limb(other, k)
+          == if other < index {
+            before.limb(other, k).advanced(@slopes[other], downs[k], ups[k])
+          } else {
+            before.limb(other, k)
+          }
+      }
     }
+
+    @advance_limb(index, downs, ups)
+  }
+}
+
+inline fn Walk.advance_limb(edit self, index: Int, downs: Lanes, ups: Lanes) {
+  require 0 <= index < n
+  claim every other in 0..n {
+    every k in 0..width {
+      @limb(other, k)
+        == if other == index {
+          (old self).limb(other, k).advanced(@slopes[index], downs[k], ups[k])
+        } else {
+          (old self).limb(other, k)
+        }
+    }
+  }
+
+  slope = @slopes[index]
+  for k in 0..width {
+    @set_limb(index, k, @limb(index, k).advanced(slope, downs[k], ups[k]))
   }
 }

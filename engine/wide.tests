@@ -13,7 +13,7 @@ fn is_predicted(first: (Int, Int), last: (Int, Int), steps: Size, from: Size) ->
   var block = [0; block_size], exact = [0; block_size]
   walker.fill(ratio, from - block_size, edit block)
   walker.fill(ratio, from, edit exact)
-  predicted = Stretch(ratio, from).predict(block_size, edit block)
+  predicted = Stretch(ratio, from).predict(block_size, block_size, edit block)
   expect not predicted or block == exact
   predicted
 }

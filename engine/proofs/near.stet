@@ -64,14 +64,16 @@ pub proof fn of_negated_int(n: Int, size: Int) {
   conclude(-F64(n), -n, size, 4, 1.001 * (3.2 * unit * real(size)))
 }
 
-pub proof fn of_halves(high: Int, low: Int, n: Int, size: Int) {
-  require is_size(size),
-    -size <= n <= size,
-    -(1 << 63) <= low < 1 << 63,
-    n == high * (1 << 64) + low
+pub proof fn of_halves(high: Int, low: Int, size: Int) {
+  require -(1 << 62) < high < 1 << 62, -(1 << 63) <= low < 1 << 63
+
+  spec n = high * (1 << 64) + low
+
+  require is_size(size), -size <= n <= size
+
   claim is_near(F64(high) * 18_446_744_073_709_551_616.0 + F64(low), n, size, 9)
 
-  reals.of_halves(high, low, n, size)
+  reals.of_halves(high, low, size)
   reals.positive(size)
   conclude(F64(high) * 18_446_744_073_709_551_616.0 + F64(low), n, size, 9, 8.2 * unit * real(size))
 }

@@ -131,9 +131,13 @@ pub proof fn of_int(n: Int, size: Int) {
   }
 }
 
-pub proof fn of_halves(high: Int, low: Int, n: Int, size: Int) {
-  require is_size(size), -size <= n <= size, -limb < high < limb, -(1 << 63) <= low < 1 << 63
-  require n == high * (1 << 64) + low
+pub proof fn of_halves(high: Int, low: Int, size: Int) {
+  require -limb < high < limb, -(1 << 63) <= low < 1 << 63
+
+  spec n = high * (1 << 64) + low
+
+  require is_size(size), -size <= n <= size
+
   claim is_within(
     F64(high) * 18_446_744_073_709_551_616.0 + F64(low),
     real(n),

@@ -34,3 +34,15 @@ pub proof fn remainder(n: Int, x: Int, q: Int, g: Int, d: Int, y: Int) {
 
   product(q, g, d, y)
 }
+
+pub proof fn sum(a: Int, x: Int, b: Int, y: Int) {
+  require is_int(x), is_int(y), wraps_to(a, x), wraps_to(b, y)
+  claim wraps_to(a + b, x +% y) and wraps_to(a - b, x -% y)
+}
+
+// Adds a number where one mask is set, and subtracts it where the other is.
+pub proof fn masked(a: Int, x: Int, b: Int, y: Int, down: Int, up: Int) {
+  require is_int(x), is_int(y), wraps_to(a, x), wraps_to(b, y), -1 <= down <= 0, -1 <= up <= 0
+  claim wraps_to(a - (down - up) * b, x +% (down & y) -% (up & y)) by { cases down, up }
+  claim wraps_to(a + (down - up) * b, x -% (down & y) +% (up & y)) by { cases down, up }
+}
