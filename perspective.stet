@@ -31,7 +31,7 @@ Refusal is Shown {
 // A line of `size` pixels, numbered from 0.
 pub type Span { ends: Ends, narrow: Narrow, pub readonly size: Size }
   where ends.steps == max(size - 1, 1)
-  claim identical(@narrow, Narrow(@ends))
+  claim @narrow.is_of(@ends)
 
 // Says that a pixel has this coordinate. `Span.new` claims what that means.
 pub spec fn Span.has(self, pixel: Int, coordinate: Int) -> Bool {
@@ -112,6 +112,8 @@ pub fn Span.at(self, pixel: Size) -> Int {
 
 // Returns every pixel's coordinate.
 pub fn Span.coordinates(self) -> List<Int> {
+  claim result.size == @size and every pixel, coordinate in result { @has(pixel, coordinate) }
+
   var out = List.filled(@size, 0)
   @fill(edit out)
   out
@@ -121,7 +123,7 @@ pub fn Span.coordinates(self) -> List<Int> {
 // get many.
 pub inline fn Span.fill(self, edit out: [Int], from: Size = 0) {
   require from + out.size <= @size
-  tested claim every at, coordinate in out { @has(from + at, coordinate) }
+  claim every at, coordinate in out { @has(from + at, coordinate) }
 
   if @narrow.fits { @narrow.fill(from, edit out) } else { wide.fill(@ends, from, edit out) }
 }
@@ -131,7 +133,7 @@ pub inline fn Span.fill(self, edit out: [Int], from: Size = 0) {
 pub type Cursor { pub readonly span: Span, pub readonly pixel: Size, block: Block }
   where block.start <= pixel <= block.end
   claim @block.end <= @span.size
-  tested claim @block.is_exact(@span.ends.ratio())
+  claim @block.is_exact(@span.ends.ratio())
 
 // Returns a cursor whose first coordinate is that of pixel `from`. It takes no longer to start far
 // along the span than at its beginning.
@@ -146,7 +148,7 @@ pub Cursor is Iterator {
   inline fn next(edit self) -> Int? {
     claim identical(@span, old @span) and (result is none) == (old @pixel == @span.size)
     claim @pixel == min(old @pixel + 1, @span.size)
-    tested claim if result is some(coordinate) { @span.has(old @pixel, coordinate) }
+    claim if result is some(coordinate) { @span.has(old @pixel, coordinate) }
 
     if @pixel == @block.end {
       if @pixel == @span.size { return none }

@@ -10,10 +10,10 @@ pub type Block {
   pub readonly start: Size,
   pub readonly end: Size,
   pub readonly coordinates: [Int; block_size],
-} where end - start <= block_size
+} where 0 <= end - start <= block_size
 
 pub spec fn Block.is_exact(self, ratio: Ratio) -> Bool {
-  every pixel in @start..@end { ratio.has_coordinate(pixel, @coordinates[pixel - @start]) }
+  ratio.has_pixels(@start, @coordinates[..@end - @start])
 }
 
 // Makes a block with no pixels, which ends at this one.
@@ -24,6 +24,8 @@ pub inline fn Block.new(end: Size) -> Block {
 // Moves to the pixels that start at `from`, and takes as many as fit from a span of `size`.
 pub inline fn Block.move_to(edit self, ends: Ends, narrow: Narrow, from: Size, size: Size) {
   require @start <= from <= @end, from < size
+  proved require narrow.is_of(ends) and size - 1 <= ends.steps and @is_exact(ends.ratio())
+  claim @start == from and @end == min(from + block_size, size) and @is_exact(ends.ratio())
 
   count = min(size - from, block_size)
   refill(ends, narrow, from, count, from - @start, edit @coordinates)
@@ -40,6 +42,9 @@ pub inline fn refill(
   known: Size,
   edit block: [Int; block_size],
 ) {
+  proved require narrow.is_of(ends) and wide.can_refill(ends, from, count, known, block)
+  claim ends.ratio().has_pixels(from, block[..count])
+
   if narrow.fits {
     narrow.refill(from, known, edit block)
   } else {

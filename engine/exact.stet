@@ -24,6 +24,22 @@ pub spec fn Exact.has_quotient(self, pixel: Int, quotient: Int) -> Bool {
   0 <= @remainder(pixel, quotient) < @denominator_at(pixel)
 }
 
+// The same line as it's seen from one pixel, with `base` taken from every quotient.
+pub spec fn Exact.seen_from(self, pixel: Int, base: Int) -> Exact {
+  Exact {
+    numerator: @remainder(pixel, base),
+    numerator_slope: @numerator_slope - base * @denominator_slope,
+    denominator: @denominator_at(pixel),
+    denominator_slope: @denominator_slope,
+  }
+}
+
+pub proof fn is_the_same_line(exact: Exact, pixel: Int, base: Int, k: Int, quotient: Int) {
+  spec seen = exact.seen_from(pixel, base)
+  claim seen.denominator_at(k) == exact.denominator_at(pixel + k)
+  claim seen.remainder(k, quotient) == exact.remainder(pixel + k, base + quotient)
+}
+
 // A quotient only moves one way, so between two pixels it's between their quotients.
 pub proof fn is_between(
   exact: Exact,

@@ -63,6 +63,11 @@ pub spec fn Ratio.has_coordinate(self, pixel: Int, coordinate: Int) -> Bool {
   0 <= @exact_numerator(pixel) - coordinate * @exact_denominator(pixel) < @exact_denominator(pixel)
 }
 
+// Says that these are the coordinates of the pixels that start at `from`.
+pub spec fn Ratio.has_pixels(self, from: Int, coordinates: [Int]) -> Bool {
+  every k in 0..coordinates.size { @has_coordinate(from + k, coordinates[k]) }
+}
+
 pub spec fn Ratio.exact_numerator(self, pixel: Int) -> Int {
   @first_numerator * @steps + (@last_numerator - @first_numerator) * pixel
 }
@@ -105,6 +110,13 @@ pub proof fn is_divisible_at(ratio: Ratio, pixel: Int) {
   prove -(1 << 63) * steps <= numerator <= (1 << 63) * steps
   prove steps <= denominator <= (1 << 63) * steps
   prove ((1 << 63) * d0 - n0) * ahead + ((1 << 63) * d1 - n1) * pixel >= steps
+}
+
+pub proof fn fits_in_an_int(ratio: Ratio, pixel: Int, coordinate: Int) {
+  require 0 <= pixel <= ratio.steps, ratio.has_coordinate(pixel, coordinate)
+  claim -(1 << 63) <= coordinate < 1 << 63
+
+  is_divisible_at(ratio, pixel)
 }
 
 // A pixel has only one coordinate, so it can't matter how that was reached.

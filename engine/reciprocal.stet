@@ -69,8 +69,7 @@ inline fn estimate(numerator: i128, denominator: i128) -> Int {
 proof fn is_divisible(x: F64, numerator: Int, y: F64, denominator: Int, most: Int) {
   require can_divide(numerator, denominator), most == magnitude(numerator) / denominator + 1
   require magnitude(numerator) <= (1 << estimate_bits) * denominator
-  require is_near(x, numerator, max(magnitude(numerator), 1), 9)
-  require is_near(y, denominator, denominator, 9)
+  require is_converted(x, numerator), is_converted(y, denominator)
   claim quotients.is_divisible(x, numerator, y, denominator, most, denominator)
 
   prove magnitude(numerator) < most * denominator <= magnitude(numerator) + denominator
@@ -114,9 +113,14 @@ pub inline fn nearest(x: F64) -> Int {
 
 pub inline fn nearest_float(x: F64) -> F64 { (x + rounder) - rounder }
 
+// Says that a float is within 9 parts in 2^53 of an integer.
+pub spec fn is_converted(x: F64, n: Int) -> Bool {
+  is_near(x, n, max(magnitude(n), 1), 9) and (n != 0 or x == 0.0)
+}
+
 // The low half is signed, so that the halves of a small negative number don't cancel.
 pub inline fn to_float(x: i128) -> F64 {
-  claim if magnitude(x) < 1 << 124 { is_near(result, x, max(magnitude(x), 1), 9) }
+  claim if magnitude(x) < 1 << 124 { is_converted(result, x) }
 
   low = Int.wrap(x)
   high = Int.wrap(x >> 64) -% (low >> 63)

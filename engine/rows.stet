@@ -292,20 +292,82 @@ proof fn lane_is_exact(numerator: Int, denominator: Int, x: F64, y: F64, task: T
   prove numerator -% guess *% denominator == n - guess * d
 }
 
-// Returns `base` plus each quotient, for denominators that may not fit in an Int. The estimates
-// have to be within `margin` of the truth. One that's farther than that from a whole number is
-// settled already. A nearer one leaves a remainder so small that its low bits tell its sign, as
-// long as `margin` denominators are at most 2^61.
-pub inline fn Row.divide_wide(self, base: Int, margin: F64) -> Lanes {
-  var quotients = [0; width]
-  for k in 0..width {
-    estimate = @float_numerators[k] * (1.0 / @float_denominators[k])
-    guess = reciprocal.nearest(estimate)
-    fraction = estimate - reciprocal.nearest_float(estimate)
-    excess = @numerators[k] -% guess *% @denominators[k]
-    is_over = (fraction < -margin) | ((fraction <= margin) & (excess < 0))
-    quotients[k] = base +% guess -% Int(is_over)
+// Says that every estimate in a task is within `margin` of the truth, and that `margin`
+// denominators are a remainder so small that its low bits tell its sign.
+pub spec fn Task.has_margin(self, margin: F64) -> Bool {
+  every pixel in 0..=@last {
+    is_margin(margin, @quotient * @most, @exact.denominator_at(pixel))
+  }
+}
+
+// Returns `base` plus each quotient, with one correction for each, for denominators that may not
+// fit in an Int.
+pub inline fn Row.divide_wide(self, base: Int, margin: F64, task: ProofOnly<Task>) -> Lanes {
+  proved require @can_do(task) and task.has_margin(margin)
+  claim every k in 0..width {
+    if @pixel() + k <= task.last { task.exact.has_quotient(@pixel() + k, result[k] -% base) }
   }
 
-  quotients
+  var coordinates = [0; width]
+  for k in 0..width {
+    coordinates[k] = base +% divide_wide_lane(
+      @numerators[k],
+      @denominators[k],
+      @float_numerators[k],
+      @float_denominators[k],
+      margin,
+    )
+  }
+
+  prove every k in 0..width {
+    if @pixel() + k <= task.last {
+      task.exact.has_quotient(@pixel() + k, coordinates[k] -% base)
+    }
+  } by {
+    (x, y) = (@float_numerators[k], @float_denominators[k])
+    lane_is_divisible(self, task, k)
+    wide_lane_is_exact(@numerators[k], @denominators[k], x, y, margin, task, @pixel() + k)
+    prove coordinates[k] -% base == divide_wide_lane(@numerators[k], @denominators[k], x, y, margin)
+  }
+
+  coordinates
+}
+
+// An estimate that's farther than `margin` from a whole number is settled already.
+inline fn divide_wide_lane(numerator: Int, denominator: Int, x: F64, y: F64, margin: F64) -> Int {
+  estimate = x * (1.0 / y)
+  guess = reciprocal.nearest(estimate)
+  fraction = estimate - reciprocal.nearest_float(estimate)
+  excess = numerator -% guess *% denominator
+  is_over = (fraction < -margin) | ((fraction <= margin) & (excess < 0))
+  guess -% Int(is_over)
+}
+
+proof fn wide_lane_is_exact(
+  numerator: Int,
+  denominator: Int,
+  x: F64,
+  y: F64,
+  margin: F64,
+  task: Task,
+  pixel: Int,
+) {
+  spec n = task.exact.numerator_at(pixel)
+  spec d = task.exact.denominator_at(pixel)
+
+  require is_int(numerator), is_int(denominator), wraps_to(n, numerator), wraps_to(d, denominator)
+  require is_divisible(x, n, y, d, task.quotient, task.most)
+  require is_margin(margin, task.quotient * task.most, d)
+
+  claim task.exact.has_quotient(pixel, divide_wide_lane(numerator, denominator, x, y, margin))
+
+  estimate = x * (1.0 / y)
+  guess = reciprocal.nearest(estimate)
+  quotients.is_roundable(x, n, y, d, task.quotient, task.most)
+  quotients.is_one_off(x, n, y, d, task.quotient, task.most, guess)
+  scales.tells_sign(x, n, y, d, task.quotient, task.most, guess, margin)
+  wrapping.remainder(n, numerator, guess, guess, d, denominator)
+  prove estimate - reciprocal.nearest_float(estimate) == estimate - F64(guess)
+  prove divide_wide_lane(numerator, denominator, x, y, margin)
+    == if n - guess * d < 0 { guess - 1 } else { guess }
 }

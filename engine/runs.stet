@@ -6,7 +6,7 @@ import ./narrow { Narrow }
 import ./ratio { Ends, Ratio }
 import ./reciprocal
 import ./rows { Line, block_size }
-import ./wide { Stretch }
+import ./stretch { Stretch }
 
 type Items = [Int; block_size]
 

@@ -247,3 +247,20 @@ pub proof fn scaled_slope(slope: F64, n: Int, steep: Int, parts: Int, pixel: Int
   bounded(slope, n, steep, parts)
   reals.positive(steep)
 }
+
+// The same for a slope that's measured against itself, and so may have no size at all.
+pub proof fn scaled_own_slope(slope: F64, n: Int, pixel: Int, size: Int) {
+  spec steep = max(n, -n)
+
+  require is_near(slope, n, max(steep, 1), 9), n != 0 or slope == 0.0, 0 <= pixel <= 1 << 56
+  require is_size(size), steep * pixel <= size
+
+  claim is_near(slope * F64(pixel), n * pixel, size, 31) and is_bounded(slope, 1e38)
+
+  if n != 0 {
+    scaled_slope(slope, n, steep, 9, pixel, size)
+  } else {
+    multiply_by_zero(F64(pixel), size, 31)
+    same(F64(pixel) * 0.0, slope * F64(pixel), 0, size, 31)
+  }
+}

@@ -10,6 +10,9 @@ pub const max_float_scale = F64(1 << 43)
 // An estimate is within this part of its scale from the truth.
 pub const rounding = 320.0 * unit
 
+// Up to this scale times the largest denominator, `rounding` times that is below 2^61.
+pub const max_weight = 6e31
+
 // Says that a float is within a few parts in a thousand of a positive integer.
 pub spec fn is_about(x: F64, n: Int) -> Bool {
   reals.is_size(n) and 0.999 <= real(n) <= 3e37 and 0.997 * real(n) <= x <= 1.003 * real(n)
@@ -184,9 +187,7 @@ pub spec fn is_margin(margin: F64, size: Int, d: Int) -> Bool {
 
 proof fn margin_floats(s: F64, w: F64, least: F64, d: F64, most: F64, high: F64) {
   require 0.9 <= s <= max_float_scale, 0.999 <= least <= 1.001 * d, 0.999 <= d <= 1.001 * most
-  require 0.999 <= most <= 3e37,
-    0.997 * most <= high <= 1.003 * most,
-    rounding * s * high <= F64(1 << 61)
+  require 0.999 <= most <= 3e37, 0.997 * most <= high <= 1.003 * most, s * high <= max_weight
   require 0.9 <= w <= 1.03 * (s * least)
   claim 1e-16 <= rounding * s <= 0.4
   claim 280.0 * unit * w <= 0.98 * (rounding * s * d) and rounding * s * d <= 2.4e18
@@ -199,7 +200,7 @@ pub proof fn has_margin(s: F64, size: Int, least: Int, d: Int, high: F64, most: 
     reals.is_size(size),
     1 <= least <= d <= most,
     is_about(high, most)
-  require real(size) <= 1.03 * (s * real(least)), rounding * s * high <= F64(1 << 61)
+  require real(size) <= 1.03 * (s * real(least)), s * high <= max_weight
   claim is_margin(rounding * s, size, d)
 
   reals.positive(size)
