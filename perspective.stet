@@ -4,8 +4,8 @@ pub module
 
 import ./engine/blocks { Block }
 import ./engine/narrow { Narrow }
-import ./engine/ratio { Ends }
-import ./engine/runs { Batch }
+import ./engine/ratio { Ends, is_level_between }
+import ./engine/runs { Batch, Position, has_no_runs }
 import ./engine/wide
 
 // One end of a span, where the coordinate is numerator / denominator. These are the two numbers
@@ -166,7 +166,7 @@ pub data Run { start: Size, size: Size, coordinate: Int }
 
 // Gives a span's runs in order, starting at `pixel`.
 pub type Runs { pub readonly span: Span, pub readonly pixel: Size, batch: Batch }
-  tested claim @pixel <= @span.size and @batch.is_exact(@span.ends.ratio(), @pixel, @span.size)
+  claim @pixel <= @span.size and @batch.is_exact(@span.ends.ratio(), @pixel, @span.size)
 
 // Returns the runs from pixel `from` to the span's end. Each is as long as it can be, except that
 // the first starts at `from`. The time to find a run doesn't grow with its size.
@@ -174,7 +174,9 @@ pub inline fn Span.runs(self, from: Size = 0) -> Runs {
   require from <= @size
   claim identical(result.span, self) and result.pixel == from
 
-  Runs { span: self, pixel: from, batch: Batch() }
+  batch = Batch()
+  proof has_no_runs(batch, @ends.ratio(), from, @size)
+  Runs { span: self, pixel: from, batch }
 }
 
 pub Runs is Iterator {
@@ -186,19 +188,21 @@ pub Runs is Iterator {
       @pixel == old @pixel and @pixel == @span.size
     }
 
-    tested claim (result is none) == (old @pixel == @span.size)
-    tested claim if result is some(run) {
+    claim (result is none) == (old @pixel == @span.size)
+    claim if result is some(run) {
       run.size > 0
         and (every pixel in run.start..@pixel { @span.has(pixel, run.coordinate) })
         and (@pixel == @span.size or not @span.has(@pixel, run.coordinate))
     }
 
+    spec at = Position { ratio: @span.ends.ratio(), pixel: @pixel, size: @span.size }
     if @batch.is_empty() {
       if @pixel == @span.size { return none }
       @batch.move_to(@span.ends, @span.narrow, @pixel, @span.size)
     }
 
-    (coordinate, stop) = @batch.pop()
+    (coordinate, stop) = @batch.pop(proof_only(at))
+    proof is_level_between(at.ratio, @pixel, stop - 1, coordinate)
     start = @pixel
     @pixel = stop
     Run { start, size: stop - start, coordinate }

@@ -45,6 +45,17 @@ pub inline fn Ends.ratio(self) -> Ratio {
   }
 }
 
+pub inline fn Ends.last_coordinate(self) -> Int {
+  claim @ratio().has_coordinate(@steps, result)
+
+  last = @last_numerator.floor_div(@last_denominator)
+  spec ratio = @ratio()
+  prove 0 <= ratio.last_numerator - last * ratio.last_denominator < ratio.last_denominator
+  prove ratio.exact_numerator(@steps) == ratio.last_numerator * @steps
+  prove ratio.exact_denominator(@steps) == ratio.last_denominator * @steps
+  last
+}
+
 pub fn Ratio.numerator_slope(self) -> i128 { @last_numerator - @first_numerator }
 pub fn Ratio.denominator_slope(self) -> Int { Int(@last_denominator - @first_denominator) }
 
@@ -66,6 +77,15 @@ pub spec fn Ratio.has_coordinate(self, pixel: Int, coordinate: Int) -> Bool {
 // Says that these are the coordinates of the pixels that start at `from`.
 pub spec fn Ratio.has_pixels(self, from: Int, coordinates: [Int]) -> Bool {
   every k in 0..coordinates.size { @has_coordinate(from + k, coordinates[k]) }
+}
+
+// Says that the pixels `start..stop` are a run that couldn't go on any longer, in a span of `size`.
+// `is_level_between` covers the pixels between its ends.
+pub spec fn Ratio.has_run(self, start: Int, stop: Int, coordinate: Int, size: Int) -> Bool {
+  start < stop <= size
+    and @has_coordinate(start, coordinate)
+    and @has_coordinate(stop - 1, coordinate)
+    and (stop == size or not @has_coordinate(stop, coordinate))
 }
 
 pub spec fn Ratio.exact_numerator(self, pixel: Int) -> Int {

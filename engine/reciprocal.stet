@@ -126,7 +126,7 @@ pub inline fn to_float(x: i128) -> F64 {
   high = Int.wrap(x >> 64) -% (low >> 63)
   proof if magnitude(x) < 1 << 124 {
     prove x == high * (1 << 64) + low
-    near.of_halves(high, low, max(magnitude(x), 1))
+    near.of_halves(high, low)
   }
 
   F64(high) * two_to_64 + F64(low)

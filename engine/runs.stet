@@ -1,9 +1,13 @@
 // Finds runs up to a block's worth at a time. Where a texel covers several pixels, it turns the
 // span around, and works out the pixel where each texel ends. Elsewhere, and in a span's last
 // block, it compares each pixel's coordinate with the next one's.
+part proofs/marks
+
 import ./blocks
 import ./narrow { Narrow }
-import ./ratio { Ends, Ratio }
+import ./proofs/turning { Turn }
+import ./proofs/wrapping
+import ./ratio { Ends, Ratio, has_one_coordinate }
 import ./reciprocal
 import ./rows { Line, block_size }
 import ./stretch { Stretch }
@@ -20,109 +24,135 @@ pub type Batch {
 }
 
 // Says that these are the runs that start at `pixel`, in a span of `size`.
-pub spec fn Batch.is_exact(self, ratio: Ratio, pixel: Size, size: Size) -> Bool {
+pub spec fn Batch.is_exact(self, ratio: Ratio, pixel: Int, size: Int) -> Bool {
+  opaque
   @has_runs(ratio, 0, pixel, size)
     and if @origin is some(origin) {
-      origin <= pixel <= origin + block_size and every k in 0..min(size - origin, block_size) {
-        ratio.has_coordinate(origin + k, @coordinates[k])
-      }
+      origin <= pixel <= origin + block_size and @has_pixels(ratio, origin, size)
     }
 }
 
-spec fn Batch.has_runs(self, ratio: Ratio, k: Size, start: Int, size: Size) -> Bool {
+spec fn Batch.has_runs(self, ratio: Ratio, k: Int, start: Int, size: Int) -> Bool {
   decreases block_size - k
 
-  if k >= block_size { return true }
-  if (@marks >> k) & 1 == 0 { return @has_runs(ratio, k + 1, start, size) }
-  (coordinate, stop) = (@coordinates[k], @stops[k])
-  start < stop <= size
-    and ratio.has_coordinate(start, coordinate)
-    and ratio.has_coordinate(stop - 1, coordinate)
-    and (stop == size or not ratio.has_coordinate(stop, coordinate))
-    and @has_runs(ratio, k + 1, stop, size)
+  if k < 0 or k >= block_size { return true }
+  if not is_marked(@marks, k) { return @has_runs(ratio, k + 1, start, size) }
+  ratio.has_run(start, @stops[k], @coordinates[k], size)
+    and @has_runs(ratio, k + 1, @stops[k], size)
 }
 
+spec fn Batch.has_pixels(self, ratio: Ratio, origin: Int, size: Int) -> Bool {
+  every k in 0..block_size {
+    @stops[k] == origin + k + 1
+      and if origin + k < size { ratio.has_coordinate(origin + k, @coordinates[k]) }
+  }
+}
+
+spec fn is_marked(marks: u64, k: Int) -> Bool { 0 <= k < block_size and (marks >> k) & 1 == 1 }
+
+// Where a reader is in a span of `size`.
+pub spec data Position { ratio: Ratio, pixel: Int, size: Int }
+
 pub inline fn Batch.new() -> Batch {
+  claim result.is_empty() and result.is_blank()
+
   Batch { marks: 0, coordinates: [0; block_size], stops: [0; block_size], origin: none }
 }
+
+pub spec fn Batch.is_blank(self) -> Bool { @marks == 0 and @origin is none }
 
 pub inline fn Batch.is_empty(self) -> Bool { @marks == 0 }
 
 // Removes the first run, and returns its coordinate and the pixel just past it.
-pub inline fn Batch.pop(edit self) -> (Int, Int) {
+pub inline fn Batch.pop(edit self, at: ProofOnly<Position>) -> (Int, Int) {
   require not @is_empty()
+  proved require @is_exact(at.ratio, at.pixel, at.size)
+  claim at.ratio.has_run(at.pixel, result.1, result.0, at.size)
+  claim @is_exact(at.ratio, result.1, at.size)
 
+  spec before = self
   k = @marks.trailing_zeros()
   @marks &= @marks - 1
+  proof pops(before, self, at.ratio, k, at.pixel, at.size)
   (@coordinates[k], @stops[k])
+}
+
+// Says that `from` is a pixel of the span of `size` that has these ends.
+spec fn is_inside(ends: Ends, narrow: Narrow, from: Int, size: Int) -> Bool {
+  narrow.is_of(ends) and ends.steps == max(size - 1, 1) and from < size
 }
 
 // Finds the run that starts at `from`, and usually more, in a time that doesn't grow with their
 // sizes.
 pub inline fn Batch.move_to(edit self, ends: Ends, narrow: Narrow, from: Size, size: Size) {
-  require from < size
+  proved require is_inside(ends, narrow, from, size) and @is_exact(ends.ratio(), from, size)
+  claim @is_exact(ends.ratio(), from, size) and not @is_empty()
 
   if narrow.fits and size - from <= block_size {
-    @find_last(narrow, from, size)
+    @find_last(proof_only(ends), narrow, from, size)
   } else {
     @find(ends, narrow, from, size)
   }
 }
 
 // Most spans have only one block, which is quicker to divide than to choose a way for.
-simd fn Batch.find_last(edit self, narrow: Narrow, from: Size, size: Size) {
+simd fn Batch.find_last(edit self, ends: ProofOnly<Ends>, narrow: Narrow, from: Size, size: Size) {
   require from < size <= from + block_size
-  proved require narrow.fits
+  proved require is_inside(ends, narrow, from, size) and narrow.fits
+  claim @is_exact(ends.ratio(), from, size) and not @is_empty()
 
   narrow.divide(from, edit @coordinates)
-  @mark_pixels(from, size)
+  @mark_pixels(proof_only(ends.ratio()), from, size)
 }
 
 simd fn Batch.find(edit self, ends: Ends, narrow: Narrow, from: Size, size: Size) {
   require from < size
+  proved require is_inside(ends, narrow, from, size) and @is_exact(ends.ratio(), from, size)
+  claim @is_exact(ends.ratio(), from, size) and not @is_empty()
 
   // The coordinate only moves one way, so once it has its last value it stays there.
-  here = Stretch(ends.ratio(), from)
-  last = if size == 1 { here.base } else { ends.last_numerator.floor_div(ends.last_denominator) }
-  if last == here.base { return @keep_one(last, size) }
+  ratio = ends.ratio()
+  here = Stretch(ratio, from)
+  last = if size == 1 { here.base } else { ends.last_coordinate() }
+  prove ratio.has_coordinate(size - 1, last)
+  if last == here.base {
+    return @keep_one(last, size, proof_only(Position { ratio, pixel: from, size }))
+  }
 
   texels = (i128(last) - here.base).abs()
   direction = if last > here.base { 1 } else { -1 }
-  turned = turn(here.line, direction, from)
+  spec rest = Turn { ratio, from, size, base: here.base, direction, texels }
+  prove rest.is_valid()
+  turned = turn(here, direction, from, proof_only(rest))
 
   // A block of pixels only has a whole run for certain if the first run is a single pixel.
-  is_single = turned.line.numerator < turned.line.denominator
-  if is_single and texels > size - from {
-    known = if @origin is some(origin) { from - origin } else { 0 }
-    blocks.refill(ends, narrow, from, min(size - from, block_size), known, edit @coordinates)
-    return @mark_pixels(from, size)
+  if turned.line.numerator < turned.line.denominator and texels > size - from {
+    proof turning.is_first_run(rest, 0)
+    return @find_pixels(ends, narrow, from, size)
   }
 
   count = Int(min(texels, block_size))
-  if not turned.divide(count, edit @stops) {
-    if is_single { return @keep_one(here.base, from + 1) }
-    more = reciprocal.divide(turned.line.numerator, turned.line.denominator).quotient
-    return @keep_one(here.base, turned.base + more)
+  if not @find_texels(turned, here.base, direction, count, size, proof_only(rest)) {
+    @keep_one(
+      here.base,
+      first_stop(turned, proof_only(rest)),
+      proof_only(Position { ratio, pixel: from, size }),
+    )
   }
-
-  // The last texel stops where the span does. Past it, a coordinate may wrap, and is never marked.
-  for k in 0..block_size {
-    @coordinates[k] = here.base +% direction *% k
-    @stops[k] = if k < count { @stops[k] } else { size }
-  }
-
-  // A texel that stops where the one before it did has no pixels.
-  @marks = (changes(@stops) << 1) | 1
-  @origin = none
 }
 
-// Takes the line at pixel `from`, whose coordinate rises or falls by the span's end. Returns a
+// Takes the stretch at pixel `from`, whose coordinate rises or falls by the span's end. Returns a
 // stretch whose kth coordinate is the first pixel that has moved more than k texels from there.
 //
 // Until the coordinate moves, the remainder heads steadily for one end of 0..denominator, so the
 // run lasts for the room that's left over its speed. Each further texel adds a denominator to the
 // room.
-inline fn turn(line: Line<i128>, direction: Int, from: Size) -> Stretch {
+inline fn turn(here: Stretch, direction: Int, from: Size, rest: ProofOnly<Turn>) -> Stretch {
+  proved require here.is_of(rest.ratio, from) and rest.is_valid()
+  proved require rest.from == from and rest.base == here.base and rest.direction == direction
+  claim is_turned(result, rest)
+
+  line = here.line
   (room, speed) = if direction > 0 {
     (line.denominator - 1 - line.numerator, line.numerator_slope - line.denominator_slope)
   } else {
@@ -139,29 +169,141 @@ inline fn turn(line: Line<i128>, direction: Int, from: Size) -> Stretch {
   Stretch { base: from + 1, line: turned }
 }
 
-inline fn Batch.keep_one(edit self, coordinate: Int, stop: Int) {
+spec fn is_turned(turned: Stretch, rest: Turn) -> Bool {
+  rest.is_valid()
+    and turned.is_bounded()
+    and turned.base == rest.from + 1
+    and turned.exact() == rest.line()
+}
+
+// Returns where the first texel ends, without vectors.
+inline fn first_stop(turned: Stretch, rest: ProofOnly<Turn>) -> Int {
+  proved require is_turned(turned, rest)
+  claim rest.ratio.has_run(rest.from, result, rest.base, rest.size)
+
+  (room, speed) = (turned.line.numerator, turned.line.denominator)
+  proof turning.is_left(rest, 0)
+  prove room < (1 << 63) * speed
+  more = if room < speed { 0 } else { reciprocal.divide(room, speed).quotient }
+  proof turning.is_first_run(rest, more)
+  turned.base + more
+}
+
+// Finds the runs of the next `count` texels, unless the numbers are too large for vectors.
+inline fn Batch.find_texels(
+  edit self,
+  turned: Stretch,
+  base: Int,
+  direction: Int,
+  count: Size,
+  size: Size,
+  rest: ProofOnly<Turn>,
+) -> Bool {
+  require 1 <= count <= block_size
+  proved require is_turned(turned, rest) and count == min(rest.texels, block_size)
+  proved require base == rest.base and direction == rest.direction and size == rest.size
+  claim if result { @is_exact(rest.ratio, rest.from, size) and not @is_empty() }
+
+  proof {
+    turning.is_left(rest, 0)
+    turning.is_left(rest, count - 1)
+  }
+
+  if not turned.divide(count, edit @stops) { return false }
+  spec divided = @stops
+
+  // The last texel stops where the span does. Past it, a coordinate may wrap, and is never marked.
+  for k in 0..block_size {
+    @coordinates[k] = base +% direction *% k
+    @stops[k] = if k < count { @stops[k] } else { size }
+  }
+
+  prove every k in 0..block_size { rest.stops_at(k, @stops[k]) and @stops[k] > rest.from } by {
+    if k < count {
+      more = divided[k] -% turned.base
+      turning.stops_after(rest, k, more)
+      prove @stops[k] == rest.from + 1 + more
+    } else {
+      turning.stops_at_an_end(rest, k)
+    }
+  }
+
+  // A texel that stops where the one before it did has no pixels.
+  changed = changes(@stops)
+  @marks = (changed << 1) | 1
+  @origin = none
+  proof {
+    shifts_marks(changed)
+    has_texel_runs(self, rest)
+  }
+
+  true
+}
+
+inline fn Batch.keep_one(edit self, coordinate: Int, stop: Int, at: ProofOnly<Position>) {
+  proved require at.ratio.has_run(at.pixel, stop, coordinate, at.size)
+  claim @is_exact(at.ratio, at.pixel, at.size) and not @is_empty()
+
   (@marks, @origin) = (1, none)
   (@coordinates[0], @stops[0]) = (coordinate, stop)
+  proof has_one_run(self, at.ratio, at.pixel, at.size)
+}
+
+// Finds the runs that end in a block of pixels, the first of which is a run by itself.
+inline fn Batch.find_pixels(edit self, ends: Ends, narrow: Narrow, from: Size, size: Size) {
+  require from < size
+  proved require is_inside(ends, narrow, from, size) and @is_exact(ends.ratio(), from, size)
+  proved require from + 1 < size
+    and any coordinate: Int { ends.ratio().has_run(from, from + 1, coordinate, size) }
+  claim @is_exact(ends.ratio(), from, size) and not @is_empty()
+
+  proof unfold @is_exact(ends.ratio(), from, size)
+  known = if @origin is some(origin) { from - origin } else { 0 }
+  blocks.refill(ends, narrow, from, min(size - from, block_size), known, edit @coordinates)
+  prove every coordinate: Int {
+    if ends.ratio().has_coordinate(from, coordinate) { coordinate == @coordinates[0] }
+  } by {
+    has_one_coordinate(ends.ratio(), from, coordinate, @coordinates[0])
+  }
+
+  prove ends.ratio().has_coordinate(from + 1, @coordinates[1])
+  @mark_pixels(proof_only(ends.ratio()), from, size)
 }
 
 // Marks the runs that end among the coordinates, which are those of the pixels from `from` on.
-inline fn Batch.mark_pixels(edit self, from: Size, size: Size) {
+inline fn Batch.mark_pixels(edit self, ratio: ProofOnly<Ratio>, from: Size, size: Size) {
   require from < size
+  proved require ratio.has_pixels(from, @coordinates[..min(size - from, block_size)])
+  claim @is_exact(ratio, from, size)
+  claim if size - from <= block_size or old @coordinates[0] != old @coordinates[1] {
+    not @is_empty()
+  }
 
   for k in 0..block_size { @stops[k] = from + k + 1 }
   @marks = changes(@coordinates)
   if size - from <= block_size {
+    proof ends_marks(@marks, size - from - 1)
     last = u64(1) << (size - from - 1)
     @marks = (@marks & (last - 1)) | last
   }
 
   @origin = from
+  proof has_pixel_runs(self, ratio, from, size)
 }
 
 // Returns a bit for each item that differs from the next.
 inline fn changes(items: Items) -> u64 {
+  claim every k in 0..block_size {
+    is_marked(result, k) == (k < block_size - 1 and items[k] != items[k + 1])
+  }
+
   var marks: u64 = 0
   for k in 0..block_size - 1 {
+    invariant every j in 0..block_size {
+      is_marked(marks, j) == (j < k and items[j] != items[j + 1])
+    }
+
+    proof adds_mark(marks, k)
     marks |= if items[k] != items[k + 1] { u64(1) << k } else { 0 }
   }
 

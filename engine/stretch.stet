@@ -36,6 +36,7 @@ pub spec fn Stretch.is_of(self, ratio: Ratio, pixel: Int) -> Bool {
     and @exact() == ratio.exact().seen_from(pixel, @base)
     and @exact().has_quotient(0, 0)
     and @line.denominator <= 1 << 119
+    and is_at_most(@line.numerator_slope, 5 << 124)
     and @is_bounded()
 }
 

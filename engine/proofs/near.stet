@@ -64,18 +64,19 @@ pub proof fn of_negated_int(n: Int, size: Int) {
   conclude(-F64(n), -n, size, 4, 1.001 * (3.2 * unit * real(size)))
 }
 
-pub proof fn of_halves(high: Int, low: Int, size: Int) {
+pub proof fn of_halves(high: Int, low: Int) {
   require -(1 << 62) < high < 1 << 62, -(1 << 63) <= low < 1 << 63
 
   spec n = high * (1 << 64) + low
+  spec size = max(max(n, -n), 1)
 
-  require is_size(size), -size <= n <= size
+  require is_size(size)
 
-  claim is_near(F64(high) * 18_446_744_073_709_551_616.0 + F64(low), n, size, 9)
+  claim is_near(reals.halves(high, low), n, size, 9)
 
-  reals.of_halves(high, low, size)
+  reals.of_halves(high, low)
   reals.positive(size)
-  conclude(F64(high) * 18_446_744_073_709_551_616.0 + F64(low), n, size, 9, 8.2 * unit * real(size))
+  conclude(reals.halves(high, low), n, size, 9, 8.1 * unit * real(size))
 }
 
 proof fn grown_error(parts: Int, small: F64, more: Int, size: F64) {

@@ -66,7 +66,7 @@ proof fn limbs_halves(high: Int, low: Int, a: Int, b: Int) {
 
   require n == a * limb + b or -n == a * limb + b
 
-  spec found = F64(high) * 18_446_744_073_709_551_616.0 + F64(low)
+  spec found = halves(high, low)
   spec wanted = if n >= 0 { joined(a, b) } else { -joined(a, b) }
   claim is_within(found, wanted, 8.1 * unit * joined(a, b)) by {
     cases n >= 0, low >= 0, high >= 1, high <= -1, found - wanted >= 0.0
@@ -131,23 +131,50 @@ pub proof fn of_int(n: Int, size: Int) {
   }
 }
 
-pub proof fn of_halves(high: Int, low: Int, size: Int) {
+// A float that's made from an integer's two halves. The low one is signed.
+pub spec fn halves(high: Int, low: Int) -> F64 {
+  require -limb < high < limb, -(1 << 63) <= low < 1 << 63
+
+  F64(high) * 18_446_744_073_709_551_616.0 + F64(low)
+}
+
+proof fn of_nonzero_halves(high: Int, low: Int) {
   require -limb < high < limb, -(1 << 63) <= low < 1 << 63
 
   spec n = high * (1 << 64) + low
+  spec size = max(n, -n)
 
-  require is_size(size), -size <= n <= size
+  require is_size(size)
 
-  claim is_within(
-    F64(high) * 18_446_744_073_709_551_616.0 + F64(low),
-    real(n),
-    8.2 * unit * real(size),
-  )
+  claim is_within(halves(high, low), real(n), 8.1 * unit * real(size))
 
-  spec m = max(n, -n)
-  split(m)
-  ordered(m, size)
-  if n != 0 { limbs_halves(high, low, m / limb, m % limb) } else { prove high == 0 and low == 0 }
+  split(size)
+  limbs_halves(high, low, size / limb, size % limb)
+}
+
+proof fn no_halves(size: F64) {
+  require within.is_size(size)
+  claim is_within(halves(0, 0), 0.0, 8.1 * unit * size)
+}
+
+pub proof fn of_halves(high: Int, low: Int) {
+  require -limb < high < limb, -(1 << 63) <= low < 1 << 63
+
+  spec n = high * (1 << 64) + low
+  spec size = max(max(n, -n), 1)
+
+  require is_size(size)
+
+  claim is_within(halves(high, low), real(n), 8.1 * unit * real(size))
+
+  if n != 0 {
+    of_nonzero_halves(high, low)
+  } else {
+    prove high == 0 and low == 0
+    zero()
+    positive(1)
+    no_halves(real(1))
+  }
 }
 
 proof fn plain_sum(a: Int, b: Int, size: Int) {

@@ -1,0 +1,190 @@
+// Why a span that's turned around gives the pixels where its texels end.
+import ../exact { Exact }
+import ../lemmas { line_stays_up }
+import ../ratio { Ratio, fits_in_an_int, is_divisible_at }
+
+// The rest of a span of `size`, from pixel `from` on. Its coordinate starts at `base`, and has
+// moved by `texels` in `direction` by the last pixel.
+pub spec data Turn { ratio: Ratio, from: Int, size: Int, base: Int, direction: Int, texels: Int }
+
+pub spec fn Turn.is_valid(self) -> Bool {
+  0 <= @from < @size <= @ratio.steps + 1
+    and (@direction == 1 or @direction == -1)
+    and @texels >= 1
+    and @ratio.has_coordinate(@from, @base)
+    and @ratio.has_coordinate(@size - 1, @texel(@texels))
+}
+
+pub spec fn Turn.texel(self, k: Int) -> Int {
+  if @direction == 1 { @base + k } else { @base - k }
+}
+
+// The turned line. Its quotient at k is how far it is to the last pixel that's within k texels.
+pub spec fn Turn.line(self) -> Exact {
+  here = @ratio.exact().seen_from(@from, @base)
+  is_rising = @direction == 1
+  Exact {
+    numerator: if is_rising { here.denominator - 1 - here.numerator } else { here.numerator },
+    numerator_slope: here.denominator,
+    denominator: if is_rising {
+      here.numerator_slope - here.denominator_slope
+    } else {
+      -here.numerator_slope
+    },
+    denominator_slope: -here.denominator_slope,
+  }
+}
+
+// Says that a pixel's coordinate has moved by more than k texels.
+spec fn Turn.has_passed(self, k: Int, pixel: Int) -> Bool {
+  opaque
+  @line().remainder(k, pixel - @from) < 0
+}
+
+// Says that `stop` is the first pixel that has moved by more than k texels, or the span's end.
+pub spec fn Turn.stops_at(self, k: Int, stop: Int) -> Bool {
+  @from <= stop <= @size
+    and every pixel in @from..@size { @has_passed(k, pixel) == (pixel >= stop) }
+}
+
+proof fn passing(turn: Turn, k: Int, pixel: Int) {
+  require turn.direction == 1 or turn.direction == -1
+
+  spec exact = turn.ratio.exact()
+  claim turn.has_passed(k, pixel)
+    == if turn.direction == 1 {
+      exact.remainder(pixel, turn.base + k + 1) >= 0
+    } else {
+      exact.remainder(pixel, turn.base - k) < 0
+    }
+
+  left = turn.line().remainder(k, pixel - turn.from)
+  unfold turn.has_passed(k, pixel)
+  if turn.direction == 1 {
+    prove left == -1 - exact.remainder(pixel, turn.base + k + 1)
+  } else {
+    prove left == exact.remainder(pixel, turn.base - k)
+  }
+}
+
+// A pixel shows texel k if it has passed the one before, and not that one.
+proof fn shows(turn: Turn, k: Int, pixel: Int) {
+  require turn.direction == 1 or turn.direction == -1, 0 <= pixel <= turn.ratio.steps
+
+  spec has_reached = turn.has_passed(k - 1, pixel)
+  spec has_left = turn.has_passed(k, pixel)
+  claim turn.ratio.has_coordinate(pixel, turn.texel(k)) == (has_reached and not has_left)
+  claim if has_left { has_reached }
+
+  is_divisible_at(turn.ratio, pixel)
+  passing(turn, k - 1, pixel)
+  passing(turn, k, pixel)
+  cases turn.direction == 1
+}
+
+// A pixel that shows one texel has passed just those before it.
+proof fn has_passed_those_before(turn: Turn, shown: Int, k: Int, pixel: Int) {
+  require turn.direction == 1 or turn.direction == -1
+  require turn.ratio.has_coordinate(pixel, turn.texel(shown))
+  claim turn.has_passed(k, pixel) == (k < shown)
+
+  exact = turn.ratio.exact()
+  (left, denominator) = (exact.remainder(pixel, turn.texel(shown)), exact.denominator_at(pixel))
+  passing(turn, k, pixel)
+  prove 0 <= left < denominator
+  if turn.direction == 1 {
+    prove exact.remainder(pixel, turn.base + k + 1) == left + (shown - k - 1) * denominator
+  } else {
+    prove exact.remainder(pixel, turn.base - k) == left + (k - shown) * denominator
+  }
+}
+
+proof fn at_the_ends(turn: Turn, k: Int) {
+  require turn.is_valid()
+  claim (turn.line().numerator_at(k) < 0) == (k < 0)
+  claim (turn.line().remainder(k, turn.size - 1 - turn.from) < 0) == (k < turn.texels)
+
+  has_passed_those_before(turn, 0, k, turn.from)
+  has_passed_those_before(turn, turn.texels, k, turn.size - 1)
+  unfold turn.has_passed(k, turn.from)
+  unfold turn.has_passed(k, turn.size - 1)
+}
+
+// The turned line can be divided at each texel that the span leaves, and its quotient is small.
+pub proof fn is_left(turn: Turn, k: Int) {
+  require turn.is_valid(), 0 <= k < turn.texels
+
+  spec line = turn.line()
+  claim line.denominator_at(k) >= 1
+  claim 0 <= line.numerator_at(k) < (turn.size - 1 - turn.from) * line.denominator_at(k)
+
+  at_the_ends(turn, k)
+}
+
+pub proof fn stops_after(turn: Turn, k: Int, more: Int) {
+  require turn.is_valid(), 0 <= k < turn.texels, turn.line().has_quotient(k, more)
+  claim 0 <= more < turn.size - 1 - turn.from and turn.stops_at(k, turn.from + 1 + more)
+
+  is_left(turn, k)
+  (room, speed) = (turn.line().numerator_at(k), turn.line().denominator_at(k))
+  fits_between(room, speed, more, turn.size - 1 - turn.from)
+  fits_between(room, speed, more, 0)
+  prove every pixel in turn.from..turn.size {
+    turn.has_passed(k, pixel) == (pixel > turn.from + more)
+  } by {
+    fits_between(room, speed, more, pixel - turn.from)
+    unfold turn.has_passed(k, pixel)
+  }
+}
+
+proof fn fits_between(room: Int, speed: Int, more: Int, distance: Int) {
+  require 0 <= room - more * speed < speed
+  claim (room - distance * speed < 0) == (distance > more)
+}
+
+// Every pixel is past the texel before the first, and none is past the last.
+pub proof fn stops_at_an_end(turn: Turn, k: Int) {
+  require turn.is_valid(), k < 0 or k >= turn.texels
+  claim turn.stops_at(k, if k < 0 { turn.from } else { turn.size })
+
+  at_the_ends(turn, k)
+  (room, speed) = (turn.line().numerator_at(k), turn.line().denominator_at(k))
+  last = turn.size - 1 - turn.from
+  prove every pixel in turn.from..turn.size { turn.has_passed(k, pixel) == (k < 0) } by {
+    if k < 0 {
+      line_stays_up(-1 - room, speed, 0, pixel - turn.from, last)
+    } else {
+      line_stays_up(room, -speed, 0, pixel - turn.from, last)
+    }
+
+    unfold turn.has_passed(k, pixel)
+  }
+}
+
+// The pixels between two stops in a row, if there are any, are a whole run.
+pub proof fn is_a_run(turn: Turn, k: Int, start: Int, stop: Int) {
+  require turn.is_valid(), turn.stops_at(k - 1, start), turn.stops_at(k, stop)
+  claim start <= stop
+  claim if start < stop {
+    turn.ratio.has_run(start, stop, turn.texel(k), turn.size)
+      and -(1 << 63) <= turn.texel(k) < 1 << 63
+  }
+
+  if stop < turn.size { shows(turn, k, stop) }
+  if start < stop {
+    shows(turn, k, start)
+    shows(turn, k, stop - 1)
+    fits_in_an_int(turn.ratio, start, turn.texel(k))
+  }
+}
+
+// The first texel has a pixel at least.
+pub proof fn is_first_run(turn: Turn, more: Int) {
+  require turn.is_valid(), turn.line().has_quotient(0, more)
+  claim turn.ratio.has_run(turn.from, turn.from + 1 + more, turn.base, turn.size)
+  claim turn.from + 1 + more < turn.size
+
+  stops_at_an_end(turn, -1)
+  stops_after(turn, 0, more)
+  is_a_run(turn, 0, turn.from, turn.from + 1 + more)
+}
