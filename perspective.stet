@@ -2,6 +2,8 @@
 
 pub module
 
+must be proved
+
 import ./engine/blocks { Block }
 import ./engine/narrow { Narrow }
 import ./engine/ratio { Ends, is_level_between }
@@ -55,6 +57,8 @@ pub inline fn Span.new(first: Endpoint, last: Endpoint, size: Size) -> Span fail
     }
   }
 
+  claim never panics
+
   is_positive = first.denominator > 0 and last.denominator > 0
   is_negative = first.denominator < 0 and last.denominator < 0
   if not (is_positive or is_negative) { fail :denominator_reaches_zero }
@@ -79,6 +83,7 @@ pub inline fn Span.new(first: Endpoint, last: Endpoint, size: Size) -> Span fail
 pub fn Span.between(first: Corner, last: Corner, size: Size) -> Span fails Refusal {
   claim fails == (first.depth * last.depth <= 0)
   claim if succeeds { result.size == size }
+  claim never panics
 
   // Multiplying u/z and 1/z by both depths makes them whole.
   Span.new(
@@ -106,6 +111,7 @@ spec fn overflows(end: Endpoint) -> Bool {
 pub fn Span.at(self, pixel: Size) -> Int {
   require pixel < @size
   claim @has(pixel, result)
+  claim never panics
 
   @ends.ratio().divide_at(pixel).quotient
 }
@@ -113,6 +119,7 @@ pub fn Span.at(self, pixel: Size) -> Int {
 // Returns every pixel's coordinate.
 pub fn Span.coordinates(self) -> List<Int> {
   claim result.size == @size and every pixel, coordinate in result { @has(pixel, coordinate) }
+  claim never panics
 
   var out = List.filled(@size, 0)
   @fill(edit out)
@@ -124,6 +131,7 @@ pub fn Span.coordinates(self) -> List<Int> {
 pub inline fn Span.fill(self, edit out: [Int], from: Size = 0) {
   require from + out.size <= @size
   claim every at, coordinate in out { @has(from + at, coordinate) }
+  claim never panics
 
   if @narrow.fits { @narrow.fill(from, edit out) } else { wide.fill(@ends, from, edit out) }
 }
@@ -131,8 +139,7 @@ pub inline fn Span.fill(self, edit out: [Int], from: Size = 0) {
 // Gives a span's coordinates one at a time, starting with that of `pixel`. A copy goes on from the
 // same pixel, by itself.
 pub type Cursor { pub readonly span: Span, pub readonly pixel: Size, block: Block }
-  where block.start <= pixel <= block.end
-  claim @block.end <= @span.size
+  where block.start <= pixel <= block.end <= span.size
   claim @block.is_exact(@span.ends.ratio())
 
 // Returns a cursor whose first coordinate is that of pixel `from`. It takes no longer to start far
@@ -140,6 +147,7 @@ pub type Cursor { pub readonly span: Span, pub readonly pixel: Size, block: Bloc
 pub inline fn Span.cursor(self, from: Size = 0) -> Cursor {
   require from <= @size
   claim identical(result.span, self) and result.pixel == from
+  claim never panics
 
   Cursor { span: self, pixel: from, block: Block(from) }
 }
@@ -148,7 +156,9 @@ pub Cursor is Iterator {
   inline fn next(edit self) -> Int? {
     claim identical(@span, old @span) and (result is none) == (old @pixel == @span.size)
     claim @pixel == min(old @pixel + 1, @span.size)
+    claim @span.size == old @span.size and (result is none or old @pixel < @pixel <= @span.size)
     claim if result is some(coordinate) { @span.has(old @pixel, coordinate) }
+    claim never panics
 
     if @pixel == @block.end {
       if @pixel == @span.size { return none }
@@ -166,13 +176,15 @@ pub data Run { start: Size, size: Size, coordinate: Int }
 
 // Gives a span's runs in order, starting at `pixel`.
 pub type Runs { pub readonly span: Span, pub readonly pixel: Size, batch: Batch }
-  claim @pixel <= @span.size and @batch.is_exact(@span.ends.ratio(), @pixel, @span.size)
+  where pixel <= span.size
+  claim @batch.is_exact(@span.ends.ratio(), @pixel, @span.size)
 
 // Returns the runs from pixel `from` to the span's end. Each is as long as it can be, except that
 // the first starts at `from`. The time to find a run doesn't grow with its size.
 pub inline fn Span.runs(self, from: Size = 0) -> Runs {
   require from <= @size
   claim identical(result.span, self) and result.pixel == from
+  claim never panics
 
   batch = Batch()
   proof has_no_runs(batch, @ends.ratio(), from, @size)
@@ -189,11 +201,14 @@ pub Runs is Iterator {
     }
 
     claim (result is none) == (old @pixel == @span.size)
+    claim @span.size == old @span.size and (result is none or old @pixel < @pixel <= @span.size)
     claim if result is some(run) {
       run.size > 0
         and (every pixel in run.start..@pixel { @span.has(pixel, run.coordinate) })
         and (@pixel == @span.size or not @span.has(@pixel, run.coordinate))
     }
+
+    claim never panics
 
     spec at = Position { ratio: @span.ends.ratio(), pixel: @pixel, size: @span.size }
     if @batch.is_empty() {
@@ -204,6 +219,7 @@ pub Runs is Iterator {
     (coordinate, stop) = @batch.pop(proof_only(at))
     proof is_level_between(at.ratio, @pixel, stop - 1, coordinate)
     start = @pixel
+    if not (start < stop <= @span.size) { panic("a run has a pixel, and is inside its span") }
     @pixel = stop
     Run { start, size: stop - start, coordinate }
   }

@@ -65,11 +65,11 @@ pub inline fn Batch.is_empty(self) -> Bool { @marks == 0 }
 
 // Removes the first run, and returns its coordinate and the pixel just past it.
 pub inline fn Batch.pop(edit self, at: ProofOnly<Position>) -> (Int, Int) {
-  require not @is_empty()
-  proved require @is_exact(at.ratio, at.pixel, at.size)
+  proved require not @is_empty() and @is_exact(at.ratio, at.pixel, at.size)
   claim at.ratio.has_run(at.pixel, result.1, result.0, at.size)
   claim @is_exact(at.ratio, result.1, at.size)
 
+  if @is_empty() { panic("a batch that has just been found has a run") }
   spec before = self
   k = @marks.trailing_zeros()
   @marks &= @marks - 1
@@ -79,12 +79,13 @@ pub inline fn Batch.pop(edit self, at: ProofOnly<Position>) -> (Int, Int) {
 
 // Says that `from` is a pixel of the span of `size` that has these ends.
 spec fn is_inside(ends: Ends, narrow: Narrow, from: Int, size: Int) -> Bool {
-  narrow.is_of(ends) and ends.steps == max(size - 1, 1) and from < size
+  narrow.is_of(ends) and ends.steps == max(size - 1, 1) and 0 <= from < size
 }
 
 // Finds the run that starts at `from`, and usually more, in a time that doesn't grow with their
 // sizes.
 pub inline fn Batch.move_to(edit self, ends: Ends, narrow: Narrow, from: Size, size: Size) {
+  require from < size
   proved require is_inside(ends, narrow, from, size) and @is_exact(ends.ratio(), from, size)
   claim @is_exact(ends.ratio(), from, size) and not @is_empty()
 
@@ -112,6 +113,7 @@ simd fn Batch.find(edit self, ends: Ends, narrow: Narrow, from: Size, size: Size
 
   // The coordinate only moves one way, so once it has its last value it stays there.
   ratio = ends.ratio()
+  prove from <= ratio.steps
   here = Stretch(ratio, from)
   last = if size == 1 { here.base } else { ends.last_coordinate() }
   prove ratio.has_coordinate(size - 1, last)
@@ -128,7 +130,7 @@ simd fn Batch.find(edit self, ends: Ends, narrow: Narrow, from: Size, size: Size
   // A block of pixels only has a whole run for certain if the first run is a single pixel.
   if turned.line.numerator < turned.line.denominator and texels > size - from {
     proof turning.is_first_run(rest, 0)
-    return @find_pixels(ends, narrow, from, size)
+    return @find_pixels(ends, narrow, from, size, proof_only(here.base))
   }
 
   count = Int(min(texels, block_size))
@@ -250,11 +252,17 @@ inline fn Batch.keep_one(edit self, coordinate: Int, stop: Int, at: ProofOnly<Po
 }
 
 // Finds the runs that end in a block of pixels, the first of which is a run by itself.
-inline fn Batch.find_pixels(edit self, ends: Ends, narrow: Narrow, from: Size, size: Size) {
+inline fn Batch.find_pixels(
+  edit self,
+  ends: Ends,
+  narrow: Narrow,
+  from: Size,
+  size: Size,
+  first: ProofOnly<Int>,
+) {
   require from < size
   proved require is_inside(ends, narrow, from, size) and @is_exact(ends.ratio(), from, size)
-  proved require from + 1 < size
-    and any coordinate: Int { ends.ratio().has_run(from, from + 1, coordinate, size) }
+  proved require from + 1 < size and ends.ratio().has_run(from, from + 1, first, size)
   claim @is_exact(ends.ratio(), from, size) and not @is_empty()
 
   proof unfold @is_exact(ends.ratio(), from, size)

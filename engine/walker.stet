@@ -7,7 +7,8 @@
 //
 // That prediction was right exactly when this lands in 0..denominator. Otherwise each correction
 // moves the change by one, and the remainder by one denominator.
-import ./ratio { Ratio }
+import ./proofs/lanes { is_at_most }
+import ./ratio { Ratio, fits_in_an_int, is_divisible_at }
 
 // How far off a prediction may be. Past that, the pixel is divided instead.
 pub const max_corrections = 2
@@ -35,22 +36,27 @@ pub type Walker {
 
 // Says that the fields are what their names and comments say.
 pub spec fn Walker.is_exact(self) -> Bool {
+  opaque
+  exact = @ratio.exact()
   @pixel <= @ratio.steps
-    and @denominator_slope == @ratio.denominator_slope()
-    and @denominator == @ratio.denominator_at(@pixel)
-    and @coordinate * @denominator + @remainder == @ratio.numerator_at(@pixel)
-    and 0 <= @remainder < @denominator
+    and @denominator_slope == exact.denominator_slope
+    and @denominator == exact.denominator_at(@pixel)
+    and @remainder == exact.remainder(@pixel, @coordinate)
+    and 0 <= @remainder < @denominator <= 1 << 119
     and if @is_predicting {
       @bend == 2 * @change * @denominator_slope
-        and (@coordinate + @change) * (@denominator + @denominator_slope) + @remainder + @gain
-          == @ratio.numerator_at(@pixel) + @ratio.numerator_slope()
+        and @remainder + @gain == exact.remainder(@pixel + 1, @coordinate + @change)
+        and is_at_most(@change, max_change + max_corrections * @pixel)
+        and is_at_most(@gain + @bend, 1 << 119)
     }
 }
 
 pub fn Walker.new(ratio: Ratio, pixel: Size) -> Walker {
   require pixel <= ratio.steps
   claim result.is_exact() and result.ratio == ratio and result.pixel == pixel
+  claim ratio.has_coordinate(pixel, result.coordinate)
 
+  proof is_divisible_at(ratio, pixel)
   division = ratio.divide_at(pixel)
   Walker {
     ratio,
@@ -83,46 +89,96 @@ pub inline fn Walker.advance(edit self) -> Step {
   require @pixel < @ratio.steps
   proved require @is_exact()
   claim @is_exact() and @ratio == old @ratio and @pixel == old @pixel + 1
-  claim if result is :predicted(corrections) { corrections <= max_corrections }
+  claim @ratio.has_coordinate(@pixel, @coordinate)
 
-  @pixel += 1
-  @denominator += @denominator_slope
   if @is_predicting and @predict() is some(corrections) { return :predicted(corrections) }
   @divide()
   :divided
 }
 
-// Brings the coordinate up to date by additions, and returns how many corrections that took. If it
-// would take too many, this changes nothing and returns none.
+// A change that the coordinate may make to the next pixel, and what would follow from it.
+data Guess { change: Int, remainder: i128, bend: i128 }
+
+// Says that a guess is what its fields say, and is no more than `corrections` from the last change.
+spec fn Walker.may_guess(self, guess: Guess, corrections: Int) -> Bool {
+  opaque
+  guess.remainder == @ratio.exact().remainder(@pixel + 1, @coordinate + guess.change)
+    and guess.bend == 2 * guess.change * @denominator_slope
+    and is_at_most(guess.change - @change, corrections)
+}
+
+// Moves to the next pixel by additions, and returns how many corrections that took. If it would
+// take too many, this changes nothing and returns none.
 inline fn Walker.predict(edit self) -> Int? {
-  var remainder = @remainder + @gain, change = @change, bend = @bend, corrections = 0
-  while remainder < 0 or remainder >= @denominator {
-    decreases max_corrections - corrections
-
-    // A correction only trades between the change and the remainder.
-    invariant remainder + change * @denominator == @remainder + @gain + @change * @denominator
-
-    if corrections == max_corrections { return none }
-    corrections += 1
-    if remainder < 0 {
-      remainder += @denominator
-      change -= 1
-      bend -= i128(@denominator_slope) << 1
-    } else {
-      remainder -= @denominator
-      change += 1
-      bend += i128(@denominator_slope) << 1
-    }
+  proved require @is_exact() and @is_predicting and @pixel < @ratio.steps
+  claim if result is none {
+    self == old self
+  } else {
+    @is_exact() and @ratio == old @ratio and @pixel == old @pixel + 1
   }
 
-  @gain = remainder - @remainder - bend
-  (@remainder, @change, @bend) = (remainder, change, bend)
-  @coordinate += change
+  proof unfold @is_exact()
+  proof is_divisible_at(@ratio, @pixel + 1)
+  denominator = @denominator + @denominator_slope
+  proof has_small_bend(@change, @denominator_slope)
+  var guess = Guess { change: @change, remainder: @remainder + @gain, bend: @bend }, corrections = 0
+  while guess.remainder < 0 or guess.remainder >= denominator {
+    decreases max_corrections - corrections
+    invariant 0 <= corrections <= max_corrections and @may_guess(guess, corrections)
+
+    if corrections == max_corrections { return none }
+    guess = @corrected(guess, denominator, proof_only(corrections))
+    corrections += 1
+  }
+
+  proof unfold @may_guess(guess, corrections)
+  proof fits_in_an_int(@ratio, @pixel + 1, @coordinate + guess.change)
+  proof has_small_bend(guess.change, @denominator_slope)
+  @gain = guess.remainder - @remainder - guess.bend
+  (@remainder, @change, @bend) = (guess.remainder, guess.change, guess.bend)
+  (@coordinate, @denominator) = (@coordinate + guess.change, denominator)
+  @pixel += 1
   corrections
 }
 
-// Brings the coordinate up to date by a reciprocal, and decides whether to predict the next one.
+// Makes one correction, which trades a denominator of the remainder for one of the change.
+inline fn Walker.corrected(self, guess: Guess, denominator: i128, made: ProofOnly<Int>) -> Guess {
+  proved require @is_exact()
+    and @is_predicting
+    and @may_guess(guess, made)
+    and made < max_corrections
+  proved require denominator == @ratio.exact_denominator(@pixel + 1) and denominator >= 1
+  claim @may_guess(result, made + 1) and is_at_most(result.change - guess.change, 1)
+
+  proof {
+    unfold @is_exact()
+    unfold @may_guess(guess, made)
+    has_small_bend(guess.change, @denominator_slope)
+  }
+
+  (change, remainder, bend) = (guess.change, guess.remainder, guess.bend)
+  turn = i128(@denominator_slope) << 1
+  if remainder < 0 {
+    Guess { change: change - 1, remainder: remainder + denominator, bend: bend - turn }
+  } else {
+    Guess { change: change + 1, remainder: remainder - denominator, bend: bend + turn }
+  }
+}
+
+proof fn has_small_bend(change: Int, slope: Int) {
+  require is_at_most(change, 3 << 60), is_at_most(slope, 1 << 63)
+  claim is_at_most(2 * change * slope, 3 << 124)
+}
+
+// Moves to the next pixel by a reciprocal, and decides whether to predict the one after.
 inline fn Walker.divide(edit self) {
+  proved require @is_exact() and @pixel < @ratio.steps
+  claim @is_exact() and @ratio == old @ratio and @pixel == old @pixel + 1
+
+  proof unfold @is_exact()
+  proof is_divisible_at(@ratio, @pixel + 1)
+  @pixel += 1
+  @denominator += @denominator_slope
   division = @ratio.divide_at(@pixel)
   @is_predicting = false
   if division.quotient.checked_sub(@coordinate) is some(change)
