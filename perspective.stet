@@ -4,7 +4,9 @@ pub module
 
 must be proved
 
+import cost
 import ./engine/blocks { Block }
+import ./engine/corrections { corrections }
 import ./engine/narrow { Narrow }
 import ./engine/ratio { Ends, is_level_between }
 import ./engine/runs { Batch, Position, has_no_runs }
@@ -111,6 +113,7 @@ spec fn overflows(end: Endpoint) -> Bool {
 pub fn Span.at(self, pixel: Size) -> Int {
   require pixel < @size
   claim @has(pixel, result)
+  claim corrections() <= 1 and cost.steps() <= 10
   claim never panics
 
   @ends.ratio().divide_at(pixel).quotient
@@ -119,6 +122,7 @@ pub fn Span.at(self, pixel: Size) -> Int {
 // Returns every pixel's coordinate.
 pub fn Span.coordinates(self) -> List<Int> {
   claim result.size == @size and every pixel, coordinate in result { @has(pixel, coordinate) }
+  claim corrections() <= 4 * @size + 128
   claim never panics
 
   var out = List.filled(@size, 0)
@@ -131,6 +135,11 @@ pub fn Span.coordinates(self) -> List<Int> {
 pub inline fn Span.fill(self, edit out: [Int], from: Size = 0) {
   require from + out.size <= @size
   claim every at, coordinate in out { @has(from + at, coordinate) }
+
+  // However steep the span is, the work has a fixed limit for each pixel. `cost` counts every pass
+  // of every loop, so it would also see a correction that `corrections` doesn't know of.
+  claim corrections() <= 4 * out.size + 128
+  claim cost.steps() <= 3000 + 50 * out.size
   claim never panics
 
   if @narrow.fits { @narrow.fill(from, edit out) } else { wide.fill(@ends, from, edit out) }
@@ -158,6 +167,16 @@ pub Cursor is Iterator {
     claim @pixel == min(old @pixel + 1, @span.size)
     claim @span.size == old @span.size and (result is none or old @pixel < @pixel <= @span.size)
     claim if result is some(coordinate) { @span.has(old @pixel, coordinate) }
+
+    // Only one call in 64 corrects anything, so this is four corrections for each pixel of a block.
+    claim corrections() <= if old @pixel == old @block.end { 256 } else { 0 }
+    claim if old @pixel == old @block.end {
+      @block.end == min(old @pixel + 64, @span.size)
+    } else {
+      @block.end == old @block.end
+    }
+
+    claim cost.steps() <= 3000
     claim never panics
 
     if @pixel == @block.end {
@@ -208,6 +227,8 @@ pub Runs is Iterator {
         and (@pixel == @span.size or not @span.has(@pixel, run.coordinate))
     }
 
+    claim corrections() <= 257
+    claim cost.steps() <= 4000
     claim never panics
 
     spec at = Position { ratio: @span.ends.ratio(), pixel: @pixel, size: @span.size }

@@ -1,5 +1,6 @@
 // Works out coordinates a block at a time, so that readers who want one at a time still get the
 // speed of vectors.
+import ./corrections { corrections }
 import ./narrow { Narrow }
 import ./ratio { Ends, Ratio }
 import ./rows { block_size }
@@ -26,6 +27,7 @@ pub inline fn Block.move_to(edit self, ends: Ends, narrow: Narrow, from: Size, s
   require @start <= from <= @end, from < size
   proved require narrow.is_of(ends) and size - 1 <= ends.steps and @is_exact(ends.ratio())
   claim @start == from and @end == min(from + block_size, size) and @is_exact(ends.ratio())
+  claim corrections() <= 4 * block_size
 
   count = min(size - from, block_size)
   refill(ends, narrow, from, count, from - @start, edit @coordinates)
@@ -44,6 +46,7 @@ pub inline fn refill(
 ) {
   proved require narrow.is_of(ends) and wide.can_refill(ends, from, count, known, block)
   claim ends.ratio().has_pixels(from, block[..count])
+  claim corrections() <= 4 * block_size
 
   if narrow.fits {
     narrow.refill(from, known, edit block)

@@ -1,4 +1,5 @@
 // Spans whose remainders fit in 64 bits, as those of nearly every span on a real screen do.
+import ./corrections { corrections }
 import ./proofs/lanes as lane_proofs { Course }
 import ./proofs/near { is_near }
 import ./proofs/quotients
@@ -240,6 +241,7 @@ pub spec fn Narrow.has_pixels(self, from: Int, coordinates: [Int]) -> Bool {
 pub simd fn Narrow.fill(self, from: Size, edit out: [Int]) {
   proved require @fits and from + out.size - 1 <= @task.last and from + out.size <= 1 << 56
   claim @has_pixels(from, out)
+  claim corrections() <= 2 * out.size + width
 
   if out.is_empty() { return }
   if out.size < width {
@@ -258,6 +260,7 @@ pub simd fn Narrow.fill(self, from: Size, edit out: [Int]) {
   last = out.size - width
   var at: Size = 0
   loop {
+    invariant corrections() <= 2 * at
     invariant at <= out.size and @has_pixels(from, out[..at])
     decreases out.size - at
 
@@ -278,12 +281,14 @@ inline fn Narrow.divide_block(self, from: Size, start: Size, edit out: [Int]) ->
   proved require @fits and from + out.size <= 1 << 56 and @has_pixels(from, out[..start])
   claim start <= result <= out.size and (result >= out.size - width or result == start + block_size)
   claim @has_pixels(from, out[..result])
+  claim corrections() <= result - start
 
   var row = Row(@low, @float, from + start), at = start
   end = min(start + block_size, out.size - width)
   while at < end {
     invariant start <= at <= min(out.size, start + block_size)
       and at == start + width * row.place.rows
+    invariant corrections() <= at - start
     invariant row.is_at(@low, @float, from + start, row.place.rows)
     invariant @has_pixels(from, out[..at])
 
@@ -302,10 +307,12 @@ inline fn Narrow.predict_blocks(self, from: Size, start: Size, edit out: [Int]) 
   proved require @has_pixels(from, out[..start])
   proved require @is_steady(out[start - history_size..start])
   claim start <= result <= out.size and @has_pixels(from, out[..result])
+  claim corrections() <= result - start + block_size
 
   var lanes = @walk(from + start, out[start - history_size..start]), at = start
   while at + block_size <= out.size {
     invariant start <= at <= out.size and @has_pixels(from, out[..at])
+    invariant corrections() <= at - start
     invariant lanes.is_sound() and lanes.course == @course(from + at)
 
     if not lanes.predict(edit out[at..at + block_size]) { break }
@@ -378,6 +385,7 @@ pub simd fn Narrow.refill(self, from: Size, known: Size, edit block: [Int; block
   require known <= block_size
   proved require @fits and @leads_to(from, known, block)
   claim @has_pixels(from, block)
+  claim corrections() <= 2 * block_size
 
   if known >= history_size and @can_predict(from, block[known - history_size..known]) {
     var lanes = @walk(from, block[known - history_size..known])
@@ -391,9 +399,11 @@ pub simd fn Narrow.refill(self, from: Size, known: Size, edit block: [Int; block
 pub inline fn Narrow.divide(self, from: Size, edit block: [Int; block_size]) {
   proved require @fits
   claim @has_pixels(from, block)
+  claim corrections() <= block_size
 
   var row = Row(@low, @float, from)
   for index in 0..rows_per_block {
+    invariant corrections() <= index * width
     invariant row.is_at(@low, @float, from, index)
     invariant @has_pixels(from, block[..index * width])
 

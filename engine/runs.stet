@@ -4,6 +4,7 @@
 part proofs/marks
 
 import ./blocks
+import ./corrections { corrections }
 import ./narrow { Narrow }
 import ./proofs/turning { Turn }
 import ./proofs/wrapping
@@ -88,6 +89,7 @@ pub inline fn Batch.move_to(edit self, ends: Ends, narrow: Narrow, from: Size, s
   require from < size
   proved require is_inside(ends, narrow, from, size) and @is_exact(ends.ratio(), from, size)
   claim @is_exact(ends.ratio(), from, size) and not @is_empty()
+  claim corrections() <= 4 * block_size + 1
 
   if narrow.fits and size - from <= block_size {
     @find_last(proof_only(ends), narrow, from, size)
@@ -101,6 +103,7 @@ simd fn Batch.find_last(edit self, ends: ProofOnly<Ends>, narrow: Narrow, from: 
   require from < size <= from + block_size
   proved require is_inside(ends, narrow, from, size) and narrow.fits
   claim @is_exact(ends.ratio(), from, size) and not @is_empty()
+  claim corrections() <= block_size
 
   narrow.divide(from, edit @coordinates)
   @mark_pixels(proof_only(ends.ratio()), from, size)
@@ -110,6 +113,7 @@ simd fn Batch.find(edit self, ends: Ends, narrow: Narrow, from: Size, size: Size
   require from < size
   proved require is_inside(ends, narrow, from, size) and @is_exact(ends.ratio(), from, size)
   claim @is_exact(ends.ratio(), from, size) and not @is_empty()
+  claim corrections() <= 4 * block_size + 1
 
   // The coordinate only moves one way, so once it has its last value it stays there.
   ratio = ends.ratio()
@@ -205,6 +209,7 @@ inline fn Batch.find_texels(
   proved require is_turned(turned, rest) and count == min(rest.texels, block_size)
   proved require base == rest.base and direction == rest.direction and size == rest.size
   claim if result { @is_exact(rest.ratio, rest.from, size) and not @is_empty() }
+  claim corrections() <= block_size
 
   proof {
     turning.is_left(rest, 0)
@@ -264,6 +269,7 @@ inline fn Batch.find_pixels(
   proved require is_inside(ends, narrow, from, size) and @is_exact(ends.ratio(), from, size)
   proved require from + 1 < size and ends.ratio().has_run(from, from + 1, first, size)
   claim @is_exact(ends.ratio(), from, size) and not @is_empty()
+  claim corrections() <= 4 * block_size
 
   proof unfold @is_exact(ends.ratio(), from, size)
   known = if @origin is some(origin) { from - origin } else { 0 }

@@ -1,5 +1,6 @@
 // A block of a span that isn't narrow. It starts from an exact quotient and a 128-bit remainder, so
 // its lanes only have to find how far the coordinate moves from there.
+import ./corrections { corrections }
 import ./exact { Exact, is_between, is_the_same_line }
 import ./limb { limb_bits }
 import ./proofs/lanes as lane_proofs { Course, is_at_most, max_distance }
@@ -73,6 +74,7 @@ spec fn Stretch.course(self, count: Int) -> Course {
 pub inline fn Stretch.new(ratio: Ratio, pixel: Size) -> Stretch {
   require pixel <= ratio.steps
   claim result.is_of(ratio, pixel) and ratio.has_coordinate(pixel, result.base)
+  claim corrections() <= 1
 
   proof is_divisible_at(ratio, pixel)
   division = ratio.divide_at(pixel)
@@ -110,12 +112,14 @@ pub inline fn Stretch.divide(self, count: Size, edit block: [Int; block_size]) -
   require 1 <= count <= block_size
   proved require @reaches(count)
   claim if result { @has_pixels(count, block) } else { block == old block }
+  claim corrections() <= block_size and (result or corrections() == 0)
 
   margin = @margin(count) else return false
   (low, float) = (@low_line(), @float_line())
   spec task = @task(count)
   var row = Row(low, float, 0)
   for index in 0..rows_per_block {
+    invariant corrections() <= index * width
     invariant row.is_at(low, float, 0, index) and @has_pixels(count, block[..index * width])
 
     store(row.divide_wide(@base, margin, proof_only(task)), edit block, index * width)
@@ -272,6 +276,7 @@ pub inline fn Stretch.predict(
   require history_size <= known <= block_size
   proved require @reaches(count) and @has_history(block[known - history_size..known])
   claim if result { @has_pixels(count, block) }
+  claim corrections() <= block_size
 
   if not @can_predict(block[known - history_size..known]) { return false }
   proof may_walk(self, count, block[known - history_size..known])

@@ -1,5 +1,6 @@
 // Predicts eight pixels at a time. Each lane does what a Walker does, in steps of eight pixels, and
 // with one correction at most. The lanes wrap for the reason that rows.stet gives.
+import ./corrections { corrections }
 import ./exact { is_between }
 import ./limb { Limb, limb_bits }
 import ./proofs/lanes as lane_proofs { Course, Lane, Slopes, is_at_most, sign }
@@ -268,9 +269,12 @@ pub inline fn Walk.predict(edit self, edit out: [Int]) -> Bool {
     @is_sound() and has_pixels(old @course, old @course.pixel, out)
   }
 
+  claim corrections() <= block_size
+
   spec start = @course
   var misses = [0; width]
   for row in 0..rows_per_block {
+    invariant corrections() <= row * width
     invariant @course == Course { ..start, pixel: start.pixel + row * width }
     invariant if has_no_miss(misses) {
       @is_sound() and has_pixels(start, start.pixel, out[..row * width])

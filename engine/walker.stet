@@ -7,6 +7,7 @@
 //
 // That prediction was right exactly when this lands in 0..denominator. Otherwise each correction
 // moves the change by one, and the remainder by one denominator.
+import ./corrections { corrections }
 import ./proofs/lanes { is_at_most }
 import ./ratio { Ratio, fits_in_an_int, is_divisible_at }
 
@@ -55,6 +56,7 @@ pub fn Walker.new(ratio: Ratio, pixel: Size) -> Walker {
   require pixel <= ratio.steps
   claim result.is_exact() and result.ratio == ratio and result.pixel == pixel
   claim ratio.has_coordinate(pixel, result.coordinate)
+  claim corrections() <= 1
 
   proof is_divisible_at(ratio, pixel)
   division = ratio.divide_at(pixel)
@@ -72,10 +74,12 @@ pub fn Walker.new(ratio: Ratio, pixel: Size) -> Walker {
 pub fn fill(ratio: Ratio, from: Size, edit out: [Int]) {
   require out.size > 0, from + out.size - 1 <= ratio.steps
   claim every at, coordinate in out { ratio.has_coordinate(from + at, coordinate) }
+  claim corrections() <= 3 * out.size - 2
 
   var walker = Walker(ratio, from)
   out[0] = walker.coordinate
   for at in 1..out.size {
+    invariant corrections() <= 3 * at - 2
     invariant walker.is_exact() and walker.ratio == ratio and walker.pixel == from + at - 1
     invariant every done in 0..at { ratio.has_coordinate(from + done, out[done]) }
 
@@ -90,8 +94,9 @@ pub inline fn Walker.advance(edit self) -> Step {
   proved require @is_exact()
   claim @is_exact() and @ratio == old @ratio and @pixel == old @pixel + 1
   claim @ratio.has_coordinate(@pixel, @coordinate)
+  claim corrections() <= 3
 
-  if @is_predicting and @predict() is some(corrections) { return :predicted(corrections) }
+  if @is_predicting and @predict() is some(count) { return :predicted(count) }
   @divide()
   :divided
 }
@@ -99,12 +104,12 @@ pub inline fn Walker.advance(edit self) -> Step {
 // A change that the coordinate may make to the next pixel, and what would follow from it.
 data Guess { change: Int, remainder: i128, bend: i128 }
 
-// Says that a guess is what its fields say, and is no more than `corrections` from the last change.
-spec fn Walker.may_guess(self, guess: Guess, corrections: Int) -> Bool {
+// Says that a guess is what its fields say, and is no more than `count` from the last change.
+spec fn Walker.may_guess(self, guess: Guess, count: Int) -> Bool {
   opaque
   guess.remainder == @ratio.exact().remainder(@pixel + 1, @coordinate + guess.change)
     and guess.bend == 2 * guess.change * @denominator_slope
-    and is_at_most(guess.change - @change, corrections)
+    and is_at_most(guess.change - @change, count)
 }
 
 // Moves to the next pixel by additions, and returns how many corrections that took. If it would
@@ -117,28 +122,31 @@ inline fn Walker.predict(edit self) -> Int? {
     @is_exact() and @ratio == old @ratio and @pixel == old @pixel + 1
   }
 
+  claim corrections() <= 2
+
   proof unfold @is_exact()
   proof is_divisible_at(@ratio, @pixel + 1)
   denominator = @denominator + @denominator_slope
   proof has_small_bend(@change, @denominator_slope)
-  var guess = Guess { change: @change, remainder: @remainder + @gain, bend: @bend }, corrections = 0
+  var guess = Guess { change: @change, remainder: @remainder + @gain, bend: @bend }, count = 0
   while guess.remainder < 0 or guess.remainder >= denominator {
-    decreases max_corrections - corrections
-    invariant 0 <= corrections <= max_corrections and @may_guess(guess, corrections)
+    decreases max_corrections - count
+    invariant corrections() <= count
+    invariant 0 <= count <= max_corrections and @may_guess(guess, count)
 
-    if corrections == max_corrections { return none }
-    guess = @corrected(guess, denominator, proof_only(corrections))
-    corrections += 1
+    if count == max_corrections { return none }
+    guess = @corrected(guess, denominator, proof_only(count))
+    count += 1
   }
 
-  proof unfold @may_guess(guess, corrections)
+  proof unfold @may_guess(guess, count)
   proof fits_in_an_int(@ratio, @pixel + 1, @coordinate + guess.change)
   proof has_small_bend(guess.change, @denominator_slope)
   @gain = guess.remainder - @remainder - guess.bend
   (@remainder, @change, @bend) = (guess.remainder, guess.change, guess.bend)
   (@coordinate, @denominator) = (@coordinate + guess.change, denominator)
   @pixel += 1
-  corrections
+  count
 }
 
 // Makes one correction, which trades a denominator of the remainder for one of the change.
@@ -174,6 +182,7 @@ proof fn has_small_bend(change: Int, slope: Int) {
 inline fn Walker.divide(edit self) {
   proved require @is_exact() and @pixel < @ratio.steps
   claim @is_exact() and @ratio == old @ratio and @pixel == old @pixel + 1
+  claim corrections() <= 1
 
   proof unfold @is_exact()
   proof is_divisible_at(@ratio, @pixel + 1)

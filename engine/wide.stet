@@ -1,5 +1,6 @@
 // Spans that aren't narrow. Each block is a stretch of its own, unless even that is too large for
 // vectors.
+import ./corrections { corrections }
 import ./exact { is_the_same_line }
 import ./ratio { Ends, is_divisible_at }
 import ./rows { block_size }
@@ -30,6 +31,7 @@ pub spec fn can_refill(
 pub fn refill(ends: Ends, from: Size, count: Size, known: Size, edit block: [Int; block_size]) {
   proved require can_refill(ends, from, count, known, block)
   claim ends.ratio().has_pixels(from, block[..count])
+  claim corrections() <= 4 * block_size
 
   if not try_vectors(ends, from, count, known, edit block) {
     walker.fill(ends.ratio(), from, edit block[..count])
@@ -40,9 +42,11 @@ pub fn refill(ends: Ends, from: Size, count: Size, known: Size, edit block: [Int
 pub fn fill(ends: Ends, from: Size, edit out: [Int]) {
   require from + out.size - 1 <= ends.steps
   claim ends.ratio().has_pixels(from, out)
+  claim corrections() <= 4 * out.size + 2 * block_size
 
   var block = [0; block_size], at: Size = 0, known: Size = 0
   while at < out.size {
+    invariant corrections() <= 4 * at + if at == out.size { 2 * block_size } else { 0 }
     invariant at <= out.size and ends.ratio().has_pixels(from, out[..at])
     invariant known <= min(at, block_size)
       and ends.ratio().has_pixels(from + at - known, block[..known])
@@ -71,6 +75,7 @@ simd fn try_vectors(
   require 1 <= count <= block_size, from + count - 1 <= ends.steps, known <= block_size
   proved require can_refill(ends, from, count, known, block)
   claim if result { ends.ratio().has_pixels(from, block[..count]) }
+  claim corrections() <= 1 + 2 * block_size and (result or corrections() <= 1 + block_size)
 
   ratio = ends.ratio()
   here = Stretch(ratio, from)
