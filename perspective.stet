@@ -42,6 +42,15 @@ pub spec fn Span.has(self, pixel: Int, coordinate: Int) -> Bool {
   @ends.ratio().has_coordinate(pixel, coordinate)
 }
 
+// A pixel has only one coordinate. So every call agrees on it, and starting midway gives the same
+// values as walking there.
+pub proof fn has_one_coordinate(span: Span, pixel: Int, a: Int, b: Int) {
+  require span.has(pixel, a), span.has(pixel, b)
+  claim a == b
+
+  ratio.has_one_coordinate(span.ends.ratio(), pixel, a, b)
+}
+
 // Makes the span whose first and last pixels are at these endpoints. A span of one pixel has just
 // the first.
 pub inline fn Span.new(first: Endpoint, last: Endpoint, size: Size) -> Span fails Refusal {
@@ -85,14 +94,86 @@ pub inline fn Span.new(first: Endpoint, last: Endpoint, size: Size) -> Span fail
 pub fn Span.between(first: Corner, last: Corner, size: Size) -> Span fails Refusal {
   claim fails == (first.depth * last.depth <= 0)
   claim if succeeds { result.size == size }
+  claim if succeeds {
+    every pixel in 0..size {
+      every coordinate: Int {
+        result.has(pixel, coordinate) == is_on_wall(coordinate, first, last, size, pixel)
+      }
+    }
+  }
+
+  // The wall starts and ends at its corners, and shows no texel from outside them.
+  claim if succeeds and size >= 2 {
+    result.has(0, first.coordinate) and result.has(size - 1, last.coordinate)
+  }
+
+  claim if succeeds {
+    every pixel in 0..size {
+      every coordinate: Int {
+        if result.has(pixel, coordinate) {
+          min(first.coordinate, last.coordinate)
+            <= coordinate
+            <= max(first.coordinate, last.coordinate)
+        }
+      }
+    }
+  }
+
   claim never panics
 
   // Multiplying u/z and 1/z by both depths makes them whole.
-  Span.new(
+  span = Span.new(
     Endpoint { numerator: Int(first.coordinate) * last.depth, denominator: last.depth },
     Endpoint { numerator: Int(last.coordinate) * first.depth, denominator: first.depth },
     size,
   )
+
+  prove every pixel in 0..size {
+    every coordinate: Int {
+      span.has(pixel, coordinate) == is_on_wall(coordinate, first, last, size, pixel)
+        and if is_on_wall(coordinate, first, last, size, pixel) {
+          min(first.coordinate, last.coordinate)
+            <= coordinate
+            <= max(first.coordinate, last.coordinate)
+        }
+    }
+  } by {
+    weighs_corners(coordinate, first, last, size, pixel)
+  }
+
+  proof if size >= 2 {
+    weighs_corners(first.coordinate, first, last, size, 0)
+    weighs_corners(last.coordinate, first, last, size, size - 1)
+  }
+
+  span
+}
+
+// Says that the ray through a pixel hits the wall in this texel. The ray divides the wall as the
+// pixel divides the screen, once each side is weighted by the depth of its corner. The point that
+// it hits is the corners' mean by those weights.
+spec fn is_on_wall(coordinate: Int, first: Corner, last: Corner, size: Int, pixel: Int) -> Bool {
+  behind = pixel * Int(first.depth).abs()
+  ahead = (max(size - 1, 1) - pixel) * Int(last.depth).abs()
+  0
+    <= (first.coordinate - coordinate) * ahead + (last.coordinate - coordinate) * behind
+    < ahead + behind
+}
+
+proof fn weighs_corners(coordinate: Int, first: Corner, last: Corner, size: Int, pixel: Int) {
+  require first.depth * last.depth > 0, 0 <= pixel < size
+
+  spec numerator = blend(first.coordinate * last.depth, last.coordinate * first.depth, size, pixel)
+  spec is_hit = is_on_wall(coordinate, first, last, size, pixel)
+  claim is_hit == is_floor(coordinate, numerator, blend(last.depth, first.depth, size, pixel))
+  claim if is_hit {
+    min(first.coordinate, last.coordinate) <= coordinate <= max(first.coordinate, last.coordinate)
+  }
+
+  claim if pixel == 0 and coordinate == first.coordinate { is_hit }
+  claim if size >= 2 and pixel == size - 1 and coordinate == last.coordinate { is_hit }
+
+  cases first.depth > 0
 }
 
 // A number that changes steadily from `first` to `last`, times the number of steps that takes.
