@@ -239,7 +239,8 @@ pub spec fn Narrow.has_pixels(self, from: Int, coordinates: [Int]) -> Bool {
 
 // Fills `out` with the coordinates of the pixels that start at `from`.
 pub simd fn Narrow.fill(self, from: Size, edit out: [Int]) {
-  proved require @fits and from + out.size - 1 <= @task.last and from + out.size <= 1 << 56
+  require from + out.size <= Size.largest()
+  proved require @fits and from + out.size - 1 <= @task.last
   claim @has_pixels(from, out)
   claim corrections() <= 2 * out.size + width
 
@@ -278,7 +279,8 @@ pub simd fn Narrow.fill(self, from: Size, edit out: [Int]) {
 // Divides up to a block of `out` from `start` on, short of its last row, and returns where it ends.
 inline fn Narrow.divide_block(self, from: Size, start: Size, edit out: [Int]) -> Size {
   require width <= out.size, start <= out.size
-  proved require @fits and from + out.size <= 1 << 56 and @has_pixels(from, out[..start])
+  require from + out.size <= Size.largest()
+  proved require @fits and @has_pixels(from, out[..start])
   claim start <= result <= out.size and (result >= out.size - width or result == start + block_size)
   claim @has_pixels(from, out[..result])
   claim corrections() <= result - start
@@ -303,7 +305,8 @@ inline fn Narrow.divide_block(self, from: Size, start: Size, edit out: [Int]) ->
 // Predicts whole blocks of `out` from `start` on, until one misses, and returns where they end.
 inline fn Narrow.predict_blocks(self, from: Size, start: Size, edit out: [Int]) -> Size {
   require history_size <= start <= out.size
-  proved require @fits and from + out.size - 1 <= @task.last and from + out.size <= 1 << 56
+  require from + out.size <= Size.largest()
+  proved require @fits and from + out.size - 1 <= @task.last
   proved require @has_pixels(from, out[..start])
   proved require @is_steady(out[start - history_size..start])
   claim start <= result <= out.size and @has_pixels(from, out[..result])

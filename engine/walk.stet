@@ -160,28 +160,26 @@ pub inline fn Walk.new(
     changes[k] = coordinates[k] -% history[k]
   }
 
-  blank = [[0; width]; n]
-  var walk = Walk<n> {
-    coordinates,
-    changes,
-    remainders: blank,
-    bends: blank,
-    denominators: blank,
-    predictions: blank,
-    slopes: [0; n],
-    course,
-  }
-
+  var remainders = [[0; width]; n], bends = [[0; width]; n], slopes = [0; n]
+  var denominators = [[0; width]; n], predictions = [[0; width]; n]
   for index in 0..n {
     invariant every done in 0..index {
-      walk.slopes[done] == lines[done].denominator_slope *% width and every k in 0..width {
-        walk.limb(done, k) == Limb(lines[done], from +% k, coordinates[k] -% base, changes[k])
+      slopes[done] == lines[done].denominator_slope *% width and every k in 0..width {
+        Limb(lines[done], from +% k, coordinates[k] -% base, changes[k]) == Limb {
+          remainder: remainders[done][k],
+          bend: bends[done][k],
+          denominator: denominators[done][k],
+          prediction: predictions[done][k],
+        }
       }
     }
 
-    walk.start_limb(index, lines[index], base, from)
+    slopes[index] = lines[index].denominator_slope *% width
+    (remainders[index], bends[index], denominators[index], predictions[index]) =
+      first_limbs(lines[index], base, from, coordinates, changes)
   }
 
+  walk = Walk { coordinates, changes, remainders, bends, denominators, predictions, slopes, course }
   prove walk.row_slopes().follow(course) by {
     wrapping.product(course.line(0).denominator_slope, lines[0].denominator_slope, width, width)
     wrapping.product(
@@ -199,24 +197,32 @@ pub inline fn Walk.new(
   walk
 }
 
-inline fn Walk.start_limb(edit self, index: Int, line: Line<Int>, base: Int, from: Size) {
-  require 0 <= index < n
-  claim @slopes[index] == line.denominator_slope *% width
+// Returns one limb's remainders, bends, denominators and predictions.
+inline fn first_limbs(
+  line: Line<Int>,
+  base: Int,
+  from: Size,
+  coordinates: Lanes,
+  changes: Lanes,
+) -> (Lanes, Lanes, Lanes, Lanes) {
   claim every k in 0..width {
-    @limb(index, k) == Limb(line, from +% k, @coordinates[k] -% base, @changes[k])
-  }
-
-  claim every other in 0..n {
-    if other != index {
-      @slopes[other] == old @slopes[other]
-        and every k in 0..width { @limb(other, k) == (old self).limb(other, k) }
+    Limb(line, from +% k, coordinates[k] -% base, changes[k]) == Limb {
+      remainder: result.0[k],
+      bend: result.1[k],
+      denominator: result.2[k],
+      prediction: result.3[k],
     }
   }
 
-  @slopes[index] = line.denominator_slope *% width
+  var remainders = [0; width], bends = [0; width]
+  var denominators = [0; width], predictions = [0; width]
   for k in 0..width {
-    @set_limb(index, k, Limb(line, from +% k, @coordinates[k] -% base, @changes[k]))
+    first = Limb(line, from +% k, coordinates[k] -% base, changes[k])
+    (remainders[k], bends[k]) = (first.remainder, first.bend)
+    (denominators[k], predictions[k]) = (first.denominator, first.prediction)
   }
+
+  (remainders, bends, denominators, predictions)
 }
 
 proof fn lane_starts(
