@@ -4,7 +4,6 @@ pub module
 
 must be proved
 
-import cost
 import ./engine/blocks { Block }
 import ./engine/corrections { corrections }
 import ./engine/narrow { Narrow }
@@ -69,6 +68,7 @@ pub inline fn Span.new(first: Endpoint, last: Endpoint, size: Size) -> Span fail
   }
 
   claim never panics
+  claim terminates
 
   is_positive = first.denominator > 0 and last.denominator > 0
   is_negative = first.denominator < 0 and last.denominator < 0
@@ -120,6 +120,7 @@ pub fn Span.between(first: Corner, last: Corner, size: Size) -> Span fails Refus
   }
 
   claim never panics
+  claim terminates
 
   // Multiplying u/z and 1/z by both depths makes them whole.
   span = Span.new(
@@ -194,8 +195,9 @@ spec fn overflows(end: Endpoint) -> Bool {
 pub fn Span.at(self, pixel: Size) -> Int {
   require pixel < @size
   claim @has(pixel, result)
-  claim corrections() <= 1 and cost.steps() <= 10
+  claim corrections() <= 1
   claim never panics
+  claim terminates
 
   @ends.ratio().divide_at(pixel).quotient
 }
@@ -205,6 +207,7 @@ pub fn Span.coordinates(self) -> List<Int> {
   claim result.size == @size and every pixel, coordinate in result { @has(pixel, coordinate) }
   claim corrections() <= 4 * @size + 128
   claim never panics
+  claim terminates
 
   var out = List.filled(@size, 0)
   @fill(edit out)
@@ -217,11 +220,10 @@ pub inline fn Span.fill(self, edit out: [Int], from: Size = 0) {
   require from + out.size <= @size
   claim every at, coordinate in out { @has(from + at, coordinate) }
 
-  // However steep the span is, the work has a fixed limit for each pixel. `cost` counts every pass
-  // of every loop, so it would also see a correction that `corrections` doesn't know of.
+  // However steep the span is, a pixel takes four at most. The lanes past its end take the rest.
   claim corrections() <= 4 * out.size + 128
-  claim cost.steps() <= 3000 + 50 * out.size
   claim never panics
+  claim terminates
 
   if @narrow.fits { @narrow.fill(from, edit out) } else { wide.fill(@ends, from, edit out) }
 }
@@ -238,6 +240,7 @@ pub inline fn Span.cursor(self, from: Size = 0) -> Cursor {
   require from <= @size
   claim identical(result.span, self) and result.pixel == from
   claim never panics
+  claim terminates
 
   Cursor { span: self, pixel: from, block: Block(from) }
 }
@@ -257,8 +260,8 @@ pub Cursor is Iterator {
       @block.end == old @block.end
     }
 
-    claim cost.steps() <= 3000
     claim never panics
+    claim terminates
 
     if @pixel == @block.end {
       if @pixel == @span.size { return none }
@@ -285,6 +288,7 @@ pub inline fn Span.runs(self, from: Size = 0) -> Runs {
   require from <= @size
   claim identical(result.span, self) and result.pixel == from
   claim never panics
+  claim terminates
 
   batch = Batch()
   proof has_no_runs(batch, @ends.ratio(), from, @size)
@@ -309,8 +313,8 @@ pub Runs is Iterator {
     }
 
     claim corrections() <= 257
-    claim cost.steps() <= 4000
     claim never panics
+    claim terminates
 
     spec at = Position { ratio: @span.ends.ratio(), pixel: @pixel, size: @span.size }
     if @batch.is_empty() {

@@ -271,6 +271,8 @@ pub inline fn Row.divide(self, task: ProofOnly<Task>) -> Lanes {
 }
 
 inline fn divide_lane(numerator: Int, denominator: Int, x: F64, y: F64) -> Int {
+  claim -1 <= result -% reciprocal.nearest(x * (1.0 / y)) <= 0
+
   guess = reciprocal.nearest(x * (1.0 / y))
   excess = numerator -% guess *% denominator
   guess +% (excess >> 63)
@@ -335,6 +337,8 @@ pub inline fn Row.divide_wide(self, base: Int, margin: F64, task: ProofOnly<Task
 
 // An estimate that's farther than `margin` from a whole number is settled already.
 inline fn divide_wide_lane(numerator: Int, denominator: Int, x: F64, y: F64, margin: F64) -> Int {
+  claim -1 <= result -% reciprocal.nearest(x * (1.0 / y)) <= 0
+
   estimate = x * (1.0 / y)
   guess = reciprocal.nearest(estimate)
   fraction = estimate - reciprocal.nearest_float(estimate)

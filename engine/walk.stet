@@ -191,6 +191,11 @@ pub inline fn Walk.new(
   }
 
   prove every k in 0..width { walk.lane(k).is_sound(course, k) } by {
+    (quotient, change) = (history[width + k] -% base, history[width + k] -% history[k])
+    prove coordinates[k] == history[width + k] and changes[k] == change and from +% k == from + k
+    prove walk.limb(0, k) == Limb(lines[0], from +% k, coordinates[k] -% base, changes[k])
+    prove walk.limb(n - 1, k) == Limb(lines[n - 1], from +% k, coordinates[k] -% base, changes[k])
+    prove walk.lane(k).quotient == quotient
     lane_starts(walk.lane(k), course, k, lines[0], lines[n - 1], history)
   }
 
@@ -318,6 +323,10 @@ inline fn is_all_clear(misses: Lanes) -> Bool {
 inline fn Walk.step(edit self) -> Lanes {
   spec was_sound = (old self).is_sound() and (n == 1 or old @course.pixel + width <= block_size)
   claim @course == (old @course).advanced()
+  claim every k in 0..width {
+    -1 <= @coordinates[k] -% (old @coordinates[k] +% old @changes[k]) <= 1
+  }
+
   claim if was_sound and has_no_miss(result) {
     @is_sound() and has_pixels(@course, old @course.pixel, @coordinates)
   }

@@ -123,6 +123,9 @@ inline fn Walker.predict(edit self) -> Int? {
   }
 
   claim corrections() <= 2
+  claim if result is some(count) {
+    is_at_most(@coordinate - (old @coordinate + old @change), count) and count <= 2
+  }
 
   proof unfold @is_exact()
   proof is_divisible_at(@ratio, @pixel + 1)
