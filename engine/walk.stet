@@ -1,5 +1,7 @@
 // Predicts eight pixels at a time. Each lane does what a Walker does, in steps of eight pixels, and
 // with one correction at most. The lanes wrap for the reason that rows.stet gives.
+part proofs/walk
+
 import ./corrections { corrections }
 import ./exact { is_between }
 import ./limb { Limb, limb_bits }
@@ -191,12 +193,13 @@ pub inline fn Walk.new(
   }
 
   prove every k in 0..width { walk.lane(k).is_sound(course, k) } by {
-    (quotient, change) = (history[width + k] -% base, history[width + k] -% history[k])
-    prove coordinates[k] == history[width + k] and changes[k] == change and from +% k == from + k
-    prove walk.limb(0, k) == Limb(lines[0], from +% k, coordinates[k] -% base, changes[k])
-    prove walk.limb(n - 1, k) == Limb(lines[n - 1], from +% k, coordinates[k] -% base, changes[k])
-    prove walk.lane(k).quotient == quotient
-    lane_starts(walk.lane(k), course, k, lines[0], lines[n - 1], history)
+    (lane, pixel) = (walk.lane(k), from +% k)
+    prove lane.quotient == coordinates[k] -% base and lane.change == changes[k]
+    prove lane.low == Limb(lines[0], pixel, coordinates[k] -% base, changes[k])
+    prove lane.high == Limb(lines[n - 1], pixel, coordinates[k] -% base, changes[k])
+    limb.starts(lines[0], course.line(0), pixel, coordinates[k] -% base, changes[k])
+    limb.starts(lines[n - 1], course.line(n - 1), pixel, coordinates[k] -% base, changes[k])
+    lane_starts(lane, course, k, history)
   }
 
   walk
@@ -228,46 +231,6 @@ inline fn first_limbs(
   }
 
   (remainders, bends, denominators, predictions)
-}
-
-proof fn lane_starts(
-  lane: Lane,
-  course: Course,
-  k: Int,
-  low: Line<Int>,
-  high: Line<Int>,
-  history: [Int],
-) {
-  require can_start(course, history), 0 <= k < width, 0 <= course.pixel <= 1 << 56
-  require is_low(low, course.line(0)), is_low(high, course.line(course.limbs - 1))
-
-  spec pixel = course.pixel + k
-
-  require is_int(history[k]), is_int(history[width + k])
-  require lane.quotient == history[width + k] -% course.base,
-    lane.change == history[width + k] -% history[k]
-  require lane.low == Limb(low, pixel, lane.quotient, lane.change)
-  require lane.high == Limb(high, pixel, lane.quotient, lane.change)
-
-  claim lane.is_sound(course, k)
-
-  (exact, first, last) = (course.exact, course.pixel - history_size, course.pixel - 1)
-  (oldest, newest) = (history[0] -% course.base, history[history_size - 1] -% course.base)
-  before = history[k] -% course.base
-  prove exact.has_quotient(pixel - width, lane.quotient)
-    and exact.has_quotient(pixel - 2 * width, before)
-  if course.limbs == 1 {
-    lane_proofs.is_small(course, pixel - width, lane.quotient)
-    lane_proofs.is_small(course, pixel - 2 * width, before)
-  } else {
-    is_between(exact, first, oldest, pixel - width, lane.quotient, last, newest)
-    is_between(exact, first, oldest, pixel - 2 * width, before, last, newest)
-  }
-
-  prove lane.quotient - lane.change == before
-  limb.starts(low, course.line(0), pixel, lane.quotient, lane.change)
-  limb.starts(high, course.line(course.limbs - 1), pixel, lane.quotient, lane.change)
-  lane_proofs.starts_sound(lane, course, k, oldest, newest)
 }
 
 // Fills the next block. Returns false if one correction wasn't enough for some pixel, and then
