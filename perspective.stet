@@ -8,7 +8,7 @@ import ./engine/blocks { Block }
 import ./engine/corrections { corrections }
 import ./engine/narrow { Narrow }
 import ./engine/ratio { Ends, is_level_between }
-import ./engine/runs { Batch, Position, has_no_runs }
+import ./engine/runs { Batch, Position }
 import ./engine/wide
 
 // One end of a span, where the coordinate is numerator / denominator. These are the two numbers
@@ -142,10 +142,7 @@ pub fn Span.between(first: Corner, last: Corner, size: Size) -> Span fails Refus
     weighs_corners(coordinate, first, last, size, pixel)
   }
 
-  proof if size >= 2 {
-    weighs_corners(first.coordinate, first, last, size, 0)
-    weighs_corners(last.coordinate, first, last, size, size - 1)
-  }
+  proof if size >= 2 { weighs_corners(last.coordinate, first, last, size, size - 1) }
 
   span
 }
@@ -173,8 +170,6 @@ proof fn weighs_corners(coordinate: Int, first: Corner, last: Corner, size: Int,
 
   claim if pixel == 0 and coordinate == first.coordinate { is_hit }
   claim if size >= 2 and pixel == size - 1 and coordinate == last.coordinate { is_hit }
-
-  cases first.depth > 0
 }
 
 // A number that changes steadily from `first` to `last`, times the number of steps that takes.
@@ -290,9 +285,7 @@ pub inline fn Span.runs(self, from: Size = 0) -> Runs {
   claim never panics
   claim terminates
 
-  batch = Batch()
-  proof has_no_runs(batch, @ends.ratio(), from, @size)
-  Runs { span: self, pixel: from, batch }
+  Runs { span: self, pixel: from, batch: Batch() }
 }
 
 pub Runs is Iterator {

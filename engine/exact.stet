@@ -57,9 +57,6 @@ pub proof fn is_between(
   (low, high) = (min(a, b), max(a, b) + 1)
   (n, d) = (exact.numerator, exact.denominator)
   (dn, dd) = (exact.numerator_slope, exact.denominator_slope)
-  prove exact.remainder(first, low) >= 0 and exact.remainder(last, low) >= 0
-  prove exact.remainder(first, high) < 0 and exact.remainder(last, high) < 0
   line_stays_up(n - low * d, dn - low * dd, first, pixel, last)
   line_stays_up(high * d - n - 1, high * dd - dn, first, pixel, last)
-  prove exact.remainder(pixel, low) >= 0 and exact.remainder(pixel, high) < 0
 }

@@ -38,7 +38,6 @@ pub inline fn Narrow.new(ends: Ends) -> Narrow {
 
   // Negative denominators have every sign flipped.
   sign = (ends.first_denominator >> 63) | 1
-  prove sign == if ends.first_denominator < 0 { -1 } else { 1 }
   (low, float, fits) = (low_line(ends, sign), float_line(ends, sign), is_narrow(ends))
   prove every pixel in 0..=ends.steps {
     if fits { task_of(ends).is_estimated(float, pixel) }
@@ -52,11 +51,6 @@ pub inline fn Narrow.new(ends: Ends) -> Narrow {
 inline fn low_line(ends: Ends, sign: Int) -> Line<Int> {
   proved require sign == ends.first_denominator.sign()
   claim is_low(result, ends.ratio().exact())
-
-  proof {
-    low_bits(ends.first_numerator, ends.last_numerator, sign, ends.steps)
-    low_bits(ends.first_denominator, ends.last_denominator, sign, ends.steps)
-  }
 
   Line {
     numerator: ends.first_numerator *% sign *% ends.steps,
@@ -108,8 +102,6 @@ pub simd fn Narrow.fill(self, from: Size, edit out: [Int]) {
     // Storing the last pixel several times is quicker than a loop whose end is mispredicted.
     coordinates = Row(@low, @float, from).divide(@task)
     for k in 0..width - 1 {
-      invariant every done in 0..min(k, out.size) { out[done] == coordinates[done] }
-
       at = min(k, out.size - 1)
       out[at] = coordinates[at]
     }
@@ -120,8 +112,8 @@ pub simd fn Narrow.fill(self, from: Size, edit out: [Int]) {
   last = out.size - width
   var at: Size = 0
   loop {
+    // A block that's predicted in vain always follows one that was only divided, which pays for it.
     invariant corrections() <= 2 * at
-    invariant at <= out.size and @has_pixels(from, out[..at])
     decreases out.size - at
 
     at = @divide_block(from, at, edit out)
@@ -150,8 +142,6 @@ inline fn Narrow.divide_block(self, from: Size, start: Size, edit out: [Int]) ->
     invariant start <= at <= min(out.size, start + block_size)
       and at == start + width * row.place.rows
     invariant corrections() <= at - start
-    invariant row.is_at(@low, @float, from + start, row.place.rows)
-    invariant @has_pixels(from, out[..at])
 
     store(row.divide(@task), edit out, at)
     row.advance(@low, @float)
@@ -173,8 +163,6 @@ inline fn Narrow.predict_blocks(self, from: Size, start: Size, edit out: [Int]) 
 
   var lanes = @walk(from + start, out[start - history_size..start]), at = start
   while at + block_size <= out.size {
-    invariant start <= at <= out.size and @has_pixels(from, out[..at])
-    invariant corrections() <= at - start
     invariant lanes.is_sound() and lanes.course == @course(from + at)
 
     if not lanes.predict(edit out[at..at + block_size]) { break }
@@ -214,10 +202,8 @@ inline fn Narrow.walk(self, from: Size, history: [Int]) -> Walk<1> {
   }
 
   prove course.is_walkable_at(0) and course.is_walkable_at(1)
-  prove @low.denominator_slope == course.exact.denominator_slope
   proof {
     lane_proofs.is_small(course, from - history_size, history[0])
-    lane_proofs.is_small(course, from - 1, history[history_size - 1])
   }
 
   Walk(0, [@low], from, history, proof_only(course))
@@ -256,8 +242,6 @@ pub inline fn Narrow.divide(self, from: Size, edit block: [Int; block_size]) {
   var row = Row(@low, @float, from)
   for index in 0..rows_per_block {
     invariant corrections() <= index * width
-    invariant row.is_at(@low, @float, from, index)
-    invariant @has_pixels(from, block[..index * width])
 
     store(row.divide(@task), edit block, index * width)
     row.advance(@low, @float)

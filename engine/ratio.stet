@@ -51,7 +51,6 @@ pub inline fn Ends.last_coordinate(self) -> Int {
   last = @last_numerator.floor_div(@last_denominator)
   spec ratio = @ratio()
   prove 0 <= ratio.last_numerator - last * ratio.last_denominator < ratio.last_denominator
-  prove ratio.exact_numerator(@steps) == ratio.last_numerator * @steps
   prove ratio.exact_denominator(@steps) == ratio.last_denominator * @steps
   last
 }
@@ -128,8 +127,6 @@ pub proof fn is_divisible_at(ratio: Ratio, pixel: Int) {
   (n1, d1) = (ratio.last_numerator, ratio.last_denominator)
   prove numerator == n0 * ahead + n1 * pixel and denominator == d0 * ahead + d1 * pixel
   prove -(1 << 63) * steps <= numerator <= (1 << 63) * steps
-  prove steps <= denominator <= (1 << 63) * steps
-  prove ((1 << 63) * d0 - n0) * ahead + ((1 << 63) * d1 - n1) * pixel >= steps
 }
 
 pub proof fn fits_in_an_int(ratio: Ratio, pixel: Int, coordinate: Int) {

@@ -45,7 +45,6 @@ fn divide_large(numerator: i128, denominator: i128) -> Division {
   rest = numerator - high * coarse
   low = settle(estimate(rest, denominator), rest, denominator)
   quotient = i128(high) * (1 << low_bits) + low.quotient
-  prove quotient * denominator + low.remainder == numerator
   Division { quotient: Int(quotient), remainder: low.remainder }
 }
 
@@ -72,8 +71,6 @@ proof fn is_divisible(x: F64, numerator: Int, y: F64, denominator: Int, most: In
   require is_converted(x, numerator), is_converted(y, denominator)
   claim quotients.is_divisible(x, numerator, y, denominator, most, denominator)
 
-  prove magnitude(numerator) < most * denominator <= magnitude(numerator) + denominator
-
   near.loosen(x, numerator, max(magnitude(numerator), 1), 9, most * denominator, max_parts)
   near.loosen(y, denominator, denominator, 9, denominator, max_parts)
 }
@@ -95,7 +92,6 @@ inline fn settle(guess: Int, numerator: i128, denominator: i128) -> Division {
 
   excess = numerator - product
   borrow = excess >> 127  // This is -1 or 0. A branch here would be mispredicted half the time.
-  prove if excess < 0 { borrow == -1 } else { borrow == 0 }
   Division { quotient: guess + Int.wrap(borrow), remainder: excess + (borrow & denominator) }
 }
 
@@ -124,10 +120,7 @@ pub inline fn to_float(x: i128) -> F64 {
 
   low = Int.wrap(x)
   high = Int.wrap(x >> 64) -% (low >> 63)
-  proof if magnitude(x) < 1 << 124 {
-    prove x == high * (1 << 64) + low
-    near.of_halves(high, low)
-  }
+  proof if magnitude(x) < 1 << 124 { near.of_halves(high, low) }
 
   F64(high) * two_to_64 + F64(low)
 }

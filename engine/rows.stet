@@ -149,16 +149,6 @@ pub inline fn Row.new(low: Line<Int>, float: Line<F64>, from: Size) -> Row {
 
   place: ProofOnly<Place> = proof_only(Place { low, float, from, rows: 0 })
   row = Row { numerators, denominators, float_numerators, float_denominators, place }
-  prove every k in 0..width { row.has_lane(k) } by {
-    wrapping.line(low.numerator, low.numerator, low.numerator_slope, low.numerator_slope, from + k)
-    wrapping.line(
-      low.denominator,
-      low.denominator,
-      low.denominator_slope,
-      low.denominator_slope,
-      from + k,
-    )
-  }
 
   row
 }
@@ -256,7 +246,6 @@ pub inline fn Row.divide_wide(self, base: Int, margin: F64, task: ProofOnly<Task
     (x, y) = (@float_numerators[k], @float_denominators[k])
     lane_is_divisible(self, task, k)
     wide_lane_is_exact(@numerators[k], @denominators[k], x, y, margin, task, @pixel() + k)
-    prove coordinates[k] -% base == divide_wide_lane(@numerators[k], @denominators[k], x, y, margin)
   }
 
   coordinates

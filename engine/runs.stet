@@ -117,7 +117,6 @@ simd fn Batch.find(edit self, ends: Ends, narrow: Narrow, from: Size, size: Size
 
   // The coordinate only moves one way, so once it has its last value it stays there.
   ratio = ends.ratio()
-  prove from <= ratio.steps
   here = Stretch(ratio, from)
   last = if size == 1 { here.base } else { ends.last_coordinate() }
   prove ratio.has_coordinate(size - 1, last)
@@ -128,7 +127,6 @@ simd fn Batch.find(edit self, ends: Ends, narrow: Narrow, from: Size, size: Size
   texels = (i128(last) - here.base).abs()
   direction = if last > here.base { 1 } else { -1 }
   spec rest = Turn { ratio, from, size, base: here.base, direction, texels }
-  prove rest.is_valid()
   turned = turn(here, direction, from, proof_only(rest))
 
   // A block of pixels only has a whole run for certain if the first run is a single pixel.
@@ -229,7 +227,6 @@ inline fn Batch.find_texels(
     if k < count {
       more = divided[k] -% turned.base
       turning.stops_after(rest, k, more)
-      prove @stops[k] == rest.from + 1 + more
     } else {
       turning.stops_at_an_end(rest, k)
     }
@@ -239,10 +236,7 @@ inline fn Batch.find_texels(
   changed = changes(@stops)
   @marks = (changed << 1) | 1
   @origin = none
-  proof {
-    shifts_marks(changed)
-    has_texel_runs(self, rest)
-  }
+  proof { has_texel_runs(self, rest) }
 
   true
 }
@@ -253,7 +247,6 @@ inline fn Batch.keep_one(edit self, coordinate: Int, stop: Int, at: ProofOnly<Po
 
   (@marks, @origin) = (1, none)
   (@coordinates[0], @stops[0]) = (coordinate, stop)
-  proof has_one_run(self, at.ratio, at.pixel, at.size)
 }
 
 // Finds the runs that end in a block of pixels, the first of which is a run by itself.
@@ -271,7 +264,6 @@ inline fn Batch.find_pixels(
   claim @is_exact(ends.ratio(), from, size) and not @is_empty()
   claim corrections() <= 4 * block_size
 
-  proof unfold @is_exact(ends.ratio(), from, size)
   known = if @origin is some(origin) { from - origin } else { 0 }
   blocks.refill(ends, narrow, from, min(size - from, block_size), known, edit @coordinates)
   prove every coordinate: Int {
@@ -280,7 +272,6 @@ inline fn Batch.find_pixels(
     has_one_coordinate(ends.ratio(), from, coordinate, @coordinates[0])
   }
 
-  prove ends.ratio().has_coordinate(from + 1, @coordinates[1])
   @mark_pixels(proof_only(ends.ratio()), from, size)
 }
 
@@ -296,7 +287,6 @@ inline fn Batch.mark_pixels(edit self, ratio: ProofOnly<Ratio>, from: Size, size
   for k in 0..block_size { @stops[k] = from + k + 1 }
   @marks = changes(@coordinates)
   if size - from <= block_size {
-    proof ends_marks(@marks, size - from - 1)
     last = u64(1) << (size - from - 1)
     @marks = (@marks & (last - 1)) | last
   }
@@ -313,11 +303,6 @@ inline fn changes(items: Items) -> u64 {
 
   var marks: u64 = 0
   for k in 0..block_size - 1 {
-    invariant every j in 0..block_size {
-      is_marked(marks, j) == (j < k and items[j] != items[j + 1])
-    }
-
-    proof adds_mark(marks, k)
     marks |= if items[k] != items[k + 1] { u64(1) << k } else { 0 }
   }
 

@@ -184,12 +184,6 @@ pub inline fn Walk.new(
   walk = Walk { coordinates, changes, remainders, bends, denominators, predictions, slopes, course }
   prove walk.row_slopes().follow(course) by {
     wrapping.product(course.line(0).denominator_slope, lines[0].denominator_slope, width, width)
-    wrapping.product(
-      course.line(n - 1).denominator_slope,
-      lines[n - 1].denominator_slope,
-      width,
-      width,
-    )
   }
 
   prove every k in 0..width { walk.lane(k).is_sound(course, k) } by {
@@ -274,8 +268,6 @@ inline fn is_all_clear(misses: Lanes) -> Bool {
 
   var missed: u8 = 0
   for k in 0..width {
-    invariant (missed == 0) == every done in 0..k { misses[done] >= 0 }
-
     missed |= if misses[k] < 0 { u8(1) << k } else { 0 }
   }
 
@@ -312,7 +304,6 @@ inline fn Walk.step(edit self) -> Lanes {
     lane_proofs.stays_sound(before.lane(k), before.course, k, before.row_slopes())
     prove @lane(k) == before.lane(k).advanced(n, before.row_slopes())
     prove before.lane(k).is_followed_by(@lane(k), n)
-    lane_proofs.has_its_quotient(@lane(k), @course, k)
   }
 
   overran

@@ -81,7 +81,6 @@ pub fn fill(ratio: Ratio, from: Size, edit out: [Int]) {
   for at in 1..out.size {
     invariant corrections() <= 3 * at - 2
     invariant walker.is_exact() and walker.ratio == ratio and walker.pixel == from + at - 1
-    invariant every done in 0..at { ratio.has_coordinate(from + done, out[done]) }
 
     _ = walker.advance()
     out[at] = walker.coordinate

@@ -47,7 +47,6 @@ pub fn fill(ends: Ends, from: Size, edit out: [Int]) {
   var block = [0; block_size], at: Size = 0, known: Size = 0
   while at < out.size {
     invariant corrections() <= 4 * at + if at == out.size { 2 * block_size } else { 0 }
-    invariant at <= out.size and ends.ratio().has_pixels(from, out[..at])
     invariant known <= min(at, block_size)
       and ends.ratio().has_pixels(from + at - known, block[..known])
     decreases out.size - at

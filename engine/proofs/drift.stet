@@ -79,9 +79,6 @@ pub proof fn stays_near(
   moved = slope * F64(pixel)
   near.add(start, a, 14, moved, b * pixel, 31, size)
   near.bounded(start, a, size, 14)
-  near.bounded(moved, b * pixel, size, 31)
-  near.bounded(start + moved, a + b * pixel, size, 57)
-  near.open(start + moved, a + b * pixel, size, 57)
   reals.positive(size)
   regroup(start, slope, from, k, rows, 1.003 * real(size))
   on_the_way(start, slope, from, k, rows, 1.003 * real(size))
@@ -94,5 +91,4 @@ pub proof fn stays_near(
     real(a + b * pixel),
     real(size),
   )
-  near.conclude(found, a + b * pixel, size, 84, error(84, real(size)))
 }

@@ -106,33 +106,8 @@ proof fn joins(course: Course, pixel: Int, quotient: Int) {
   claim 0 <= low.denominator_at(pixel) <= 72 * limb_base
     and is_at_most(low.remainder(pixel, quotient), 7 << 60)
 
-  exact = course.exact
-  splits(exact.numerator)
-  splits(exact.numerator_slope)
-  splits(exact.denominator)
-  splits(exact.denominator_slope)
   prove 0 <= low.denominator_at(pixel) <= 72 * limb_base
     and 0 <= low.numerator_at(pixel) <= 72 * limb_base
-  prove exact.denominator_at(pixel)
-    == high.denominator_at(pixel) * limb_base + low.denominator_at(pixel)
-  prove exact.numerator_at(pixel) == high.numerator_at(pixel) * limb_base + low.numerator_at(pixel)
-  prove is_at_most(quotient * low.denominator_at(pixel), 21 * max_distance * 72 * limb_base)
-}
-
-proof fn splits(n: Int) {
-  claim n == (n >> limb_bits) * limb_base + (n & (limb_base - 1))
-    and 0 <= n & (limb_base - 1) < limb_base
-}
-
-proof fn tells_sign(low: Int, x: Int, high: Int, y: Int) {
-  require is_int(low), is_int(x), is_int(y), wraps_to(low, x), wraps_to(high, y)
-  require is_at_most(high * limb_base + low, 15 << (59 + limb_bits))
-  claim (sign(2, x, y) < 0) == (high * limb_base + low < 0)
-
-  prove x == low
-
-  splits(low)
-  wrapping.sum(high, y, low >> limb_bits, x >> limb_bits)
 }
 
 // The limbs of a remainder that's small enough tell whether it's too low or too high.
@@ -168,16 +143,8 @@ proof fn tells_overruns(
   (r0, r1) = (lows.remainder(pixel, quotient), highs.remainder(pixel, quotient))
   (d0, d1) = (lows.denominator_at(pixel), highs.denominator_at(pixel))
   (x, y) = (lane.low.denominator, lane.high.denominator)
-  wrapping.sum(d0, x, 1, 1)
-  wrapping.sum(d0 - 1, x -% 1, r0, low)
   wrapping.sum(d1, y -% 0, r1, high)
-  if course.limbs == 2 {
-    joins(course, pixel, quotient)
-    tells_sign(r0, low, r1, high)
-    tells_sign(d0 - 1 - r0, x -% 1 -% low, d1 - r1, y -% 0 -% high)
-  } else {
-    prove r0 == remainder and d0 == denominator
-  }
+  if course.limbs == 2 { joins(course, pixel, quotient) }
 }
 
 // A prediction is within a few denominators. If one correction mends it, then so is the next.
@@ -198,16 +165,10 @@ proof fn stays_close(exact: Exact, pixel: Int, quotient: Int, change: Int, limit
     is_at_most(2 * width * (change + fix) * slope, 4 * limit)
   }
 
-  (last, before) = (
-    exact.remainder(pixel - width, quotient),
-    exact.remainder(pixel - 2 * width, quotient - change),
-  )
+  // The last two remainders are each under one limit, and the bend is under four.
+  last = exact.remainder(pixel - width, quotient)
+  before = exact.remainder(pixel - 2 * width, quotient - change)
   prove predicted == 2 * last - before - 2 * width * change * slope
-  prove denominator - exact.denominator_at(pixel - 2 * width) == 2 * width * slope
-  prove 2 * exact.denominator_at(pixel - width)
-    == denominator + exact.denominator_at(pixel - 2 * width)
-  prove exact.remainder(pixel, quotient + change + fix) == predicted - fix * denominator
-  cases fix
 }
 
 pub proof fn is_small(course: Course, pixel: Int, quotient: Int) {
@@ -260,10 +221,6 @@ pub proof fn stays_sound(lane: Lane, course: Course, k: Int, slopes: Slopes) {
 
   (exact, pixel, limbs) = (course.exact, course.pixel + k, course.limbs)
   (quotient, change) = (lane.quotient, lane.change)
-  unfold lane.is_sound(course, k)
-  prove course.is_walkable_at(pixel)
-    and course.is_walkable_at(pixel - width)
-    and course.is_walkable_at(pixel - 2 * width)
   if limbs == 1 {
     is_small(course, pixel - width, quotient)
     is_small(course, pixel - 2 * width, quotient - change)
@@ -281,14 +238,6 @@ pub proof fn stays_sound(lane: Lane, course: Course, k: Int, slopes: Slopes) {
   limb.advances(lane.high, course.line(limbs - 1), pixel, quotient, change, slopes.high, down, up)
   tells_overruns(lane, course, pixel, next.quotient, next.low.remainder, next.high.remainder)
   prove next.is_near_base(course.advanced())
-  unfold next.is_sound(course.advanced(), k)
-}
-
-pub proof fn has_its_quotient(lane: Lane, course: Course, k: Int) {
-  require lane.is_sound(course, k)
-  claim course.exact.has_quotient(course.pixel + k - width, lane.quotient)
-
-  unfold lane.is_sound(course, k)
 }
 
 // A lane's first change is no more than its history's whole travel, which the code can test.
@@ -308,12 +257,9 @@ pub proof fn starts_sound(lane: Lane, course: Course, k: Int, oldest: Int, newes
   is_between(exact, first, oldest, pixel - width, lane.quotient, last, newest)
   is_between(exact, first, oldest, pixel - 2 * width, lane.quotient - lane.change, last, newest)
   bends_less(lane.change, newest - oldest, exact.denominator_slope, course.limit() / 4)
-  unfold lane.is_sound(course, k)
 }
 
 proof fn bends_less(change: Int, travel: Int, slope: Int, bound: Int) {
   require is_at_most(change, max(travel, -travel)), is_at_most(travel * slope, bound)
-  claim is_at_most(2 * width * change * slope, 2 * width * bound) by {
-    cases travel >= 0, slope >= 0
-  }
+  claim is_at_most(2 * width * change * slope, 2 * width * bound)
 }

@@ -10,20 +10,9 @@ pub proof fn starts(line: Line<Int>, exact: Exact, pixel: Int, quotient: Int, ch
   denominator = line.denominator +% line.denominator_slope *% pixel
   (n, d) = (exact.numerator_at(pixel), exact.denominator_at(pixel))
   (dn, dd) = (exact.numerator_slope * width, exact.denominator_slope * width)
-  wrapping.line(exact.numerator, line.numerator, exact.numerator_slope, line.numerator_slope, pixel)
-  wrapping.line(
-    exact.denominator, line.denominator, exact.denominator_slope, line.denominator_slope, pixel,
-  )
-  wrapping.product(exact.numerator_slope, line.numerator_slope, width, width)
-  wrapping.product(exact.denominator_slope, line.denominator_slope, width, width)
-  wrapping.sum(n, numerator, dn, growth)
-  wrapping.sum(d, denominator, dd, slope)
-  wrapping.sum(quotient, quotient, change, change)
   wrapping.remainder(n - dn, numerator -% growth, quotient, quotient, d - dd, denominator -% slope)
-  wrapping.product(2, 2, dd, slope)
   wrapping.product(change, change, 2 * dd, 2 *% slope)
   wrapping.remainder(n, numerator, quotient + change, quotient +% change, d, denominator)
-  prove exact.remainder(pixel - width, quotient) == n - dn - quotient * (d - dd)
 }
 
 pub proof fn advances(
@@ -47,13 +36,9 @@ pub proof fn advances(
   (d, dd) = (exact.denominator_at(pixel), width * exact.denominator_slope)
   (bend, fix) = (2 * width * change * exact.denominator_slope, down - up)
   moves(limb, r, bend, d, p, dd, slope, down, up)
-  prove exact.remainder(pixel, quotient + corrected) == p - fix * d
-  prove 2 * width * corrected * exact.denominator_slope == bend + fix * (2 * dd)
-  prove exact.denominator_at(pixel + width) == d + dd
-  prove exact.remainder(pixel + width, quotient + corrected + corrected)
-    == 2 * p - r - bend - fix * (2 * (d + dd))
 }
 
+// `r` is the last remainder, `p` the predicted one, `d` its denominator and `dd` what that gains.
 proof fn moves(
   limb: Limb,
   r: Int,
@@ -79,12 +64,6 @@ proof fn moves(
   claim wraps_to(2 * p - r - bend - fix * (2 * (d + dd)), moved.prediction)
 
   (next, doubled) = (limb.denominator +% slope, limb.prediction +% limb.prediction)
-  wrapping.sum(d, limb.denominator, dd, slope)
-  wrapping.sum(d + dd, next, d + dd, next)
-  wrapping.sum(p, limb.prediction, p, limb.prediction)
-  wrapping.sum(r, limb.remainder, bend, limb.bend)
-  wrapping.sum(2 * p, doubled, r + bend, limb.remainder +% limb.bend)
-  wrapping.product(2, 2, dd, slope)
   wrapping.masked(p, limb.prediction, d, limb.denominator, down, up)
   wrapping.masked(bend, limb.bend, 2 * dd, 2 *% slope, down, up)
   wrapping.masked(

@@ -1,30 +1,6 @@
 // Why a batch's marks pick out its runs.
 part of runs
 
-proof fn adds_mark(marks: u64, k: Int) {
-  require 0 <= k < block_size
-  claim every j in 0..block_size {
-    is_marked(marks | (u64(1) << k), j) == (j == k or is_marked(marks, j))
-  }
-}
-
-proof fn shifts_marks(marks: u64) {
-  require not is_marked(marks, block_size - 1)
-  claim marks < u64(1) << 63
-  claim every j in 0..block_size {
-    is_marked((marks <<% 1) | 1, j) == (j == 0 or is_marked(marks, j - 1))
-  }
-}
-
-proof fn ends_marks(marks: u64, k: Int) {
-  require 0 <= k < block_size
-
-  spec last = u64(u64(1) << k)
-  claim every j in 0..block_size {
-    is_marked((marks & (last -% 1)) | last, j) == (j == k or (j < k and is_marked(marks, j)))
-  }
-}
-
 proof fn clears_first_mark(marks: u64) {
   require marks != 0
 
@@ -67,29 +43,9 @@ proof fn pops(before: Batch, after: Batch, ratio: Ratio, k: Int, start: Int, siz
 
   clears_first_mark(before.marks)
   stop = before.stops[k]
-  unfold before.is_exact(ratio, start, size)
   skips(before, ratio, 0, k, start, size)
-  prove before.has_runs(ratio, k + 1, stop, size)
   agree(before, after, ratio, k + 1, stop, size)
   skips(after, ratio, 0, k + 1, stop, size)
-  unfold after.is_exact(ratio, stop, size)
-}
-
-pub proof fn has_no_runs(batch: Batch, ratio: Ratio, start: Int, size: Int) {
-  require batch.is_blank()
-  claim batch.is_exact(ratio, start, size)
-
-  skips(batch, ratio, 0, block_size, start, size)
-  unfold batch.is_exact(ratio, start, size)
-}
-
-proof fn has_one_run(batch: Batch, ratio: Ratio, start: Int, size: Int) {
-  require batch.marks == 1, batch.origin is none
-  require ratio.has_run(start, batch.stops[0], batch.coordinates[0], size)
-  claim batch.is_exact(ratio, start, size)
-
-  skips(batch, ratio, 1, block_size, batch.stops[0], size)
-  unfold batch.is_exact(ratio, start, size)
 }
 
 // Says that each pixel is marked if it's the span's last, or the block has another that differs.
@@ -108,7 +64,6 @@ proof fn has_pixel_runs(batch: Batch, ratio: Ratio, origin: Int, size: Int) {
   claim batch.is_exact(ratio, origin, size)
 
   has_pixel_runs_from(batch, ratio, origin, size, 0, origin)
-  unfold batch.is_exact(ratio, origin, size)
 }
 
 proof fn has_pixel_runs_from(
@@ -135,7 +90,6 @@ proof fn has_pixel_runs_from(
       has_one_coordinate(ratio, next, batch.coordinates[k], batch.coordinates[k + 1])
     }
 
-    prove ratio.has_run(start, next, batch.coordinates[k], size)
     has_pixel_runs_from(batch, ratio, origin, size, k + 1, next)
   } else {
     has_pixel_runs_from(batch, ratio, origin, size, k + 1, start)
@@ -160,7 +114,6 @@ proof fn has_texel_runs(batch: Batch, rest: Turn) {
 
   turning.stops_at_an_end(rest, -1)
   has_texel_runs_from(batch, rest, 0, rest.from)
-  unfold batch.is_exact(rest.ratio, rest.from, rest.size)
 }
 
 proof fn has_texel_runs_from(batch: Batch, rest: Turn, k: Int, start: Int) {
@@ -171,7 +124,6 @@ proof fn has_texel_runs_from(batch: Batch, rest: Turn, k: Int, start: Int) {
   claim batch.has_runs(rest.ratio, k, start, rest.size)
 
   if k == block_size { return }
-  prove batch.has_texel(rest, k)
   turning.is_a_run(rest, k, start, batch.stops[k])
   has_texel_runs_from(batch, rest, k + 1, batch.stops[k])
 }

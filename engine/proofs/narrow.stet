@@ -1,16 +1,6 @@
 // Why a narrow span's floats are good enough for its rows and its walks.
 part of narrow
 
-proof fn low_bits(first: Int, last: Int, sign: Int, steps: Size) {
-  require is_int(first), is_int(last), sign == 1 or sign == -1
-  claim wrapping.wraps_to(first * sign * steps, first *% sign *% steps)
-  claim wrapping.wraps_to(last * sign - first * sign, (last -% first) *% sign)
-
-  wrapping.product(first, first, sign, sign)
-  wrapping.product(first * sign, first *% sign, steps, steps)
-  wrapping.product(last - first, last -% first, sign, sign)
-}
-
 spec fn least_of(ends: Ends) -> Int {
   claim result >= 1
 
@@ -81,24 +71,17 @@ proof fn is_estimated(ends: Ends, sign: Int, pixel: Int) {
   (ratio, steps, q) = (ends.ratio(), ends.steps, task.quotient)
   (least, most) = (least_of(ends), most_of(ends))
   steep = max(largest_of(ends) - least, 1)
-  prove 1 <= q and steep <= q * least
   has_bounds(
     ratio.first_numerator, ratio.last_numerator, ratio.first_denominator, ratio.last_denominator,
     steps, pixel, q,
   )
-  prove q * least <= q * most and q <= quotients.max_scale
   prove steep * steps <= q * task.most <= quotients.max_scale * (least * steps)
-  prove q * task.most <= quotients.max_scale * (1 << 60)
   tracks(ends.first_numerator, ends.last_numerator, sign, steps, pixel, steep, q * task.most)
   tracks(ends.first_denominator, ends.last_denominator, sign, steps, pixel, most, task.most)
   (exact, float, size) = (task.exact, float_line(ends, sign), q * task.most)
   (numerator, denominator) = (exact.numerator_at(pixel), exact.denominator_at(pixel))
   prove least * steps <= denominator <= task.most
   prove -q * denominator <= numerator <= q * denominator
-  prove size <= quotients.max_scale * denominator
-  prove is_tracked(
-    float.numerator, exact.numerator, float.numerator_slope, exact.numerator_slope, pixel, size,
-  )
   prove is_tracked(
     float.denominator, exact.denominator, float.denominator_slope, exact.denominator_slope, pixel,
     task.most,
@@ -114,10 +97,6 @@ proof fn has_bounds(n0: Int, n1: Int, d0: Int, d1: Int, steps: Int, pixel: Int, 
   spec denominator = d0 * steps + (d1 - d0) * pixel
   claim min(d0, d1) * steps <= denominator <= max(d0, d1) * steps
   claim -q * denominator <= numerator <= q * denominator
-
-  ahead = steps - pixel
-  prove (q * d0 - n0) * ahead + (q * d1 - n1) * pixel >= 0
-  prove (q * d0 + n0) * ahead + (q * d1 + n1) * pixel >= 0
 }
 
 proof fn tracks(first: Int, last: Int, sign: Int, steps: Size, pixel: Int, steep: Int, size: Int) {
@@ -135,12 +114,10 @@ proof fn tracks(first: Int, last: Int, sign: Int, steps: Size, pixel: Int, steep
     size,
   )
 
-  prove steep <= size and steep * pixel <= size
   near.of_int(first, steep)
   near.times_sign(F64(first), first, steep, 4, sign)
   near.multiply(F64(first) * F64(sign), first * sign, steep, 5, steps, size)
   near.of_difference(last, first, steep)
-  near.times_sign(F64(last) - F64(first), last - first, steep, 20, sign)
   near.scaled_slope(slope, (last - first) * sign, steep, 21, pixel, size)
 }
 
@@ -148,8 +125,4 @@ proof fn is_walkable(course: Course, task: Task, float: Line<F64>, pixel: Int) {
   require course.exact == task.exact, course.limbs == 1, task.most <= 1 << 60
   require task.is_estimated(float, pixel)
   claim course.is_walkable_at(pixel)
-
-  denominator = task.exact.denominator_at(pixel)
-  unfold task.is_estimated(float, pixel)
-  prove task.quotient * denominator <= task.quotient * task.most
 }

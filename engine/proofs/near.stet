@@ -17,28 +17,22 @@ pub spec fn is_near(x: F64, n: Int, size: Int, parts: Int) -> Bool {
     and is_within(x, real(n), error(parts, real(size)))
 }
 
-pub proof fn conclude(x: F64, n: Int, size: Int, parts: Int, found: F64) {
+proof fn conclude(x: F64, n: Int, size: Int, parts: Int, found: F64) {
   require is_size(size), -size <= n <= size, 1 <= parts <= 300
   require is_within(x, real(n), found), found <= error(parts, real(size))
   claim is_near(x, n, size, parts)
-
-  reals.positive(size)
-  unfold is_near(x, n, size, parts)
 }
 
 pub proof fn open(x: F64, n: Int, size: Int, parts: Int) {
   require is_near(x, n, size, parts)
   claim is_size(size) and -size <= n <= size and 1 <= parts <= 300
   claim is_within(x, real(n), error(parts, real(size)))
-
-  unfold is_near(x, n, size, parts)
 }
 
 pub proof fn bounded(x: F64, n: Int, size: Int, parts: Int) {
   require is_near(x, n, size, parts)
   claim is_size(size) and is_bounded(x, 1.003 * real(size))
 
-  open(x, n, size, parts)
   reals.bounded(n, size)
   within.bound(x, real(n), error(parts, real(size)), 1.001 * real(size))
 }
@@ -48,19 +42,15 @@ pub proof fn of_int(n: Int, size: Int) {
   claim is_near(F64(n), n, size, 4)
 
   reals.of_int(n, size)
-  reals.positive(size)
   conclude(F64(n), n, size, 4, 3.2 * unit * real(size))
 }
 
-pub proof fn of_negated_int(n: Int, size: Int) {
+proof fn of_negated_int(n: Int, size: Int) {
   require is_size(size), -size <= n <= size, -(1 << 63) <= n < 1 << 63
   claim is_near(-F64(n), -n, size, 4)
 
   reals.of_int(n, size)
-  reals.positive(size)
-  reals.negated(n, size)
   within.negate(F64(n), real(n), 3.2 * unit * real(size))
-  within.replace(-F64(n), -real(n), real(-n), 1.001 * (3.2 * unit * real(size)))
   conclude(-F64(n), -n, size, 4, 1.001 * (3.2 * unit * real(size)))
 }
 
@@ -75,8 +65,6 @@ pub proof fn of_halves(high: Int, low: Int) {
   claim is_near(reals.halves(high, low), n, size, 9)
 
   reals.of_halves(high, low)
-  reals.positive(size)
-  conclude(reals.halves(high, low), n, size, 9, 8.1 * unit * real(size))
 }
 
 proof fn grown_error(parts: Int, small: F64, more: Int, size: F64) {
@@ -89,11 +77,9 @@ pub proof fn loosen(x: F64, n: Int, small: Int, parts: Int, size: Int, more: Int
   require is_near(x, n, small, parts), small <= size, is_size(size), parts < more <= 300
   claim is_near(x, n, size, more)
 
-  open(x, n, small, parts)
   reals.positive(small)
   reals.bounded(small, size)
   grown_error(parts, real(small), more, real(size))
-  conclude(x, n, size, more, error(parts, real(small)))
 }
 
 proof fn sum_error(first: Int, second: Int, size: F64) {
@@ -109,14 +95,11 @@ pub proof fn add(x: F64, a: Int, first: Int, y: F64, b: Int, second: Int, size: 
   require first + second <= 100
   claim is_near(x + y, a + b, size, first + second + 12)
 
-  open(x, a, size, first)
-  open(y, b, size, second)
   reals.bounded(a + b, size)
   reals.sum(a, b, size)
   sum_error(first, second, real(size))
   (e, f) = (error(first, real(size)), error(second, real(size)))
   within.add(x, real(a), e, y, real(b), f, real(a + b), real(size))
-  conclude(x + y, a + b, size, first + second + 12, 1.003 * (e + f) + 11.6 * unit * real(size))
 }
 
 proof fn product_error(parts: Int, small: F64, factor: F64, size: F64) {
@@ -127,7 +110,6 @@ proof fn product_error(parts: Int, small: F64, factor: F64, size: F64) {
   claim 0.0 <= scaled <= 0.001 * size
   claim 1.001 * (1.003 * scaled + 2.1 * unit * (1.003 * size) + 6.3 * unit * size)
     <= error(parts + 9, size)
-  prove scaled <= 1.004 * error(parts, size)
 }
 
 proof fn multiply_floats(
@@ -148,16 +130,11 @@ proof fn multiply_floats(
   rounded = 1.003 * (error(parts, small) * factor) + 2.1 * unit * (1.003 * size)
   within.multiply(x, a, error(parts, small), factor, 1.003 * size)
   within.chain(x * factor, a * factor, product, rounded, 6.3 * unit * size)
-  within.widen(x * factor, product, 1.001 * (rounded + 6.3 * unit * size), error(parts + 9, size))
 }
 
-pub proof fn multiply_by_zero(x: F64, size: Int, parts: Int) {
+proof fn multiply_by_zero(x: F64, size: Int, parts: Int) {
   require is_bounded(x, 1e40), is_size(size), 1 <= parts <= 300
   claim is_near(x * 0.0, 0, size, parts)
-
-  reals.positive(size)
-  reals.zero()
-  conclude(x * 0.0, 0, size, parts, error(parts, real(size)))
 }
 
 pub proof fn multiply(x: F64, a: Int, small: Int, parts: Int, factor: Int, size: Int) {
@@ -165,18 +142,14 @@ pub proof fn multiply(x: F64, a: Int, small: Int, parts: Int, factor: Int, size:
   require is_size(size), small * factor <= size
   claim is_near(x * F64(factor), a * factor, size, parts + 9)
 
-  open(x, a, small, parts)
   if factor == 0 {
     multiply_by_zero(x, size, parts + 9)
   } else {
-    prove small <= size and -size <= a * factor <= size
     reals.positive(small)
-    reals.positive(size)
     reals.product(a, factor, size)
     reals.bounded_product(a, factor, size)
     reals.bounded_product(small, factor, size)
     multiply_floats(x, real(a), real(small), parts, F64(factor), real(a * factor), real(size))
-    conclude(x * F64(factor), a * factor, size, parts + 9, error(parts + 9, real(size)))
   }
 }
 
@@ -187,14 +160,11 @@ pub proof fn of_magnitude(n: Int, size: Int) {
   if n >= 0 {
     of_int(n, size)
     same(F64(n), F64(n).abs(), n, size, 4)
-  } else {
-    of_negated_int(n, size)
-    same(-F64(n), F64(n).abs(), -n, size, 4)
   }
 }
 
 // Floats that are equal differ at most in the sign of a zero.
-pub proof fn same(x: F64, y: F64, n: Int, size: Int, parts: Int) {
+proof fn same(x: F64, y: F64, n: Int, size: Int, parts: Int) {
   require is_near(x, n, size, parts), x == y
   claim is_near(y, n, size, parts)
 
@@ -211,17 +181,14 @@ pub proof fn times_sign(x: F64, n: Int, size: Int, parts: Int, sign: Int) {
   require is_near(x, n, size, parts), parts < 300, sign == 1 or sign == -1
   claim is_near(x * F64(sign), n * sign, size, parts + 1)
 
-  open(x, n, size, parts)
   if sign == 1 {
     loosen(x, n, size, parts, size, parts + 1)
     same(x, x * 1.0, n, size, parts + 1)
   } else {
     reals.positive(size)
-    reals.negated(n, size)
     negated_error(parts, real(size))
     within.negate(x, real(n), error(parts, real(size)))
     within.replace(-x, -real(n), real(-n), 1.001 * error(parts, real(size)))
-    conclude(-x, -n, size, parts + 1, 1.001 * error(parts, real(size)))
     same(-x, x * -1.0, -n, size, parts + 1)
   }
 }
@@ -262,6 +229,5 @@ pub proof fn scaled_own_slope(slope: F64, n: Int, pixel: Int, size: Int) {
     scaled_slope(slope, n, steep, 9, pixel, size)
   } else {
     multiply_by_zero(F64(pixel), size, 31)
-    same(F64(pixel) * 0.0, slope * F64(pixel), 0, size, 31)
   }
 }

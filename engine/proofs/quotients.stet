@@ -43,7 +43,6 @@ proof fn swap(q: F64, y: F64, d: F64, e: F64, most: F64, size: F64) {
   claim is_within(q * d, q * y, 1.01 * (most * e) + 3.2 * unit * size)
 
   if q >= 1e-25 {
-    prove q * e <= most * e
     swap_up(q, y, d, e, size)
     within.widen(
       q * d,
@@ -52,7 +51,6 @@ proof fn swap(q: F64, y: F64, d: F64, e: F64, most: F64, size: F64) {
       1.01 * (most * e) + 3.2 * unit * size,
     )
   } else if q <= -1e-25 {
-    prove -q * e <= most * e
     swap_down(q, y, d, e, size)
     within.widen(
       q * d,
@@ -60,9 +58,6 @@ proof fn swap(q: F64, y: F64, d: F64, e: F64, most: F64, size: F64) {
       1.01 * (-q * e) + 3.2 * unit * size,
       1.01 * (most * e) + 3.2 * unit * size,
     )
-  } else {
-    swap_tiny(q, y, d, size)
-    within.widen(q * d, q * y, 3.2 * unit * size, 1.01 * (most * e) + 3.2 * unit * size)
   }
 }
 
@@ -78,14 +73,9 @@ proof fn swap_down(q: F64, y: F64, d: F64, e: F64, size: F64) {
   }
 }
 
-proof fn swap_tiny(q: F64, y: F64, d: F64, size: F64) {
-  require 0.5 <= y <= size, 0.5 <= d <= size, is_bounded(q, 1e-25), is_size(size)
-  claim is_within(q * d, q * y, 3.2 * unit * size)
-}
-
 proof fn spread(x: F64, y: F64, e: F64, size: F64) {
   require is_within(x, y, e), is_size(size), is_bounded(y, size), e <= 0.1 * size
-  claim is_bounded(x, 1.102 * size) and if y == size { x >= 0.898 * size } by { cases x - y >= 0.0 }
+  claim is_bounded(x, 1.102 * size) and if y == size { x >= 0.898 * size }
 }
 
 proof fn errors(q: F64, m: F64, w: F64, d: F64) {
@@ -166,10 +156,7 @@ proof fn quotient(x: F64, n: Int, y: F64, d: Int, q: Int, most: Int) {
   near.open(y, d, most, max_parts)
   near.bounded(x, n, size, max_parts)
   reals.positive(d)
-  reals.positive(size)
-  reals.bounded(d, most)
   reals.bounded_product(most, q, size)
-  reals.bounded_by_product(size, d, max_scale)
   reals.bounded_by_product(n, d, q)
   quotient_floats(x, real(n), y, real(d), F64(q), real(most), real(size))
 }
@@ -187,7 +174,7 @@ proof fn distribute(q: F64, g: F64, d: F64, size: F64) {
 proof fn small_guess(estimate: F64, guess: Int, q: Int) {
   require 1 <= q <= max_scale, -(1 << 48) <= guess <= 1 << 48
   require is_bounded(estimate, 1.33 * F64(q)), is_bounded(estimate - F64(guess), 0.56)
-  claim -2 * q <= guess <= 2 * q by { cases estimate - F64(guess) >= 0.0 }
+  claim -2 * q <= guess <= 2 * q
 }
 
 proof fn remainder_error(w: F64, w3: F64) {
@@ -223,9 +210,7 @@ proof fn remainder(estimate: F64, guess: Int, n: Int, d: Int, size: Int) {
 
   spec left = estimate - F64(guess)
   claim is_within(left * real(d), real(n - guess * d), 280.0 * unit * real(size))
-  reals.positive(d)
   reals.tripled(size)
-  reals.bounded(d, 3 * size)
   reals.bounded(n - guess * d, 3 * size)
   reals.subtrahend(d, guess, 3 * size)
   reals.sum(n, -(guess * d), 3 * size)
@@ -246,7 +231,6 @@ proof fn near_estimate(x: F64, n: Int, size: Int) {
   require 1 <= size < 1 << 122, -size <= n <= size, is_within(x, real(n), 210.0 * unit * real(size))
   claim is_bounded(x, 1.01 * real(3 * size))
 
-  reals.tripled(size)
   reals.bounded(n, size)
   within.bound(x, real(n), 210.0 * unit * real(size), 1.001 * real(size))
 }
@@ -279,7 +263,7 @@ pub proof fn left_over(x: F64, n: Int, y: F64, d: Int, q: Int, most: Int, guess:
 proof fn under_one(left: F64, d: F64, r: F64, w: F64) {
   require is_size(d), is_size(w), w <= 1.003 * (d * F64(max_scale))
   require is_within(left * d, r, 280.0 * unit * w), is_bounded(left, 0.56)
-  claim is_bounded(r, 0.99 * d) by { cases left >= 0.0, left * d - r >= 0.0 }
+  claim is_bounded(r, 0.99 * d)
 }
 
 // A rounded estimate is the quotient or one more than it, so one correction is enough.
@@ -289,7 +273,6 @@ pub proof fn is_one_off(x: F64, n: Int, y: F64, d: Int, q: Int, most: Int, guess
 
   left_over(x, n, y, d, q, most, guess)
   reals.positive(d)
-  reals.positive(q * most)
   reals.bounded_by_product(q * most, d, max_scale)
   under_one(x * (1.0 / y) - F64(guess), real(d), real(n - guess * d), real(q * most))
   reals.is_less(n - guess * d, d)

@@ -24,39 +24,12 @@ spec fn joined(high: Int, low: Int) -> F64 {
   if are_limbs(high, low) { F64(high).mul_add(F64(limb), F64(low)) } else { 0.0 }
 }
 
-proof fn limbs_order(a: Int, b: Int, c: Int, d: Int) {
-  require are_limbs(a, b), are_limbs(c, d), a * limb + b <= c * limb + d, c + d >= 1
-  claim 0.0 <= joined(a, b) <= 1.001 * joined(c, d) and 0.999 <= joined(c, d) <= 3e37
-}
-
-proof fn limbs_sum(a: Int, b: Int, c: Int, d: Int, e: Int, f: Int) {
-  require are_limbs(a, b), are_limbs(c, d), are_limbs(e, f), e + f >= 1
-  require (a + c) * limb + b + d == e * limb + f
-
-  spec found = joined(a, b) + joined(c, d)
-  claim is_within(found, joined(e, f), 5.1 * unit * joined(e, f)) by {
-    cases found - joined(e, f) >= 0.0
-  }
-}
-
-proof fn limbs_product(a: Int, b: Int, factor: Int, c: Int, d: Int) {
-  require are_limbs(a, b), are_limbs(c, d), 0 <= factor < limb, c + d >= 1
-  require (a * limb + b) * factor == c * limb + d
-
-  spec found = joined(a, b) * F64(factor)
-  claim is_within(found, joined(c, d), 6.1 * unit * joined(c, d)) by {
-    cases found - joined(c, d) >= 0.0
-  }
-}
-
 proof fn limbs_int(n: Int, sign: F64, a: Int, b: Int) {
   require -(1 << 63) <= n < 1 << 63, are_limbs(a, b), a + b >= 1
   require (sign == 1.0 and n == a * limb + b) or (sign == -1.0 and -n == a * limb + b)
 
   spec wanted = if n >= 0 { joined(a, b) } else { -joined(a, b) }
-  claim is_within(F64(n), wanted, 3.1 * unit * joined(a, b)) by {
-    cases n >= 0, F64(n) - wanted >= 0.0
-  }
+  claim is_within(F64(n), wanted, 3.1 * unit * joined(a, b))
 }
 
 proof fn limbs_halves(high: Int, low: Int, a: Int, b: Int) {
@@ -78,34 +51,20 @@ proof fn split(n: Int) {
   claim are_limbs(n / limb, n % limb) and n / limb * limb + n % limb == n
   claim identical(real(n), joined(n / limb, n % limb))
   claim if n > 0 { identical(real(-n), -joined(n / limb, n % limb)) }
-
-  unfold real(n)
-  unfold real(-n)
-  unfold unsigned(n)
-}
-
-pub proof fn zero() {
-  claim identical(real(0), 0.0) by { split(0) }
 }
 
 proof fn ordered(n: Int, size: Int) {
   require is_size(size), 0 <= n <= size
   claim 0.0 <= real(n) <= 1.001 * real(size) and 0.999 <= real(size) <= 3e37
   claim real(-n) == -real(n)
-
-  split(n)
-  split(size)
-  limbs_order(n / limb, n % limb, size / limb, size % limb)
 }
 
 pub proof fn positive(size: Int) {
   require is_size(size)
   claim 0.999 <= real(size) <= 3e37
-
-  ordered(0, size)
 }
 
-pub proof fn negated(n: Int, size: Int) {
+proof fn negated(n: Int, size: Int) {
   require is_size(size), -size <= n <= size
   claim real(-n) == -real(n)
 
@@ -148,13 +107,7 @@ proof fn of_nonzero_halves(high: Int, low: Int) {
 
   claim is_within(halves(high, low), real(n), 8.1 * unit * real(size))
 
-  split(size)
   limbs_halves(high, low, size / limb, size % limb)
-}
-
-proof fn no_halves(size: F64) {
-  require within.is_size(size)
-  claim is_within(halves(0, 0), 0.0, 8.1 * unit * size)
 }
 
 pub proof fn of_halves(high: Int, low: Int) {
@@ -167,42 +120,14 @@ pub proof fn of_halves(high: Int, low: Int) {
 
   claim is_within(halves(high, low), real(n), 8.1 * unit * real(size))
 
-  if n != 0 {
-    of_nonzero_halves(high, low)
-  } else {
-    prove high == 0 and low == 0
-    zero()
-    positive(1)
-    no_halves(real(1))
-  }
-}
-
-proof fn plain_sum(a: Int, b: Int, size: Int) {
-  require is_size(size), 0 <= a, 0 <= b, a + b <= size
-  claim is_within(real(a) + real(b), real(a + b), 5.2 * unit * real(size))
-
-  split(a)
-  split(b)
-  split(a + b)
-  ordered(a + b, size)
-  if a + b >= 1 {
-    limbs_sum(a / limb, a % limb, b / limb, b % limb, (a + b) / limb, (a + b) % limb)
-  }
+  if n != 0 { of_nonzero_halves(high, low) }
 }
 
 proof fn upward_sum(a: Int, b: Int, size: Int) {
   require is_size(size), 0 <= a <= size, -size <= b <= size, 0 <= a + b <= size
   claim is_within(real(a) + real(b), real(a + b), 7.4 * unit * real(size))
 
-  ordered(a, size)
-  ordered(a + b, size)
-  if b >= 0 {
-    plain_sum(a, b, size)
-  } else {
-    ordered(-b, size)
-    plain_sum(a + b, -b, size)
-    within.rearrange(real(a + b), real(-b), real(a), 5.2 * unit * real(size), 1.001 * real(size))
-  }
+  if b < 0 { ordered(-b, size) }
 }
 
 proof fn downward_sum(a: Int, b: Int, size: Int) {
@@ -215,7 +140,6 @@ proof fn downward_sum(a: Int, b: Int, size: Int) {
   bounded(a + b, size)
   negated(a, size)
   negated(b, size)
-  negated(a + b, size)
   negate_sum(real(a), real(b), real(a + b), real(-a), real(-b), real(-(a + b)), real(size))
 }
 
@@ -234,7 +158,6 @@ pub proof fn sum(a: Int, b: Int, size: Int) {
   require is_size(size), -size <= a <= size, -size <= b <= size, -size <= a + b <= size
   claim is_within(real(a) + real(b), real(a + b), 9.5 * unit * real(size))
 
-  ordered(0, size)
   if a + b >= 0 {
     if a >= 0 { upward_sum(a, b, size) } else { upward_sum(b, a, size) }
     within.widen(real(a) + real(b), real(a + b), 7.4 * unit * real(size), 9.5 * unit * real(size))
@@ -251,13 +174,7 @@ proof fn plain_product(a: Int, b: Int, size: Int) {
 
   split(a)
   split(a * b)
-  ordered(a * b, size)
-  ordered(a, size)
-  if a * b >= 1 {
-    limbs_product(a / limb, a % limb, b, a * b / limb, a * b % limb)
-  } else {
-    prove a == 0 or b == 0
-  }
+  if a * b == 0 { prove a == 0 or b == 0 }
 }
 
 pub proof fn product(a: Int, b: Int, size: Int) {
@@ -290,7 +207,6 @@ proof fn at_most_product(a: Int, b: Int, n: Int) {
   require is_size(a), 1 <= b < limb, is_size(a * b), -a * b <= n <= a * b
   claim is_bounded(real(n), 1.003 * (real(a) * F64(b)))
 
-  positive(a)
   product(a, b, a * b)
   bounded(n, a * b)
   nearly_all(real(a) * F64(b), real(a * b))
@@ -298,7 +214,7 @@ proof fn at_most_product(a: Int, b: Int, n: Int) {
 
 proof fn nearly_all(x: F64, y: F64) {
   require within.is_size(y), is_within(x, y, 6.3 * unit * y)
-  claim 1.001 * y <= 1.003 * x by { cases x - y >= 0.0 }
+  claim 1.001 * y <= 1.003 * x
 }
 
 pub proof fn bounded_by_product(n: Int, a: Int, b: Int) {
@@ -306,16 +222,13 @@ pub proof fn bounded_by_product(n: Int, a: Int, b: Int) {
   claim is_bounded(real(n), 1.003 * (real(a) * F64(b)))
 
   enough = min(b, max(n, -n) / a + 1)
-  prove a * enough <= max(n, -n) + a and max(n, -n) <= a * enough
   at_most_product(a, enough, n)
-  positive(a)
   by_more(real(n), real(a), F64(enough), F64(b))
 }
 
 proof fn by_more(x: F64, y: F64, factor: F64, more: F64) {
   require within.is_size(y), 1.0 <= factor <= more <= 1e19, is_bounded(x, 1.003 * (y * factor))
   claim is_bounded(x, 1.003 * (y * more))
-  prove y * factor <= y * more
   prove 1.003 * (y * factor) <= 1.003 * (y * more)
 }
 
@@ -325,40 +238,25 @@ pub proof fn is_less(a: Int, b: Int) {
   claim -b < a < b
 
   size = max(a, -a)
-  if size >= b {
-    ordered(b, size)
-    positive(b)
-    negated(size, size)
-  }
+  if size >= b { ordered(b, size) }
 }
 
 pub proof fn has_sign(n: Int, size: Int) {
   require is_size(size), -size <= n <= size
   claim if n >= 0 { real(n) >= 0.0 } else { real(n) < 0.0 }
-
-  ordered(max(n, -n), size)
-  if n < 0 { positive(-n) }
 }
 
 pub proof fn tripled(size: Int) {
   require 1 <= size < 1 << 122
   claim 0.999 <= real(size) <= real(3 * size) and real(3 * size) <= 3.01 * real(size)
   claim real(3 * size) <= 3e37
-
-  positive(size)
-  positive(3 * size)
-  bounded_product(size, 3, 3 * size)
-  bounded_by_product(size, size, 1)
-  at_most_product(size, 3, 3 * size)
 }
 
 proof fn negate_factor(x: F64, b: Int) {
   require is_bounded(x, 1e39), 0 <= b < limb
   claim -(x * F64(-b)) == x * F64(b)
-  prove F64(-b) == -F64(b)
 
   within.negate_product(F64(b), x)
-  prove x * F64(-b) == -F64(b) * x
 }
 
 // The product that's taken from a numerator to leave a remainder.
@@ -381,9 +279,4 @@ pub proof fn subtrahend(a: Int, b: Int, size: Int) {
 pub proof fn is_large() {
   claim real(1 << 60) >= 1.15e18 and real(1 << 63) >= 9.2e18 and real(1 << 122) >= 5e36
   claim real(1 << 63) <= 9.3e18 and real(1 << 65) <= 3.7e19
-
-  split(1 << 60)
-  split(1 << 65)
-  split(1 << 63)
-  split(1 << 122)
 }

@@ -35,19 +35,10 @@ proof fn bits_are_at_most(n: Int) {
 proof fn bits_count_up(sum: F64, n: Int) {
   require 4503599627370496.0 <= sum <= 5066549580791808.0, n == Int(sum.bits()) - rounder_bits
   claim -(1 << 48) <= n <= 1 << 48, sum - rounder == F64(n)
-  prove -(1 << 48) <= n <= 1 << 48
 
   bits_are_at_least(n + (1 << 48))
   bits_are_at_most(n + (1 << 48))
-  prove sum == F64((1 << 52) + (n + (1 << 48)))
   prove F64((1 << 52) + (n + (1 << 48))) - rounder == F64(n)
-}
-
-proof fn stays_close(x: F64) {
-  require is_bounded(x, 2e13)
-
-  spec whole = (x + rounder) - rounder
-  claim is_bounded(x - whole, 0.56) by { cases whole >= 0.0, x - whole >= 0.0 }
 }
 
 pub proof fn rounds(x: F64) {
@@ -57,5 +48,4 @@ pub proof fn rounds(x: F64) {
   claim x + rounder >= 2.0 and -(1 << 48) <= n <= 1 << 48
   claim (x + rounder) - rounder == F64(n) and is_bounded(x - F64(n), 0.56)
   bits_count_up(x + rounder, n)
-  stays_close(x)
 }

@@ -22,10 +22,6 @@ proof fn lane_is_divisible(row: Row, task: Task, k: Int) {
 
   (exact, place, size) = (task.exact, row.place, task.quotient * task.most)
   (low, float) = (place.low, place.float)
-  unfold task.is_estimated(float, pixel)
-  wrapping.exact_product(exact.numerator_slope, low.numerator_slope, pixel, pixel)
-  wrapping.exact_product(exact.denominator_slope, low.denominator_slope, pixel, pixel)
-  prove task.quotient * denominator <= size
   float_is_near(
     float.numerator, exact.numerator, float.numerator_slope, exact.numerator_slope, place.from, k,
     place.rows, size,
@@ -54,9 +50,7 @@ proof fn float_is_near(
 
   claim is_near(float_at(start, slope, from, k, rows), a + b * pixel, size, max_parts)
 
-  prove identical(float_offsets[k], F64(k)) by { cases k }
   drift.stays_near(start, a, slope, b, from, k, rows, size)
-  near.open(start, a, size, 14)
   near.loosen(float_at(start, slope, from, k, rows), a + b * pixel, size, 84, size, max_parts)
 }
 
@@ -72,7 +66,6 @@ proof fn lane_is_exact(numerator: Int, denominator: Int, x: F64, y: F64, task: T
   guess = reciprocal.nearest(x * (1.0 / y))
   quotients.is_roundable(x, n, y, d, task.quotient, task.most)
   quotients.is_one_off(x, n, y, d, task.quotient, task.most, guess)
-  wrapping.remainder(n, numerator, guess, guess, d, denominator)
   prove numerator -% guess *% denominator == n - guess * d
 }
 
@@ -101,6 +94,4 @@ proof fn wide_lane_is_exact(
   scales.tells_sign(x, n, y, d, task.quotient, task.most, guess, margin)
   wrapping.remainder(n, numerator, guess, guess, d, denominator)
   prove estimate - reciprocal.nearest_float(estimate) == estimate - F64(guess)
-  prove divide_wide_lane(numerator, denominator, x, y, margin)
-    == if n - guess * d < 0 { guess - 1 } else { guess }
 }

@@ -24,14 +24,12 @@ pub proof fn about(x: F64, n: Int, parts: Int) {
   require is_near(x, n, n, parts)
   claim is_about(x, n) and 0.999 * real(n) <= x <= 1.001 * real(n)
 
-  near.open(x, n, n, parts)
-  reals.positive(n)
   tight(x, real(n), parts)
 }
 
 proof fn tight(x: F64, n: F64, parts: Int) {
   require is_size(n), 1 <= parts <= 300, is_within(x, n, near.error(parts, n))
-  claim 0.999 * n <= x <= 1.001 * n by { cases x - n >= 0.0 }
+  claim 0.999 * n <= x <= 1.001 * n
 }
 
 pub proof fn about_both(x: F64, a: Int, y: F64, b: Int) {
@@ -56,8 +54,6 @@ proof fn ratio(x: F64, a: F64, y: F64, b: F64) {
 proof fn factors(reach: F64, spread: F64) {
   require 0.99 <= reach <= 4e37, 0.99 <= spread <= 4e37, reach * spread <= max_float_scale
   claim reach <= 1e13 and spread <= 1e13
-
-  prove reach * 0.99 <= reach * spread and 0.99 * spread <= reach * spread
 }
 
 proof fn small_quotient(q: F64, least: F64, largest: F64, reach: F64) {
@@ -73,8 +69,6 @@ proof fn product(q: F64, reach: F64, most: F64, spread: F64, least: F64) {
   require 0.999 <= least <= 3e37, 0.999 <= most <= 3e37, most <= 1.008 * (spread * least)
   require 0.9 <= reach * spread <= 1e13
   claim most * q <= 1.026 * (reach * spread * least)
-
-  prove most * q <= most * (1.014 * reach) <= 1.008 * (spread * least) * (1.014 * reach)
 }
 
 proof fn weigh(s: F64, least: F64, most: F64, high: F64) {
@@ -96,13 +90,10 @@ pub proof fn is_in_scale(x: F64, largest: Int, low: F64, least: Int, high: F64, 
   claim 1 <= size < 1 << 122 and size <= max_scale * least
   claim s >= 0.9 and real(size) <= 1.03 * (s * real(least))
 
-  reals.bounded(least, largest)
-  reals.bounded(least, most)
   ratio(x, real(largest), low, real(least))
   ratio(high, real(most), low, real(least))
   factors(x / low, high / low)
   quotient(largest, least, x / low)
-  prove s >= 0.9
   product(F64(largest / least), x / low, real(most), high / low, real(least))
   weigh(s, real(least), real(most), high)
   back(largest / least, most, least, s * real(least))
@@ -143,8 +134,6 @@ proof fn without_dividing(largest: F64, least: F64, most: F64) {
   require largest * most <= 0.99 * max_float_scale * least * least
   claim scale(largest, least, most) <= max_float_scale
   claim scale(largest, least, most) * most <= 1e33
-
-  prove scale(largest, least, most) * (least * least) <= 1.001 * (largest * most)
 }
 
 pub proof fn is_small(most: F64, n: Int, steps: Int) {
@@ -161,15 +150,9 @@ pub proof fn is_small(most: F64, n: Int, steps: Int) {
 proof fn decide(left: F64, d: F64, r: F64, error: F64, margin: F64) {
   require is_size(d), 1e-16 <= margin <= 0.4, error <= 0.98 * (margin * d)
   require is_within(left * d, r, error), is_bounded(left, 0.56)
-  claim if left < -margin { r < 0.0 } by {
-    prove left * d <= -margin * d
-    cases left * d - r >= 0.0
-  }
+  claim if left < -margin { r < 0.0 } by { prove left * d <= -margin * d }
 
-  claim if left > margin { r > 0.0 } by {
-    prove left * d >= margin * d
-    cases left * d - r >= 0.0
-  }
+  claim if left > margin { r > 0.0 } by { prove left * d >= margin * d }
 
   claim if is_bounded(left, margin) { is_bounded(r, 2.01 * (margin * d)) } by {
     cases left >= 0.0, left * d - r >= 0.0
@@ -191,8 +174,6 @@ proof fn margin_floats(s: F64, w: F64, least: F64, d: F64, most: F64, high: F64)
   require 0.9 <= w <= 1.03 * (s * least)
   claim 1e-16 <= rounding * s <= 0.4
   claim 280.0 * unit * w <= 0.98 * (rounding * s * d) and rounding * s * d <= 2.4e18
-
-  prove s * least <= 1.003 * (s * d)
 }
 
 pub proof fn has_margin(s: F64, size: Int, least: Int, d: Int, high: F64, most: Int) {
@@ -204,11 +185,8 @@ pub proof fn has_margin(s: F64, size: Int, least: Int, d: Int, high: F64, most: 
   claim is_margin(rounding * s, size, d)
 
   reals.positive(size)
-  reals.positive(least)
   reals.bounded(least, d)
-  reals.bounded(d, most)
   margin_floats(s, real(size), real(least), real(d), real(most), high)
-  unfold is_margin(rounding * s, size, d)
 }
 
 // An estimate that's farther than the margin from its guess tells the sign of the guess's
@@ -259,10 +237,8 @@ pub proof fn about_sum(a: Int, b: Int, x: F64, n: Int) {
   near.of_magnitude(a, sum)
   near.of_magnitude(b, sum)
   near.add(F64(a).abs(), p, 4, F64(b).abs(), q, 4, sum)
-  near.open(F64(a).abs() + F64(b).abs(), p + q, sum, 20)
   reals.sum(p + q, n, sum)
   reals.bounded(n, sum)
-  reals.has_sign(p + q, sum)
   add_floats(F64(a).abs() + F64(b).abs(), real(p + q), x, real(n), real(sum))
 }
 

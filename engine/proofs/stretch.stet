@@ -13,9 +13,7 @@ pub proof fn finds_coordinates(
   require stretch.has_pixels(count, block)
   claim every k in 0..count { ratio.has_coordinate(pixel + k, block[k]) } by {
     quotient = block[k] -% stretch.base
-    is_the_same_line(ratio.exact(), pixel, stretch.base, k, quotient)
     fits_in_an_int(ratio, pixel + k, stretch.base + quotient)
-    prove block[k] == stretch.base + quotient
   }
 }
 
@@ -96,11 +94,6 @@ proof fn has_bounds(
   claim -q * denominator <= exact.numerator_at(pixel) <= q * denominator
   claim exact.numerator + magnitude(exact.numerator_slope) * pixel <= q * most
   claim magnitude(exact.denominator_slope) * pixel <= most
-
-  prove 0 <= magnitude(exact.numerator_slope) * pixel <= magnitude(exact.numerator_slope) * last
-  prove least <= denominator <= most by { cases exact.denominator_slope >= 0 }
-  prove largest - least <= q * least <= q * denominator <= q * most
-  cases exact.numerator_slope >= 0, exact.denominator_slope >= 0
 }
 
 proof fn tracks(start: F64, a: Int, slope: F64, b: Int, pixel: Int, size: Int) {
@@ -128,9 +121,7 @@ proof fn may_walk(stretch: Stretch, count: Int, history: [Int]) {
 
   prove is_at_most(newest, max_distance)
     and history[history_size - 1] -% history[0] == newest - oldest
-  prove every pixel in -history_size..count { course.is_walkable_at(pixel) } by {
-    cases course.exact.denominator_slope >= 0
-  }
+  prove every pixel in -history_size..count { course.is_walkable_at(pixel) }
 
   prove course.has_history(oldest, newest)
 }

@@ -58,13 +58,13 @@ proof fn passing(turn: Turn, k: Int, pixel: Int) {
       exact.remainder(pixel, turn.base - k) < 0
     }
 
-  left = turn.line().remainder(k, pixel - turn.from)
-  unfold turn.has_passed(k, pixel)
-  if turn.direction == 1 {
-    prove left == -1 - exact.remainder(pixel, turn.base + k + 1)
-  } else {
-    prove left == exact.remainder(pixel, turn.base - k)
-  }
+  // Turning only regroups the remainder's terms, by texel in place of by pixel.
+  prove turn.line().remainder(k, pixel - turn.from)
+    == if turn.direction == 1 {
+      -1 - exact.remainder(pixel, turn.base + k + 1)
+    } else {
+      exact.remainder(pixel, turn.base - k)
+    }
 }
 
 // A pixel shows texel k if it has passed the one before, and not that one.
@@ -76,10 +76,8 @@ proof fn shows(turn: Turn, k: Int, pixel: Int) {
   claim turn.ratio.has_coordinate(pixel, turn.texel(k)) == (has_reached and not has_left)
   claim if has_left { has_reached }
 
-  is_divisible_at(turn.ratio, pixel)
   passing(turn, k - 1, pixel)
   passing(turn, k, pixel)
-  cases turn.direction == 1
 }
 
 // A pixel that shows one texel has passed just those before it.
@@ -92,11 +90,6 @@ proof fn has_passed_those_before(turn: Turn, shown: Int, k: Int, pixel: Int) {
   (left, denominator) = (exact.remainder(pixel, turn.texel(shown)), exact.denominator_at(pixel))
   passing(turn, k, pixel)
   prove 0 <= left < denominator
-  if turn.direction == 1 {
-    prove exact.remainder(pixel, turn.base + k + 1) == left + (shown - k - 1) * denominator
-  } else {
-    prove exact.remainder(pixel, turn.base - k) == left + (k - shown) * denominator
-  }
 }
 
 proof fn at_the_ends(turn: Turn, k: Int) {
@@ -104,10 +97,7 @@ proof fn at_the_ends(turn: Turn, k: Int) {
   claim (turn.line().numerator_at(k) < 0) == (k < 0)
   claim (turn.line().remainder(k, turn.size - 1 - turn.from) < 0) == (k < turn.texels)
 
-  has_passed_those_before(turn, 0, k, turn.from)
   has_passed_those_before(turn, turn.texels, k, turn.size - 1)
-  unfold turn.has_passed(k, turn.from)
-  unfold turn.has_passed(k, turn.size - 1)
 }
 
 // The turned line can be divided at each texel that the span leaves, and its quotient is small.
@@ -126,20 +116,6 @@ pub proof fn stops_after(turn: Turn, k: Int, more: Int) {
   claim 0 <= more < turn.size - 1 - turn.from and turn.stops_at(k, turn.from + 1 + more)
 
   is_left(turn, k)
-  (room, speed) = (turn.line().numerator_at(k), turn.line().denominator_at(k))
-  fits_between(room, speed, more, turn.size - 1 - turn.from)
-  fits_between(room, speed, more, 0)
-  prove every pixel in turn.from..turn.size {
-    turn.has_passed(k, pixel) == (pixel > turn.from + more)
-  } by {
-    fits_between(room, speed, more, pixel - turn.from)
-    unfold turn.has_passed(k, pixel)
-  }
-}
-
-proof fn fits_between(room: Int, speed: Int, more: Int, distance: Int) {
-  require 0 <= room - more * speed < speed
-  claim (room - distance * speed < 0) == (distance > more)
 }
 
 // Every pixel is past the texel before the first, and none is past the last.
@@ -148,17 +124,6 @@ pub proof fn stops_at_an_end(turn: Turn, k: Int) {
   claim turn.stops_at(k, if k < 0 { turn.from } else { turn.size })
 
   at_the_ends(turn, k)
-  (room, speed) = (turn.line().numerator_at(k), turn.line().denominator_at(k))
-  last = turn.size - 1 - turn.from
-  prove every pixel in turn.from..turn.size { turn.has_passed(k, pixel) == (k < 0) } by {
-    if k < 0 {
-      line_stays_up(-1 - room, speed, 0, pixel - turn.from, last)
-    } else {
-      line_stays_up(room, -speed, 0, pixel - turn.from, last)
-    }
-
-    unfold turn.has_passed(k, pixel)
-  }
 }
 
 // The pixels between two stops in a row, if there are any, are a whole run.

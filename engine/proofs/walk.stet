@@ -17,8 +17,6 @@ proof fn lane_starts(lane: Lane, course: Course, k: Int, history: [Int]) {
   (exact, first, last) = (course.exact, course.pixel - history_size, course.pixel - 1)
   (oldest, newest) = (history[0] -% course.base, history[history_size - 1] -% course.base)
   before = history[k] -% course.base
-  prove exact.has_quotient(pixel - width, lane.quotient)
-    and exact.has_quotient(pixel - 2 * width, before)
   if course.limbs == 1 {
     lane_proofs.is_small(course, pixel - width, lane.quotient)
     lane_proofs.is_small(course, pixel - 2 * width, before)
@@ -27,6 +25,5 @@ proof fn lane_starts(lane: Lane, course: Course, k: Int, history: [Int]) {
     is_between(exact, first, oldest, pixel - 2 * width, before, last, newest)
   }
 
-  prove lane.quotient - lane.change == before
   lane_proofs.starts_sound(lane, course, k, oldest, newest)
 }

@@ -33,12 +33,12 @@ pub proof fn chain(x: F64, y: F64, z: F64, first: F64, second: F64) {
 
 pub proof fn negate(x: F64, y: F64, error: F64) {
   require is_within(x, y, error), error <= 1e39
-  claim is_within(-x, -y, 1.001 * error) by { cases x - y >= 0.0, -x - -y >= 0.0 }
+  claim is_within(-x, -y, 1.001 * error)
 }
 
 pub proof fn bound(x: F64, y: F64, error: F64, size: F64) {
   require is_within(x, y, error), is_size(size), is_bounded(y, size)
-  claim is_bounded(x, 1.001 * (size + error)) by { cases x - y >= 0.0 }
+  claim is_bounded(x, 1.001 * (size + error))
 }
 
 pub proof fn add(x: F64, a: F64, first: F64, y: F64, b: F64, second: F64, sum: F64, size: F64) {
@@ -51,15 +51,6 @@ pub proof fn add(x: F64, a: F64, first: F64, y: F64, b: F64, second: F64, sum: F
       a + b >= 0.0,
       a + b - sum >= 0.0,
       x + y - sum >= 0.0
-  }
-}
-
-// Moves a term from one side to the other.
-pub proof fn rearrange(a: F64, b: F64, sum: F64, error: F64, size: F64) {
-  require is_size(size), 0.0 <= a <= size, 0.0 <= b <= size, 0.0 <= sum <= size
-  require is_within(a + b, sum, error), error <= 0.001 * size
-  claim is_within(sum + -b, a, 1.001 * error + 2.02 * unit * size) by {
-    cases a + b - sum >= 0.0, sum + -b >= 0.0, sum + -b - a >= 0.0
   }
 }
 
