@@ -54,6 +54,7 @@ pub proof fn has_one_coordinate(span: Span, pixel: Int, a: Int, b: Int) {
 // the first.
 pub inline fn Span.new(first: Endpoint, last: Endpoint, size: Size) -> Span fails Refusal {
   claim fails == (first.denominator * last.denominator <= 0 or overflows(first) or overflows(last))
+  claim (fails :denominator_reaches_zero) == (first.denominator * last.denominator <= 0)
   claim if succeeds { result.size == size }
   claim if succeeds {
     every pixel in 0..size {
@@ -244,8 +245,10 @@ pub Cursor is Iterator {
   inline fn next(edit self) -> Int? {
     claim identical(@span, old @span) and (result is none) == (old @pixel == @span.size)
     claim @pixel == min(old @pixel + 1, @span.size)
-    claim @span.size == old @span.size and (result is none or old @pixel < @pixel <= @span.size)
     claim if result is some(coordinate) { @span.has(old @pixel, coordinate) }
+
+    // This is in the form that shows an importer's `for` to end.
+    claim @span.size == old @span.size and (result is none or old @pixel < @pixel <= @span.size)
 
     // Only one call in 64 corrects anything, so this is four corrections for each pixel of a block.
     claim corrections() <= if old @pixel == old @block.end { 256 } else { 0 }
@@ -318,6 +321,8 @@ pub Runs is Iterator {
     (coordinate, stop) = @batch.pop(proof_only(at))
     proof is_level_between(at.ratio, @pixel, stop - 1, coordinate)
     start = @pixel
+
+    // This is proved never to panic. As a guard, it would be a warning in every importer's check.
     if not (start < stop <= @span.size) { panic("a run has a pixel, and is inside its span") }
     @pixel = stop
     Run { start, size: stop - start, coordinate }
