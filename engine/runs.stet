@@ -128,6 +128,7 @@ simd fn Batch.find(edit self, ends: Ends, narrow: Narrow, from: Size, size: Size
   direction = if last > here.base { 1 } else { -1 }
   spec rest = Turn { ratio, from, size, base: here.base, direction, texels }
   turned = turn(here, direction, from, proof_only(rest))
+  proof unfold is_turned(turned, rest)
 
   // A block of pixels only has a whole run for certain if the first run is a single pixel.
   if turned.line.numerator < turned.line.denominator and texels > size - from {
@@ -170,10 +171,13 @@ inline fn turn(here: Stretch, direction: Int, from: Size, rest: ProofOnly<Turn>)
     denominator_slope: -line.denominator_slope,
   }
 
-  Stretch { base: from + 1, line: turned }
+  stretch = Stretch { base: from + 1, line: turned }
+  proof unfold is_turned(stretch, rest)
+  stretch
 }
 
 spec fn is_turned(turned: Stretch, rest: Turn) -> Bool {
+  opaque
   rest.is_valid()
     and turned.is_bounded()
     and turned.base == rest.from + 1
@@ -185,9 +189,9 @@ inline fn first_stop(turned: Stretch, rest: ProofOnly<Turn>) -> Int {
   proved require is_turned(turned, rest)
   claim rest.ratio.has_run(rest.from, result, rest.base, rest.size)
 
+  proof unfold is_turned(turned, rest)
   (room, speed) = (turned.line.numerator, turned.line.denominator)
-  proof turning.is_left(rest, 0)
-  prove room < (1 << 63) * speed
+  proof turning.can_divide_first(rest, room, speed)
   more = if room < speed { 0 } else { reciprocal.divide(room, speed).quotient }
   proof turning.is_first_run(rest, more)
   turned.base + more
@@ -210,6 +214,7 @@ inline fn Batch.find_texels(
   claim corrections() <= block_size
 
   proof {
+    unfold is_turned(turned, rest)
     turning.is_left(rest, 0)
     turning.is_left(rest, count - 1)
   }

@@ -111,6 +111,20 @@ pub proof fn is_left(turn: Turn, k: Int) {
   at_the_ends(turn, k)
 }
 
+// So the first texel's quotient fits in an Int.
+pub proof fn can_divide_first(turn: Turn, room: Int, speed: Int) {
+  require turn.is_valid(), room == turn.line().numerator, speed == turn.line().denominator
+  claim speed >= 1 and 0 <= room < (1 << 63) * speed
+
+  is_left(turn, 0)
+  is_under_more(room, turn.size - 1 - turn.from, speed)
+}
+
+proof fn is_under_more(room: Int, pixels: Int, speed: Int) {
+  require speed >= 1, pixels <= 1 << 63, room < pixels * speed
+  claim room < (1 << 63) * speed
+}
+
 pub proof fn stops_after(turn: Turn, k: Int, more: Int) {
   require turn.is_valid(), 0 <= k < turn.texels, turn.line().has_quotient(k, more)
   claim 0 <= more < turn.size - 1 - turn.from and turn.stops_at(k, turn.from + 1 + more)
