@@ -24,4 +24,5 @@
 - A span of one pixel has its first endpoint's coordinate, and a span of none has no coordinates.
   Both are still refused for endpoints that a longer span would be refused for.
 - A cursor or runs may start just past the last pixel, and then give nothing.
+- `coordinates` needs memory for the whole span. The other calls need none, on a span of any size.
 - A wall that's wholly behind the eye, with both depths negative, is accepted.

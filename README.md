@@ -53,30 +53,47 @@ demo/main.stet draws a checkered wall in the terminal. Build it with
 `stet build demo/main.stet -o tmp/demo`, and run `tmp/demo`.
 
 ## What's proved
-- A span is refused exactly when its denominator reaches zero or an end's coordinate doesn't fit in
-  an Int.
-- The coordinate from `at` is the exact quotient of the numbers that `Span.new` was given, rounded
-  down, whatever their signs.
-- A cursor gives one number for each pixel from where it starts, and then ends.
-- Each run starts where the one before it stopped, and the runs don't end before the span does.
-- The code that walks one pixel at a time is exact, and corrects a prediction at most twice before it
-  divides that pixel instead. Only numbers that are too large for the vectors go that way.
+These hold for every span, however large its numbers are, and for the vectors' code as well as the
+rest. The claims are in perspective.stet.
 
-The proofs are about calls that return. A division outside the vectors makes one correction at most,
-and that this was enough is checked on every call, as is overflow there. Either would panic.
+- A span is refused exactly when its denominator reaches zero or an end's coordinate doesn't fit in
+  an Int, and the refusal gives the right one of those reasons.
+- Every coordinate from `at`, `fill`, `coordinates`, a cursor or runs is the exact quotient of the
+  numbers that `Span.new` was given, rounded down, whatever their signs. So they all agree, and
+  starting midway gives the same values as walking there.
+- A cursor gives one coordinate for each pixel from where it starts, and then ends.
+- Each run starts where the one before it stopped, has at least one pixel, and ends only where the
+  coordinate changes or the span does. The runs end exactly when the span does.
+- `Span.between` is refused exactly when the wall touches the plane of the eye. Otherwise each pixel
+  shows the texel that its ray hits, and never one from outside the corners. A wall of two pixels or
+  more starts and ends at its corners.
+- However steep a span is, `at` makes one correction at most. `fill` and `coordinates` make at most
+  four a pixel, and 128 more. A cursor makes at most 256 for each block of 64 pixels, and finding a
+  run makes at most 257, however long it is.
+- None of these calls overflows, panics or goes on for ever.
+
+The proofs stop here:
+- They're about calls that stay inside the span. Asking for a pixel outside it is checked at run
+  time, and panics.
+- They don't cover running out of memory, as `coordinates` would on a span of 2^56 pixels.
+- A correction is counted as a call of one of the five functions in engine/corrections.stet, each of
+  which is proved to move a quotient by one at most. A new way to correct would have to be added to
+  that list. The limits are on a call's total, and say nothing about time.
+- The floats' errors are bounded by lemmas in engine/proofs/, which take floats to round as IEEE 754
+  says. They trust the compiler to keep that meaning when it makes vectors.
+
+A program that imports the package proves some of this again, so its first `stet prove` takes about
+two minutes.
 
 ## What's only tested
-- The coordinates from `fill`, `coordinates`, a cursor and runs are exact, so starting midway gives
-  the same values as walking there. The vectors make one correction for a prediction, and one more if
-  the pixel then has to be divided.
-- No run is empty or goes past the span, and each ends only where the coordinate changes or the span
-  does.
-- `Span.between` turns corners into the right endpoints.
-- Gentle walls are predicted after their first block, and not divided.
-- No accepted span overflows or panics.
+- Gentle walls are predicted after their first block, and steep ones are divided without trying.
+  Either way gives the same coordinates, so tests/prediction.tests counts the calls that do each.
+- A program that imports the package, as the example above does, gets no warning about its guards or
+  its loops, and prints what the example says (test/import.sh).
+- The text of a refusal.
 
-The tests compare the package with a plain division at each pixel, on generated spans and on the
-extremes of every number.
+The tests also compare the compiled package with a plain division at each pixel, on generated spans
+and on the extremes of every number.
 
 ## Speed
 These times are from one core of an AMD Zen 5, and include making the spans.
@@ -96,6 +113,10 @@ otherwise.
 | 20 pixels | 1.8 | 0.8 | 1.7 | 1.4 | 3.3 |
 | 3 pixels | 2.3 | 4.3 | 6.3 | 8.1 | 11 |
 | Numbers that need 128 bits | 4.0 | 1.0 | 2.2 | 1.3 | 1.7 |
+
+The vectors take only the numbers that their proofs reach. Coordinates past about 2^42 go the way of
+numbers that need 128 bits. A span that moves more than about 2^37 texels a pixel is walked one pixel
+at a time, which takes over ten times as long.
 
 Use `fill` in an inner loop, `runs` when each texel covers many pixels, and `at` for a single pixel.
 
