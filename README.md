@@ -69,7 +69,8 @@ rest. The claims are in perspective.stet.
   more starts and ends at its corners.
 - However steep a span is, `at` makes one correction at most. `fill` and `coordinates` make at most
   four a pixel, and 128 more. A cursor makes at most 256 for each block of 64 pixels, and finding a
-  run makes at most 257, however long it is.
+  run makes at most 257, however long it is. Making a span, a cursor or runs makes none, wherever
+  they start.
 - None of these calls overflows, panics or goes on for ever.
 
 The proofs stop here:

@@ -68,6 +68,7 @@ pub inline fn Span.new(first: Endpoint, last: Endpoint, size: Size) -> Span fail
     }
   }
 
+  claim corrections() == 0
   claim never panics
   claim terminates
 
@@ -120,6 +121,7 @@ pub fn Span.between(first: Corner, last: Corner, size: Size) -> Span fails Refus
     }
   }
 
+  claim corrections() == 0
   claim never panics
   claim terminates
 
@@ -235,6 +237,7 @@ pub type Cursor { pub readonly span: Span, pub readonly pixel: Size, block: Bloc
 pub inline fn Span.cursor(self, from: Size = 0) -> Cursor {
   require from <= @size
   claim identical(result.span, self) and result.pixel == from
+  claim corrections() == 0
   claim never panics
   claim terminates
 
@@ -285,6 +288,7 @@ pub type Runs { pub readonly span: Span, pub readonly pixel: Size, batch: Batch 
 pub inline fn Span.runs(self, from: Size = 0) -> Runs {
   require from <= @size
   claim identical(result.span, self) and result.pixel == from
+  claim corrections() == 0
   claim never panics
   claim terminates
 
