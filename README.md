@@ -64,9 +64,9 @@ rest. The claims are in perspective.stet.
 - A cursor gives one coordinate for each pixel from where it starts, and then ends.
 - Each run starts where the one before it stopped, has at least one pixel, and ends only where the
   coordinate changes or the span does. The runs end exactly when the span does.
-- `Span.between` is refused exactly when the wall touches the plane of the eye. Otherwise each pixel
-  shows the texel that its ray hits, and never one from outside the corners. A wall of two pixels or
-  more starts and ends at its corners.
+- `Span.between` is refused exactly when the wall touches the plane of the eye, and always with
+  `:denominator_reaches_zero`. Otherwise each pixel shows the texel that its ray hits, and never one
+  from outside the corners. A wall of two pixels or more starts and ends at its corners.
 - However steep a span is, `at` makes one correction at most. `fill` and `coordinates` make at most
   four a pixel, and 128 more. A cursor makes at most 256 for each block of 64 pixels, and finding a
   run makes at most 257, however long it is. Making a span, a cursor or runs makes none, wherever

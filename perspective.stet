@@ -95,6 +95,7 @@ pub inline fn Span.new(first: Endpoint, last: Endpoint, size: Size) -> Span fail
 // if the wall touches the plane of the eye, where the depth is zero.
 pub fn Span.between(first: Corner, last: Corner, size: Size) -> Span fails Refusal {
   claim fails == (first.depth * last.depth <= 0)
+  claim never fails :coordinate_too_large
   claim if succeeds { result.size == size }
   claim if succeeds {
     every pixel in 0..size {
