@@ -71,7 +71,7 @@ rest. The claims are in perspective.stet.
   four a pixel, and 128 more. A cursor makes at most 256 for each block of 64 pixels, and finding a
   run makes at most 257, however long it is. Making a span, a cursor or runs makes none, wherever
   they start.
-- None of these calls overflows, panics or goes on for ever.
+- None of these calls overflows, panics or goes on for ever, and only `coordinates` allocates.
 
 The proofs stop here:
 - They're about calls that stay inside the span. Asking for a pixel outside it is checked at run
@@ -121,5 +121,5 @@ at a time, which takes over ten times as long.
 
 Use `fill` in an inner loop, `runs` when each texel covers many pixels, and `at` for a single pixel.
 
-Only `coordinates` allocates. A Span takes about 120 bytes. A cursor holds a block, in about 650
-bytes, and runs hold two, in about 1,200.
+A Span takes about 120 bytes. A cursor holds a block, in about 650 bytes, and runs hold two, in
+about 1,200.

@@ -69,6 +69,7 @@ pub inline fn Span.new(first: Endpoint, last: Endpoint, size: Size) -> Span fail
   }
 
   claim corrections() == 0
+  claim never allocates
   claim never panics
   claim terminates
 
@@ -123,6 +124,7 @@ pub fn Span.between(first: Corner, last: Corner, size: Size) -> Span fails Refus
   }
 
   claim corrections() == 0
+  claim never allocates
   claim never panics
   claim terminates
 
@@ -195,6 +197,7 @@ pub fn Span.at(self, pixel: Size) -> Int {
   require pixel < @size
   claim @has(pixel, result)
   claim corrections() <= 1
+  claim never allocates
   claim never panics
   claim terminates
 
@@ -221,6 +224,7 @@ pub inline fn Span.fill(self, edit out: [Int], from: Size = 0) {
 
   // However steep the span is, a pixel takes four at most. The lanes past its end take the rest.
   claim corrections() <= 4 * out.size + 128
+  claim never allocates
   claim never panics
   claim terminates
 
@@ -239,6 +243,7 @@ pub inline fn Span.cursor(self, from: Size = 0) -> Cursor {
   require from <= @size
   claim identical(result.span, self) and result.pixel == from
   claim corrections() == 0
+  claim never allocates
   claim never panics
   claim terminates
 
@@ -262,6 +267,7 @@ pub Cursor is Iterator {
       @block.end == old @block.end
     }
 
+    claim never allocates
     claim never panics
     claim terminates
 
@@ -290,6 +296,7 @@ pub inline fn Span.runs(self, from: Size = 0) -> Runs {
   require from <= @size
   claim identical(result.span, self) and result.pixel == from
   claim corrections() == 0
+  claim never allocates
   claim never panics
   claim terminates
 
@@ -314,6 +321,7 @@ pub Runs is Iterator {
     }
 
     claim corrections() <= 257
+    claim never allocates
     claim never panics
     claim terminates
 
