@@ -89,6 +89,8 @@ two minutes.
 ## What's only tested
 - Gentle walls are predicted after their first block, and steep ones are divided without trying.
   Either way gives the same coordinates, so tests/prediction.tests counts the calls that do each.
+- Runs take about one division for each texel, or for each pixel where those are fewer. The same
+  file counts those.
 - A program that imports the package, as the example above does, gets no warning about its guards or
   its loops, and prints what the example says (test/import.sh).
 - The text of a refusal.

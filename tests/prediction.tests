@@ -1,9 +1,10 @@
 // Predicting and dividing give the same coordinates, so only a count of the calls that do each can
 // tell whether a span was predicted. The claims here count them as the tests run.
+import /engine/corrections { corrections }
 import /engine/rows { Row }
 import /engine/walk { Walk }
 import /engine/walker { Walker }
-import ./model { case }
+import ./model { Case, case }
 
 type Reading = fill | cursor
 
@@ -13,24 +14,22 @@ table Screen | size: Size {
   large      | 1920
 }
 
-data View { reading: Reading, screen: Screen, is_wide: Bool, is_reversed: Bool }
+data View { screen: Screen, is_wide: Bool, is_reversed: Bool }
 
 fn each_view() -> View {
-  View {
-    reading: each(Reading.all),
-    screen: each(Screen.all),
-    is_wide: each(false, true),
-    is_reversed: each(false, true),
-  }
+  View { screen: each(Screen.all), is_wide: each(false, true), is_reversed: each(false, true) }
 }
 
-// Reads a wall with this many texels, whose far end is a tenth farther than its near one.
-fn View.is_read_exactly(self, texels: Int) -> Bool {
+// A wall with this many texels, whose far end is a tenth farther than its near one.
+fn View.wall(self, texels: Int) -> Case {
   start = if @is_wide { 1 << 48 } else { 0 }
   near = (start * 10_000, 10_000)
   far = ((start + texels) * 9000, 9000)
-  sample = if @is_reversed { case(far, near, @screen.size) } else { case(near, far, @screen.size) }
-  coordinates = match @reading {
+  if @is_reversed { case(far, near, @screen.size) } else { case(near, far, @screen.size) }
+}
+
+fn is_read_exactly(sample: Case, reading: Reading) -> Bool {
+  coordinates = match reading {
     :fill => sample.span().coordinates()
     :cursor => sample.span().cursor().list()
   }
@@ -38,8 +37,13 @@ fn View.is_read_exactly(self, texels: Int) -> Bool {
   coordinates == sample.plain(0, sample.size)
 }
 
+fn has_exact_runs(sample: Case) -> Bool {
+  runs = sample.span().runs().list()
+  runs.flat_map(run => List.filled(run.size, run.coordinate)) == sample.plain(0, sample.size)
+}
+
 // This moves two or three texels in every eight pixels, so no prediction can miss.
-fn reads_a_gentle_wall(view: View) -> Bool {
+fn reads_a_gentle_wall(view: View, reading: Reading) -> Bool {
   tested claim Walk.step.calls.size == (view.screen.size - 64) / 8
   tested claim Walker.advance never called
 
@@ -47,22 +51,43 @@ fn reads_a_gentle_wall(view: View) -> Bool {
   tested claim if view.is_wide {
     Row.divide_wide.calls.size == 8 and Row.divide never called
   } else {
-    Row.divide.calls.size == 8 + Int(view.reading == :fill) and Row.divide_wide never called
+    Row.divide.calls.size == 8 + Int(reading == :fill) and Row.divide_wide never called
   }
 
-  view.is_read_exactly(view.screen.size * 3 / 10)
+  is_read_exactly(view.wall(view.screen.size * 3 / 10), reading)
 }
 
-fn reads_a_steep_wall(view: View) -> Bool {
+fn reads_a_steep_wall(view: View, reading: Reading) -> Bool {
   tested claim Walk.step never called and Walker.advance never called
 
-  view.is_read_exactly(view.screen.size * 1000)
+  is_read_exactly(view.wall(view.screen.size * 1000), reading)
+}
+
+// The proved limit on corrections would let each run work out a block of its own. Here a texel is
+// divided once, and the rest is for the lanes past the last texel and for the span's last block.
+fn reads_magnified_runs(view: View) -> Bool {
+  tested claim corrections() <= view.screen.size / 10 + 2 * 65
+
+  has_exact_runs(view.wall(view.screen.size / 10))
+}
+
+// A block can't tell where its last pixel's run ends, so it gives 63 runs. It takes a division for
+// each pixel, and up to two to start from.
+fn reads_one_pixel_runs(view: View) -> Bool {
+  tested claim corrections() <= view.screen.size.ceil_div(63) * 66
+
+  has_exact_runs(view.wall(view.screen.size * 1000))
 }
 
 test "a gentle wall is predicted after its first block, and not divided" {
-  expect reads_a_gentle_wall(each_view())
+  expect reads_a_gentle_wall(each_view(), each(Reading.all))
 }
 
 test "a wall that moves too quickly is divided, with no time lost on predicting" {
-  expect reads_a_steep_wall(each_view())
+  expect reads_a_steep_wall(each_view(), each(Reading.all))
+}
+
+test "runs take about a division for each texel, or for each pixel where those are fewer" {
+  view = each_view()
+  expect reads_magnified_runs(view) and reads_one_pixel_runs(view)
 }
