@@ -95,8 +95,9 @@ two minutes.
   its loops, and prints what the example says (test/import.sh).
 - The text of a refusal.
 
-The tests also compare the compiled package with a plain division at each pixel, on generated spans
-and on the extremes of every number.
+The tests also compare the package with a plain division at each pixel, on generated spans and on the
+extremes of every number. test/vectors.sh runs them again on the processor's real vectors, and checks
+that a benchmark's frames add up the same with AVX-512, without it, and with no vectors.
 
 ## Speed
 These times are from one core of an AMD Zen 5, and include making the spans.
