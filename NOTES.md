@@ -10,6 +10,15 @@
   wherever one correction is nearly always enough for that, after a first block that's divided. On a
   processor with fast vector division, dividing every pixel would take about a tenth less time, but
   the spec calls for prediction, so it stays.
+- **May the steepest spans be slower than dividing?** Here one that moves more than about 2^37
+  texels a pixel takes about five times as long as a plain division. The spec calls for a reciprocal
+  there, so it stays. A plain division would be quicker, and as exact.
+- **Is a limit on each call's corrections enough?** The spec limits each pixel's. Here no pixel of a
+  `fill` or a cursor takes more than four, but the claims limit only a call's total. To claim it of
+  each pixel, the code would have to record which pixel each correction is for.
+- **Must a program under `must not panic` be able to call the package?** The spec doesn't say. Here
+  it can't be released, and README.md says what to write instead. The alternative is to rewrite the
+  128-bit arithmetic so that its 36 or so guards are proved without claims.
 
 ## Rules that must always hold
 1. Every coordinate I get is the exact quotient, rounded down, and that goes for negative ones too.

@@ -68,9 +68,9 @@ rest. The claims are in perspective.stet.
   `:denominator_reaches_zero`. Otherwise each pixel shows the texel that its ray hits, and never one
   from outside the corners. A wall of two pixels or more starts and ends at its corners.
 - However steep a span is, `at` makes one correction at most. `fill` and `coordinates` make at most
-  four a pixel, and 128 more. A cursor makes at most 256 for each block of 64 pixels, and finding a
-  run makes at most 257, however long it is. Making a span, a cursor or runs makes none, wherever
-  they start.
+  four a pixel on average, and 128 more. A cursor makes at most 256 for each block of 64 pixels, and
+  finding a run makes at most 257, however long it is. Making a span, a cursor or runs makes none,
+  wherever they start.
 - None of these calls overflows, panics or goes on for ever, and only `coordinates` allocates.
 
 The proofs stop here:
@@ -79,12 +79,17 @@ The proofs stop here:
 - They don't cover running out of memory, as `coordinates` would on a span of 2^56 pixels.
 - A correction is counted as a call of one of the five functions in engine/corrections.stet, each of
   which is proved to move a quotient by one at most. A new way to correct would have to be added to
-  that list. The limits are on a call's total, and say nothing about time.
+  that list. The limits are on a call's total, and say nothing about time, or about how that total
+  is shared among the call's pixels.
 - The floats' errors are bounded by lemmas in engine/proofs/, which take floats to round as IEEE 754
   says. They trust the compiler to keep that meaning when it makes vectors.
 
 A program that imports the package proves some of this again, so its first `stet prove` takes about
-two minutes.
+two minutes of processor time.
+
+Stet rejects the release of a program that calls the package under `must not panic`, since it
+doesn't use the package's claims for that. Write `must only panic explicitly` there instead, and
+put `claim never panics` on your own functions that call the package.
 
 ## What's only tested
 - Gentle walls are predicted after their first block, and steep ones are divided without trying.
@@ -95,9 +100,9 @@ two minutes.
   its loops, and prints what the example says (test/import.sh).
 - The text of a refusal.
 
-The tests also compare the package with a plain division at each pixel, on generated spans and on the
-extremes of every number. test/vectors.sh runs them again on the processor's real vectors, and checks
-that a benchmark's frames add up the same with AVX-512, without it, and with no vectors.
+The tests also compare the package with a plain division at each pixel, on generated spans and on
+the extremes of every number. test/vectors.sh runs them again on the processor's real vectors, and
+checks that a benchmark's frames add up the same with AVX-512, without it, and with no vectors.
 
 ## Speed
 These times are from one core of an AMD Zen 5, and include making the spans.
@@ -120,7 +125,7 @@ otherwise.
 
 The vectors take only the numbers that their proofs reach. Coordinates past about 2^42 go the way of
 numbers that need 128 bits. A span that moves more than about 2^37 texels a pixel is walked one pixel
-at a time, which takes over ten times as long.
+at a time, at about 16 ns a pixel. That's about five times as long as a plain 128-bit division.
 
 Use `fill` in an inner loop, `runs` when each texel covers many pixels, and `at` for a single pixel.
 
