@@ -11,6 +11,14 @@ None.
 5. A span whose denominator reaches zero is refused. Any other is accepted, if its coordinates fit
    in an Int.
 6. A span that was accepted never overflows or panics, however large its numbers are.
+7. A projected wall covers exactly the columns whose rays meet it at the near depth or beyond, with
+   its left end in and its right end out. Each shows the coordinate and the depth of the point that
+   its ray meets, rounded down.
+8. Walls join without a seam. Two that go left and right from a shared corner in view never both
+   cover a column, or miss one at the join. If I cut a wall in two, the halves cover just its
+   columns, once each, with the same values.
+9. No view or wall within the limits is refused, overflows or panics, and any other is refused.
+   Projecting doesn't allocate or visit each column.
 
 ## Other rules
 - A span's endpoints are its first and its last pixel. For a half-open span, leave the last undrawn.
@@ -21,4 +29,5 @@ None.
   Both are still refused for endpoints that a longer span would be refused for.
 - A cursor or runs may start just past the last pixel, and then give nothing.
 - `coordinates` needs memory for the whole span. The other calls need none, on a span of any size.
-- A wall that's wholly behind the eye, with both depths negative, is accepted.
+- `Span.between` accepts a wall that's wholly behind the eye, with both depths negative. Projecting
+  such a wall says that it's out of sight.
