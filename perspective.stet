@@ -9,6 +9,7 @@ import ./engine/corrections { corrections }
 import ./engine/narrow { Narrow }
 import ./engine/ratio { Ends, is_level_between }
 import ./engine/runs { Batch, Position }
+import ./engine/sight { Camera, Near, Number, Pixels, Point, Sight }
 import ./engine/wide
 
 // One end of a span, where the coordinate is numerator / denominator. These are the two numbers
@@ -339,5 +340,75 @@ pub Runs is Iterator {
     if not (start < stop <= @span.size) { panic("a run has a pixel, and is inside its span") }
     @pixel = stop
     Run { start, size: stop - start, coordinate }
+  }
+}
+
+// A screen of `width` columns, for an eye at x = 0 and depth 0. Column c looks along the ray where
+// x / depth = (c + 1/2 - width/2) / focal_length, and sees nothing that's nearer than `near`.
+pub data View { width: Int, focal_length: Int, near: Int }
+
+// One end of a wall, anywhere around the eye. x grows to the right, and depth grows ahead.
+pub data WallCorner { x: Int, depth: Int, coordinate: Int }
+
+// What's seen of a wall. Both spans have a pixel for each column that it covers.
+pub data Projection { first_column: Size, coordinates: Span, depths: Span }
+
+// This is apart from Refusal, so that a `match` on one needn't cover the other.
+pub type ProjectionRefusal = view_out_of_range | wall_out_of_range
+
+ProjectionRefusal is Shown {
+  fn text(self) -> Text {
+    match self {
+      :view_out_of_range => "the view's width, focal length or near depth is out of range"
+      :wall_out_of_range => "a wall's corner has an x, depth or coordinate that's out of range"
+    }
+  }
+}
+
+// Returns what's seen of the wall between two corners, or none if it's out of sight. The width and
+// the focal length go from 1 to 16,384, the near depth from 1 to 8,000,000, and a corner's numbers
+// from -8,000,000 to 8,000,000.
+pub fn View.project(self, first: WallCorner, last: WallCorner) -> Projection?
+    fails ProjectionRefusal {
+  camera = @camera() else fail :view_out_of_range
+  first_point = first.point() else fail :wall_out_of_range
+  last_point = last.point() else fail :wall_out_of_range
+  wall = Sight(camera, first_point, last_point)
+  columns = wall.columns()
+  if columns.start == columns.end { return none }
+
+  // The spans end at columns and not at corners, so clipping rounds nothing.
+  (start, end) = (wall.hit(columns.start), wall.hit(columns.end - 1))
+  size = columns.end - columns.start
+  Projection {
+    first_column: columns.start,
+    coordinates: Span.new(
+      Endpoint { numerator: start.coordinate, denominator: start.denominator },
+      Endpoint { numerator: end.coordinate, denominator: end.denominator },
+      size,
+    ),
+    depths: Span.new(
+      Endpoint { numerator: start.depth, denominator: start.denominator },
+      Endpoint { numerator: end.depth, denominator: end.denominator },
+      size,
+    ),
+  } catch _ {
+    panic("a covered column's denominator is positive")
+  }
+}
+
+inline fn View.camera(self) -> Camera? {
+  Camera {
+    width: try Pixels.of(@width),
+    focal_length: try Pixels.of(@focal_length),
+    near: try Near.of(@near),
+  }
+}
+
+inline fn WallCorner.point(self) -> Point? {
+  Point {
+    x: try Number.of(@x),
+    depth: try Number.of(@depth),
+    coordinate: try Number.of(@coordinate),
   }
 }

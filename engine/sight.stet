@@ -1,5 +1,6 @@
-// Works out which columns of the screen a wall covers, without visiting them. Each condition for
-// covering a column is a straight line in the column's number, so one division finds where it ends.
+// Works out which columns of the screen a wall covers, without visiting them, and what a column
+// shows. Each condition for covering one is a straight line in the column's number, so a division
+// finds where it ends.
 
 // Within these limits every product below fits in an Int, though the largest has little to spare.
 pub type Pixels = Int where 1 <= it <= 16_384
@@ -13,6 +14,10 @@ pub data Point { x: Number, depth: Number, coordinate: Number }
 
 // The columns `start..end`.
 pub data Columns { start: Column, end: Column } where start <= end
+
+// Where a ray meets a wall, as numerators over one denominator. All three change steadily from
+// column to column.
+pub data Hit { coordinate: Int, depth: Int, denominator: Int }
 
 // A wall as a camera sees it.
 pub data Sight { camera: Camera, left: Point, right: Point }
@@ -47,6 +52,16 @@ pub inline fn Sight.columns(self) -> Columns {
     .where_reaching(2 * @left.depth, left)
     .where_reaching(-2 * @right.depth, 1 - right)
     .where_reaching(2 * (@right.depth - @left.depth), right - left - most)
+}
+
+// The ray divides the wall as the corners' offsets do, so each corner is weighted by the other's.
+pub inline fn Sight.hit(self, column: Column) -> Hit {
+  (left, right) = (@camera.offset(@left, column), @camera.offset(@right, column))
+  Hit {
+    coordinate: @left.coordinate * right - @right.coordinate * left,
+    depth: @depth_numerator(),
+    denominator: right - left,
+  }
 }
 
 // Returns those of the columns where slope * column >= least.
