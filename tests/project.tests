@@ -1,9 +1,9 @@
 import perspective { ProjectionRefusal, Run, View, WallCorner }
-import ./rays { corner, projected }
+import random
+import ./rays { any_corner, any_scale, any_view, cast, corner, limit, projected }
 
 const small = View { width: 8, focal_length: 4, near: 1 }
 const largest = View { width: 16_384, focal_length: 16_384, near: 1 }
-const limit = 8_000_000
 
 // Returns the first column, the coordinates and the depths, in either order of the corners.
 fn shown(view: View, first: WallCorner, last: WallCorner) -> (Int, List<Int>, List<Int>) {
@@ -65,6 +65,53 @@ test "the largest numbers are exact" {
   expect start == 0 and coordinates.size == 16_384
   expect coordinates[0] == -1_599_923 and depths[0] == 3_200_039
   expect coordinates[16_383] == 2_666_449 and depths[16_383] == 5_333_225
+}
+
+// Many of these rays go through a corner, or meet a wall at just the near depth.
+test "every wall on a small grid shows what its rays meet" {
+  view = View { width: each(1, 4, 5), focal_length: each(1, 2), near: each(1, 2, 4) }
+  corners = [-3, -1, 0, 1, 2].flat_map(x => [-2, 0, 1, 2, 4].map(depth => corner(x, depth, 7 * x)))
+  for first in corners {
+    for place in corners {
+      last = WallCorner { ..place, coordinate: 31 }
+      expect projected(view, first, last) == cast(view, first, last)
+    }
+  }
+}
+
+test "any wall shows what its rays meet" (seed: u64) {
+  var rng = random.new(seed)
+  for _ in 0..10 {
+    view = any_view(edit rng)
+    first = any_corner(edit rng, any_scale(edit rng))
+    last = any_corner(edit rng, any_scale(edit rng))
+    expect projected(view, first, last) == cast(view, first, last)
+  }
+}
+
+test "walls at the limits show what their rays meet" {
+  view = View { width: each(1, 9), focal_length: each(1, 16_384), near: each(1, limit) }
+  corners = [-limit, 0, limit].flat_map(x => {
+    [-limit, 0, 1, limit].flat_map(depth => [corner(x, depth, -limit), corner(x, depth, limit)])
+  })
+
+  for first in corners {
+    for last in corners {
+      expect projected(view, first, last) == cast(view, first, last)
+    }
+  }
+}
+
+test "walls at the limits are exact across the widest screen" {
+  view = View { ..largest, focal_length: each(1, 16_384) }
+  (first, last) = each(
+    (corner(-limit, limit, limit), corner(limit, limit, limit)),
+    (corner(-limit, limit, -limit), corner(limit, -limit + 1, limit)),
+    (corner(-1, -limit, limit), corner(-1, limit, -limit)),
+    (corner(limit, -limit, -limit), corner(-limit + 1, limit, limit)),
+  )
+
+  expect projected(view, first, last) == cast(view, first, last)
 }
 
 test "a view that's out of range is refused, whatever the wall is" {
