@@ -1,10 +1,12 @@
 // Predicting and dividing give the same coordinates, so only a count of the calls that do each can
 // tell whether a span was predicted. The claims here count them as the tests run.
+import perspective
 import /engine/corrections { corrections }
 import /engine/rows { Row }
 import /engine/walk { Walk }
 import /engine/walker { Walker }
 import ./model { Case, case }
+import ./rays { cast, corner }
 
 type Reading = fill | cursor
 
@@ -79,6 +81,21 @@ fn reads_one_pixel_runs(view: View) -> Bool {
   has_exact_runs(view.wall(view.screen.size * 1000))
 }
 
+// These are the counts of a gentle wall that isn't wide, for each of a projection's two spans.
+fn reads_a_projection(screen: Screen, is_huge: Bool) -> Bool {
+  tested claim Walk.step.calls.size == 2 * (screen.size - 64) / 8
+  tested claim Row.divide.calls.size == 2 * 9
+  tested claim Row.divide_wide never called and Walker.advance never called
+
+  view = perspective.View { width: screen.size, focal_length: screen.size, near: 1 }
+  (x, depth) = if is_huge { (4_000_000, 7_999_000) } else { (600, 1000) }
+  (first, last) = (corner(-x, depth, 0), corner(x, depth + 90, screen.size * 3 / 10))
+  seen = view.project(first, last) else return false
+  samples = cast(view, first, last)
+  seen.coordinates.coordinates() == samples.map(sample => sample.coordinate)
+    and seen.depths.coordinates() == samples.map(sample => sample.depth)
+}
+
 test "a gentle wall is predicted after its first block, and not divided" {
   expect reads_a_gentle_wall(each_view(), each(Reading.all))
 }
@@ -90,4 +107,8 @@ test "a wall that moves too quickly is divided, with no time lost on predicting"
 test "runs take about a division for each texel, or for each pixel where those are fewer" {
   view = each_view()
   expect reads_magnified_runs(view) and reads_one_pixel_runs(view)
+}
+
+test "a projection's spans are predicted like any other, however large the scene's units are" {
+  expect reads_a_projection(each(Screen.all), each(false, true))
 }

@@ -27,7 +27,9 @@ pub fn projected(view: View, first: WallCorner, last: WallCorner) -> List<Sample
 
 // The definition: cast every column's ray at the wall.
 pub fn cast(view: View, first: WallCorner, last: WallCorner) -> List<Sample> {
-  List.filled_by(view.width, column => column).filter_map(column => cast_one(view, first, last, column))
+  List
+    .filled_by(view.width, column => column)
+    .filter_map(column => cast_one(view, first, last, column))
 }
 
 fn cast_one(view: View, first: WallCorner, last: WallCorner, column: Int) -> Sample? {
