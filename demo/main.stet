@@ -1,5 +1,7 @@
 // Draws a checkered wall that recedes to the right, and says where its columns of squares are.
+// Then it draws a room from inside.
 import perspective { Corner, Endpoint, Span }
+import ./room
 
 const width = 72
 const height = 24
@@ -45,4 +47,7 @@ fn main() {
   if along_wall().cursor(from: 40).next() is some(column) {
     Console.print("A wall that's clipped at pixel 40 starts in column {column}.")
   }
+
+  Console.print("\nA room, from inside:")
+  room.draw()
 }
