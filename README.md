@@ -49,8 +49,46 @@ with `:denominator_reaches_zero` if the denominator is zero at an end or changes
 `:coordinate_too_large` if an end is `Int.min_value() / -1`. For fractions of a texel, scale the
 numerators.
 
-demo/main.stet draws a checkered wall in the terminal. Build it with
-`stet build demo/main.stet -o tmp/demo`, and run `tmp/demo`.
+## Projecting a wall
+A span's ends are whole pixels in front of the eye, and a real wall's seldom are. `view.project`
+takes a wall as your scene has it, and clips it without rounding anything.
+
+```stet
+import graphics/perspective { View, WallCorner }
+
+fn main() {
+  view = View { width: 8, focal_length: 4, near: 1 }
+
+  // The left wall of a room, which starts behind the eye.
+  behind = WallCorner { x: -3, depth: -4, coordinate: -100 }
+  ahead = WallCorner { x: -3, depth: 28, coordinate: 220 }
+  if view.project(behind, ahead) is some(seen) {
+    Console.print("from column {seen.first_column}")  // from column 0
+    Console.print("{seen.coordinates.coordinates()}")  // [-26, -12, 20, 180]
+    Console.print("{seen.depths.coordinates()}")  // [3, 4, 8, 24]
+  } else {
+    Console.print("out of sight")
+  }
+}
+```
+
+- **The view.** The eye is at x = 0 and depth 0, and x grows to the right. Column c, counting from 0
+  at the left, looks along the ray where x / depth = (c + 1/2 − width/2) / focal_length.
+- **The wall** is seen from both sides, and its corners may come in either order.
+- **A column is covered** if its ray meets the wall at the near depth or beyond. A ray exactly
+  through a corner counts only if the rest of the wall is to its right, so a left end is in and a
+  right end is out. A wall that's edge on, or has no length, covers nothing.
+- **The answer** is none if no column is covered. Otherwise it has the first covered column and two
+  ordinary spans, whose pixel 0 is that column. They give the texture coordinate and the depth where
+  each ray meets the wall, rounded down.
+- **Limits.** The width and the focal length go from 1 to 16,384, and the near depth from 1 to
+  8,000,000. Any other view fails with `:view_out_of_range`. Otherwise a corner with a number outside
+  −8,000,000 to 8,000,000 fails with `:wall_out_of_range`, even if the wall would be out of sight.
+- **Cost.** Projecting takes four integer divisions and allocates nothing, however many columns the
+  wall covers. That's about 75 ns, as measured under Speed.
+
+demo/main.stet draws a checkered wall in the terminal, and then a room from inside, with a depth
+buffer. Build it with `stet build demo/main.stet -o tmp/demo`, and run `tmp/demo`.
 
 ## What's proved
 These hold for every span, however large its numbers are, and for the vectors' code as well as the
@@ -96,8 +134,9 @@ put `claim never panics` on your own functions that call the package.
   Either way gives the same coordinates, so tests/prediction.tests counts the calls that do each.
 - Runs take about one division for each texel, or for each pixel where those are fewer. The same
   file counts those.
-- A program that imports the package, as the example above does, gets no warning about its guards or
-  its loops, and prints what the example says (test/import.sh).
+- A program that imports the package, as the examples above do, gets no warning about its guards or
+  its loops, and prints what the examples say (test/import.sh).
+- A projection's spans are predicted as other gentle walls are, however large the scene's units are.
 - The text of a refusal.
 
 The tests also compare the package with a plain division at each pixel, on generated spans and on
@@ -131,3 +170,15 @@ Use `fill` in an inner loop, `runs` when each texel covers many pixels, and `at`
 
 A Span takes about 120 bytes. A cursor holds a block, in about 650 bytes, and runs hold two, in
 about 1,200.
+
+bench/project.stet times projecting. These times are from one core of an Intel Xeon, which fills a
+span at about 1 ns a pixel, so they don't compare with those above.
+
+| Wall | `view.project` |
+|-|-:|
+| Covering 1,920 columns | 75 ns |
+| Covering 5 columns | 75 ns |
+| Out of sight | 45 ns |
+
+So 10,000 walls take under a millisecond. Filling a projection's span, or finding its runs, takes as
+long as it does for a like span from `Span.between`.
