@@ -4,12 +4,14 @@ pub module
 
 must be proved
 
+part engine/proofs/projection
+
 import ./engine/blocks { Block }
 import ./engine/corrections { corrections }
 import ./engine/narrow { Narrow }
 import ./engine/ratio { Ends, is_level_between }
 import ./engine/runs { Batch, Position }
-import ./engine/sight { Camera, Near, Number, Pixels, Point, Sight }
+import ./engine/sight { Camera, Column, Hit, Near, Number, Pixels, Point, Sight }
 import ./engine/wide
 
 // One end of a span, where the coordinate is numerator / denominator. These are the two numbers
@@ -370,17 +372,67 @@ ProjectionRefusal is Shown {
 // from -8,000,000 to 8,000,000.
 pub fn View.project(self, first: WallCorner, last: WallCorner) -> Projection?
     fails ProjectionRefusal {
+  claim fails == not (@is_in_range() and first.is_in_range() and last.is_in_range())
+  claim (fails :view_out_of_range) == not @is_in_range()
+  claim if succeeds {
+    every column: Int {
+      @covers(first, last, column)
+        == (result is some(seen) and 0 <= column - seen.first_column < seen.depths.size)
+    }
+  }
+
+  claim if succeeds and result is some(seen) {
+    seen.coordinates.size == seen.depths.size >= 1 and every pixel in 0..seen.depths.size {
+      every value: Int {
+        spot = @meeting(first, last, seen.first_column + pixel)
+        seen.coordinates.has(pixel, value) == spot.has(first.coordinate, last.coordinate, value)
+          and seen.depths.has(pixel, value) == spot.has(first.depth, last.depth, value)
+      }
+    }
+  }
+
+  // Nothing is drawn off the screen, from outside the wall's texels, or at a depth that's too near
+  // or that the wall doesn't reach.
+  claim if succeeds and result is some(seen) {
+    seen.first_column + seen.depths.size <= @width and every pixel in 0..seen.depths.size {
+      every value: Int {
+        (not seen.coordinates.has(pixel, value)
+            or is_between(value, first.coordinate, last.coordinate))
+          and if seen.depths.has(pixel, value) {
+            value >= @near and is_between(value, first.depth, last.depth)
+          }
+      }
+    }
+  }
+
+  claim Sight.hit.calls.size <= 2 and corrections() == 0
+  claim never allocates
+  claim never panics
+  claim terminates
+
   camera = @camera() else fail :view_out_of_range
   first_point = first.point() else fail :wall_out_of_range
   last_point = last.point() else fail :wall_out_of_range
   wall = Sight(camera, first_point, last_point)
   columns = wall.columns()
+  prove every column: Int {
+    @covers(first, last, column) == (columns.start <= column < columns.end)
+  } by {
+    if 0 <= column < @width { is_seen_as(self, first, last, wall, column) }
+  }
+
   if columns.start == columns.end { return none }
 
   // The spans end at columns and not at corners, so clipping rounds nothing.
   (start, end) = (wall.hit(columns.start), wall.hit(columns.end - 1))
   size = columns.end - columns.start
-  Projection {
+  proof {
+    is_seen_as(self, first, last, wall, columns.start)
+    is_seen_as(self, first, last, wall, columns.end - 1)
+    is_never_refused(start, end)
+  }
+
+  seen = Projection {
     first_column: columns.start,
     coordinates: Span.new(
       Endpoint { numerator: start.coordinate, denominator: start.denominator },
@@ -395,6 +447,25 @@ pub fn View.project(self, first: WallCorner, last: WallCorner) -> Projection?
   } catch _ {
     panic("a covered column's denominator is positive")
   }
+
+  prove every pixel in 0..size {
+    every value: Int {
+      spot = @meeting(first, last, columns.start + pixel)
+      seen.coordinates.has(pixel, value) == spot.has(first.coordinate, last.coordinate, value)
+        and seen.depths.has(pixel, value) == spot.has(first.depth, last.depth, value)
+        and (not seen.coordinates.has(pixel, value)
+          or is_between(value, first.coordinate, last.coordinate))
+        and if seen.depths.has(pixel, value) {
+          value >= @near and is_between(value, first.depth, last.depth)
+        }
+    }
+  } by {
+    blends_hits(wall, columns.start, size, pixel, value)
+    is_seen_as(self, first, last, wall, columns.start + pixel)
+    stays_on_the_wall(self, first, last, columns.start + pixel, value)
+  }
+
+  seen
 }
 
 inline fn View.camera(self) -> Camera? {
@@ -411,4 +482,83 @@ inline fn WallCorner.point(self) -> Point? {
     depth: try Number.of(@depth),
     coordinate: try Number.of(@coordinate),
   }
+}
+
+spec fn View.is_in_range(self) -> Bool {
+  1 <= @width <= 16_384 and 1 <= @focal_length <= 16_384 and 1 <= @near <= 8_000_000
+}
+
+spec fn WallCorner.is_in_range(self) -> Bool {
+  max(@x, max(@depth, @coordinate)) <= 8_000_000 and min(@x, min(@depth, @coordinate)) >= -8_000_000
+}
+
+spec fn is_between(value: Int, a: Int, b: Int) -> Bool { min(a, b) <= value <= max(a, b) }
+
+// A point of a wall, as the mean of its first and last corners by these weights.
+pub spec data Spot { first: Int, last: Int }
+
+// One of the point's numbers, times the sum of the weights.
+spec fn Spot.mix(self, first: Int, last: Int) -> Int { first * @first + last * @last }
+
+// Says that a number that goes steadily from `first` to `last` rounds down to `value` here.
+pub spec fn Spot.has(self, first: Int, last: Int, value: Int) -> Bool {
+  is_floor(value, @mix(first, last), @first + @last)
+}
+
+// This is zero on the line of a column's ray, and positive to its right.
+spec fn View.side(self, column: Int, x: Int, depth: Int) -> Int {
+  x * 2 * @focal_length - depth * (2 * column + 1 - @width)
+}
+
+// Says that `to` is to the right of the ray through `from`.
+spec fn goes_right(from: WallCorner, to: WallCorner) -> Bool {
+  to.x * from.depth > from.x * to.depth
+}
+
+// Says that a column's ray meets a wall at this point. These are README.md's rules.
+pub spec fn View.sees(self, first: WallCorner, last: WallCorner, column: Int, spot: Spot) -> Bool {
+  (x, depth) = (spot.mix(first.x, last.x), spot.mix(first.depth, last.depth))
+  is_on_the_wall = spot.first >= 0 and spot.last >= 0 and spot.first + spot.last > 0
+  is_on_the_ray = 0 <= column < @width and @side(column, x, depth) == 0
+  is_far_enough = depth >= @near * (spot.first + spot.last)
+  is_edge_on = not goes_right(first, last) and not goes_right(last, first)
+  is_a_right_end =
+    (spot.last == 0 and goes_right(last, first)) or (spot.first == 0 and goes_right(first, last))
+  is_on_the_wall and is_on_the_ray and is_far_enough and not is_edge_on and not is_a_right_end
+}
+
+// The one point where a column's ray could meet a wall.
+pub spec fn View.meeting(self, first: WallCorner, last: WallCorner, column: Int) -> Spot {
+  Spot {
+    first: @side(column, last.x, last.depth).abs(),
+    last: @side(column, first.x, first.depth).abs(),
+  }
+}
+
+pub spec fn View.covers(self, first: WallCorner, last: WallCorner, column: Int) -> Bool {
+  @sees(first, last, column, @meeting(first, last, column))
+}
+
+// If a ray meets a wall at any point, then the wall covers that column, and shows that point.
+pub proof fn meets_at_one_point(
+  view: View,
+  first: WallCorner,
+  last: WallCorner,
+  column: Int,
+  spot: Spot,
+) {
+  require view.is_in_range(), view.sees(first, last, column, spot)
+  claim view.covers(first, last, column)
+  claim every a: Int {
+    every b: Int {
+      every value: Int {
+        spot.has(a, b, value) == view.meeting(first, last, column).has(a, b, value)
+      }
+    }
+  } by {
+    is_the_meeting(view, first, last, column, spot)
+    is_the_same_point(spot, view.meeting(first, last, column), a, b, value)
+  }
+
+  is_the_meeting(view, first, last, column, spot)
 }

@@ -8,6 +8,7 @@ pub type Near = Int where 1 <= it <= 8_000_000
 pub type Number = Int where -8_000_000 <= it <= 8_000_000
 
 pub type Column = Int where 0 <= it <= 16_384
+pub type Offset = Int where -(1 << 39) <= it <= 1 << 39
 
 pub data Camera { width: Pixels, focal_length: Pixels, near: Near }
 pub data Point { x: Number, depth: Number, coordinate: Number }
@@ -34,19 +35,29 @@ inline fn turn(from: Point, to: Point) -> Int { from.depth * to.x - to.depth * f
 
 // Returns how far a point is to the right of a column's ray, times twice the focal length. Each
 // further column takes twice the point's depth from that.
-inline fn Camera.offset(self, point: Point, column: Column) -> Int {
+pub inline fn Camera.offset(self, point: Point, column: Column) -> Offset {
   2 * @focal_length * point.x - (2 * column + 1 - @width) * point.depth
 }
 
 // A column's ray meets the wall at this depth, over the difference of the corners' offsets.
 inline fn Sight.depth_numerator(self) -> Int { 2 * @camera.focal_length * turn(@left, @right) }
 
+// Says that the left corner is on a column's ray or to its left, that the right corner is to its
+// right, and that their offsets differ by little enough to put the wall at the near depth or
+// beyond.
+pub spec fn Sight.covers(self, column: Column) -> Bool {
+  (left, right) = (@camera.offset(@left, column), @camera.offset(@right, column))
+  left <= 0 < right and @camera.near * (right - left) <= @depth_numerator()
+}
+
 // Returns the columns that the wall covers.
 pub inline fn Sight.columns(self) -> Columns {
-  (left, right) = (@camera.offset(@left, 0), @camera.offset(@right, 0))
+  claim result.end <= @camera.width
+  claim every column in 0..@camera.width {
+    (result.start <= column < result.end) == @covers(column)
+  }
 
-  // The left corner is on the ray or to its left, the right corner is to its right, and their
-  // offsets differ by little enough to put the wall at the near depth or beyond.
+  (left, right) = (@camera.offset(@left, 0), @camera.offset(@right, 0))
   most = @depth_numerator().floor_div(@camera.near)
   Columns { start: 0, end: @camera.width }
     .where_reaching(2 * @left.depth, left)
@@ -67,6 +78,10 @@ pub inline fn Sight.hit(self, column: Column) -> Hit {
 // Returns those of the columns where slope * column >= least.
 inline fn Columns.where_reaching(self, slope: Int, least: Int) -> Columns {
   require -Int.max_value() < least < Int.max_value()
+  claim @start <= result.start and result.end <= @end
+  claim every column in @start..@end {
+    (result.start <= column < result.end) == (slope * column >= least)
+  }
 
   if slope > 0 {
     Columns { start: least.ceil_div(slope).clamp(@start, @end), end: @end }
