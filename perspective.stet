@@ -497,6 +497,8 @@ spec fn is_between(value: Int, a: Int, b: Int) -> Bool { min(a, b) <= value <= m
 // A point of a wall, as the mean of its first and last corners by these weights.
 pub spec data Spot { first: Int, last: Int }
 
+spec fn Spot.is_on_the_wall(self) -> Bool { @first >= 0 and @last >= 0 and @first + @last > 0 }
+
 // One of the point's numbers, times the sum of the weights.
 spec fn Spot.mix(self, first: Int, last: Int) -> Int { first * @first + last * @last }
 
@@ -515,16 +517,27 @@ spec fn goes_right(from: WallCorner, to: WallCorner) -> Bool {
   to.x * from.depth > from.x * to.depth
 }
 
-// Says that a column's ray meets a wall at this point. These are README.md's rules.
-pub spec fn View.sees(self, first: WallCorner, last: WallCorner, column: Int, spot: Spot) -> Bool {
+// Says that this point of a wall is on a column's ray, at the near depth or beyond.
+pub spec fn View.touches(
+  self,
+  first: WallCorner,
+  last: WallCorner,
+  column: Int,
+  spot: Spot,
+) -> Bool {
   (x, depth) = (spot.mix(first.x, last.x), spot.mix(first.depth, last.depth))
-  is_on_the_wall = spot.first >= 0 and spot.last >= 0 and spot.first + spot.last > 0
-  is_on_the_ray = 0 <= column < @width and @side(column, x, depth) == 0
-  is_far_enough = depth >= @near * (spot.first + spot.last)
-  is_edge_on = not goes_right(first, last) and not goes_right(last, first)
-  is_a_right_end =
-    (spot.last == 0 and goes_right(last, first)) or (spot.first == 0 and goes_right(first, last))
-  is_on_the_wall and is_on_the_ray and is_far_enough and not is_edge_on and not is_a_right_end
+  spot.is_on_the_wall()
+    and 0 <= column < @width
+    and @side(column, x, depth) == 0
+    and depth >= @near * (spot.first + spot.last)
+}
+
+// Says that a column's ray meets a wall at this point. The wall can't be edge on, and the point
+// can't be its right end.
+pub spec fn View.sees(self, first: WallCorner, last: WallCorner, column: Int, spot: Spot) -> Bool {
+  @touches(first, last, column, spot)
+    and ((goes_right(first, last) and spot.first > 0)
+      or (goes_right(last, first) and spot.last > 0))
 }
 
 // The one point where a column's ray could meet a wall.
@@ -561,4 +574,96 @@ pub proof fn meets_at_one_point(
   }
 
   is_the_meeting(view, first, last, column, spot)
+}
+
+// Says that a column shows the same coordinate and depth of two walls.
+spec fn View.shows_alike(
+  self,
+  column: Int,
+  a: WallCorner,
+  b: WallCorner,
+  c: WallCorner,
+  d: WallCorner,
+) -> Bool {
+  (one, other) = (@meeting(a, b, column), @meeting(c, d, column))
+  every value: Int {
+    one.has(a.coordinate, b.coordinate, value) == other.has(c.coordinate, d.coordinate, value)
+      and one.has(a.depth, b.depth, value) == other.has(c.depth, d.depth, value)
+  }
+}
+
+pub proof fn ignores_the_corners_order(
+  view: View,
+  first: WallCorner,
+  last: WallCorner,
+  column: Int,
+) {
+  claim view.covers(first, last, column) == view.covers(last, first, column)
+  claim view.shows_alike(column, first, last, last, first)
+}
+
+// Two walls that go left and right from one corner never both cover a column. One of them covers
+// every column whose ray touches either, even at that corner, short of the pair's right end.
+pub proof fn joins_without_a_seam(
+  view: View,
+  left: WallCorner,
+  join: WallCorner,
+  right: WallCorner,
+  column: Int,
+  spot: Spot,
+) {
+  require view.is_in_range(), goes_right(left, join), goes_right(join, right)
+  claim not (view.covers(left, join, column) and view.covers(join, right, column))
+  claim if view.touches(left, join, column, spot)
+      or (view.touches(join, right, column, spot) and spot.first > 0) {
+    view.covers(left, join, column) or view.covers(join, right, column)
+  }
+
+  covers_one_way(view, left, join, column)
+  covers_one_way(view, join, right, column)
+  if view.sees(left, join, column, spot) {
+    is_the_meeting(view, left, join, column, spot)
+  } else if view.sees(join, right, column, spot) {
+    is_the_meeting(view, join, right, column, spot)
+  } else if view.touches(left, join, column, spot) {
+    is_the_meeting(view, join, right, column, Spot { first: spot.last, last: 0 })
+  }
+}
+
+// Says that `cut` is this point of the wall from `first` to `last`.
+spec fn Spot.is_at(self, first: WallCorner, cut: WallCorner, last: WallCorner) -> Bool {
+  @is_on_the_wall()
+    and cut.x * (@first + @last) == @mix(first.x, last.x)
+    and cut.depth * (@first + @last) == @mix(first.depth, last.depth)
+    and cut.coordinate * (@first + @last) == @mix(first.coordinate, last.coordinate)
+}
+
+// A wall's halves cover just its columns, once each, with the same values, wherever it's cut.
+pub proof fn cuts_without_a_seam(
+  view: View,
+  first: WallCorner,
+  cut: WallCorner,
+  last: WallCorner,
+  spot: Spot,
+  column: Int,
+) {
+  require view.is_in_range(), spot.is_at(first, cut, last)
+
+  spec (is_in_first, is_in_last) = (view.covers(first, cut, column), view.covers(cut, last, column))
+  claim view.covers(first, last, column) == (is_in_first or is_in_last)
+  claim not (is_in_first and is_in_last)
+  claim if is_in_first { view.shows_alike(column, first, cut, first, last) }
+  claim if is_in_last { view.shows_alike(column, cut, last, first, last) }
+
+  covers_one_way(view, first, last, column)
+  covers_one_way(view, first, cut, column)
+  covers_one_way(view, cut, last, column)
+  covers_its_share(view, first, cut, last, spot, column)
+  covers_its_share(view, last, cut, first, Spot { first: spot.last, last: spot.first }, column)
+  if is_in_first { shows_its_share(view, first, cut, last, spot, column) }
+  if is_in_last {
+    ignores_the_corners_order(view, cut, last, column)
+    ignores_the_corners_order(view, first, last, column)
+    shows_its_share(view, last, cut, first, Spot { first: spot.last, last: spot.first }, column)
+  }
 }

@@ -162,7 +162,7 @@ proof fn is_the_meeting(view: View, first: WallCorner, last: WallCorner, column:
 }
 
 proof fn balances(spot: Spot, a: Int, b: Int) {
-  require spot.first >= 0, spot.last >= 0, spot.first + spot.last > 0
+  require spot.is_on_the_wall()
   require a * spot.first + b * spot.last == 0, a != 0 or b != 0
   claim spot.first * a.abs() == spot.last * b.abs() and a * b.abs() + b * a.abs() == 0
   claim (spot.first == 0) == (b == 0) and (spot.last == 0) == (a == 0)
@@ -186,4 +186,91 @@ proof fn is_the_same_point(spot: Spot, other: Spot, a: Int, b: Int, value: Int) 
   (d, e) = (spot.first + spot.last, other.first + other.last)
   keeps_a_bound(value, spot.mix(a, b), d, other.mix(a, b), e)
   keeps_a_bound(value + 1, spot.mix(a, b), d, other.mix(a, b), e)
+}
+
+// The half from `first` to `cut` covers those of the wall's columns that are on its side of the
+// cut.
+proof fn covers_its_share(
+  view: View,
+  first: WallCorner,
+  cut: WallCorner,
+  last: WallCorner,
+  spot: Spot,
+  column: Int,
+) {
+  require spot.is_at(first, cut, last)
+
+  spec m = view.offset(column, cut)
+  claim view.covers_rightward(first, cut, column)
+    == (view.covers_rightward(first, last, column) and m > 0)
+  claim view.covers_rightward(cut, first, column)
+    == (view.covers_rightward(last, first, column) and m <= 0)
+
+  (a, b, total) = (view.offset(column, first), view.offset(column, last), spot.first + spot.last)
+  prove m * total == spot.mix(a, b)
+  prove turn(first, cut) * total == turn(first, last) * spot.last
+  half = 2 * view.focal_length * turn(first, cut) - view.near * (m - a)
+  whole = 2 * view.focal_length * turn(first, last) - view.near * (b - a)
+  prove half * total == whole * spot.last
+  keeps_the_sign(half, total, whole, spot.last)
+  keeps_the_sign(m - a, total, b - a, spot.last)
+  keeps_the_sign(b - m, total, b - a, spot.first)
+}
+
+proof fn keeps_the_sign(part: Int, total: Int, whole: Int, weight: Int) {
+  require total > 0, weight >= 0, part * total == whole * weight
+  claim (part > 0) == (whole > 0 and weight > 0) and (part < 0) == (whole < 0 and weight > 0)
+}
+
+proof fn shows_its_share(
+  view: View,
+  first: WallCorner,
+  cut: WallCorner,
+  last: WallCorner,
+  spot: Spot,
+  column: Int,
+) {
+  require view.is_in_range(), spot.is_at(first, cut, last)
+  require view.covers(first, cut, column), view.covers(first, last, column)
+  claim view.shows_alike(column, first, cut, first, last)
+
+  covers_one_way(view, first, cut, column)
+  covers_one_way(view, first, last, column)
+  (a, m, b) = (view.offset(column, first), view.offset(column, cut), view.offset(column, last))
+  prove m * (spot.first + spot.last) == spot.mix(a, b)
+  (half, whole) = (view.meeting(first, cut, column), view.meeting(first, last, column))
+  prove spot.within(half).is_like(whole)
+  prove every value: Int {
+    half.has(first.coordinate, cut.coordinate, value)
+        == whole.has(first.coordinate, last.coordinate, value)
+      and half.has(first.depth, cut.depth, value) == whole.has(first.depth, last.depth, value)
+  } by {
+    is_on_the_whole(spot, half, whole, first.coordinate, cut.coordinate, last.coordinate, value)
+    is_on_the_whole(spot, half, whole, first.depth, cut.depth, last.depth, value)
+  }
+}
+
+// Takes a point of the half that ends at this one, and returns it as a point of the whole wall.
+spec fn Spot.within(self, half: Spot) -> Spot {
+  Spot { first: half.first * (@first + @last) + half.last * @first, last: half.last * @last }
+}
+
+proof fn is_on_the_whole(
+  spot: Spot,
+  half: Spot,
+  whole: Spot,
+  first: Int,
+  cut: Int,
+  last: Int,
+  value: Int,
+) {
+  require spot.is_on_the_wall(), cut * (spot.first + spot.last) == spot.mix(first, last)
+  require spot.within(half).is_like(whole)
+  claim half.has(first, cut, value) == whole.has(first, last, value)
+
+  (total, same) = (spot.first + spot.last, spot.within(half))
+  prove same.mix(first, last) == half.mix(first, cut) * total
+  prove same.first + same.last == (half.first + half.last) * total
+  scaling_keeps_the_floor(value, half.mix(first, cut), half.first + half.last, total)
+  is_the_same_point(same, whole, first, last, value)
 }
