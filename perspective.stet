@@ -572,8 +572,6 @@ pub proof fn meets_at_one_point(
     is_the_meeting(view, first, last, column, spot)
     is_the_same_point(spot, view.meeting(first, last, column), a, b, value)
   }
-
-  is_the_meeting(view, first, last, column, spot)
 }
 
 // Says that a column shows the same coordinate and depth of two walls.
@@ -621,6 +619,8 @@ pub proof fn joins_without_a_seam(
 
   covers_one_way(view, left, join, column)
   covers_one_way(view, join, right, column)
+
+  // A wall covers the point itself, or it's the left wall's right end, and so the other's left end.
   if view.sees(left, join, column, spot) {
     is_the_meeting(view, left, join, column, spot)
   } else if view.sees(join, right, column, spot) {

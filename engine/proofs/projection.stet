@@ -55,7 +55,6 @@ proof fn is_seen_as(view: View, first: WallCorner, last: WallCorner, wall: Sight
   (left, right) = if turn(first, last) >= 0 { (first, last) } else { (last, first) }
   (a, b) = (view.offset(column, left), view.offset(column, right))
   prove a == wall.camera.offset(wall.left, column) and b == wall.camera.offset(wall.right, column)
-  prove wall.hit(column).coordinate == left.coordinate * b - right.coordinate * a
   prove wall.hit(column).depth == left.depth * b - right.depth * a
   prove if wall.covers(column) {
     if turn(first, last) >= 0 {
@@ -118,18 +117,6 @@ proof fn stays_on_the_wall(
   claim if spot.has(first.depth, last.depth, value) {
     value >= view.near and is_between(value, first.depth, last.depth)
   }
-
-  is_a_mean(spot, first.coordinate, last.coordinate, value, 0)
-  is_a_mean(spot, first.depth, last.depth, value, view.near)
-}
-
-proof fn is_a_mean(spot: Spot, first: Int, last: Int, value: Int, least: Int) {
-  require spot.first >= 0, spot.last >= 0
-  claim if spot.has(first, last, value) { is_between(value, first, last) }
-  claim if spot.has(first, last, value)
-      and spot.mix(first, last) >= least * (spot.first + spot.last) {
-    value >= least
-  }
 }
 
 // Says that two pairs of weights are in proportion.
@@ -146,10 +133,7 @@ proof fn is_the_meeting(view: View, first: WallCorner, last: WallCorner, column:
   (a, b) = (view.offset(column, first), view.offset(column, last))
   prove a * spot.first + b * spot.last == 0
   prove first.depth * b - last.depth * a == 2 * view.focal_length * turn(first, last)
-  prove a != 0 or b != 0
   balances(spot, a, b)
-  prove spot.is_like(meeting)
-  mixes_alike(spot, meeting, first.depth, last.depth)
   keeps_a_bound(
     view.near,
     spot.mix(first.depth, last.depth),
@@ -168,11 +152,6 @@ proof fn balances(spot: Spot, a: Int, b: Int) {
   claim (spot.first == 0) == (b == 0) and (spot.last == 0) == (a == 0)
 }
 
-proof fn mixes_alike(spot: Spot, other: Spot, a: Int, b: Int) {
-  require spot.is_like(other)
-  claim spot.mix(a, b) * (other.first + other.last) == other.mix(a, b) * (spot.first + spot.last)
-}
-
 proof fn keeps_a_bound(least: Int, n: Int, d: Int, m: Int, e: Int) {
   require d > 0, e > 0, n * e == m * d
   claim (n >= least * d) == (m >= least * e)
@@ -182,7 +161,6 @@ proof fn is_the_same_point(spot: Spot, other: Spot, a: Int, b: Int, value: Int) 
   require spot.is_like(other)
   claim spot.has(a, b, value) == other.has(a, b, value)
 
-  mixes_alike(spot, other, a, b)
   (d, e) = (spot.first + spot.last, other.first + other.last)
   keeps_a_bound(value, spot.mix(a, b), d, other.mix(a, b), e)
   keeps_a_bound(value + 1, spot.mix(a, b), d, other.mix(a, b), e)
@@ -208,13 +186,9 @@ proof fn covers_its_share(
 
   (a, b, total) = (view.offset(column, first), view.offset(column, last), spot.first + spot.last)
   prove m * total == spot.mix(a, b)
-  prove turn(first, cut) * total == turn(first, last) * spot.last
   half = 2 * view.focal_length * turn(first, cut) - view.near * (m - a)
   whole = 2 * view.focal_length * turn(first, last) - view.near * (b - a)
-  prove half * total == whole * spot.last
   keeps_the_sign(half, total, whole, spot.last)
-  keeps_the_sign(m - a, total, b - a, spot.last)
-  keeps_the_sign(b - m, total, b - a, spot.first)
 }
 
 proof fn keeps_the_sign(part: Int, total: Int, whole: Int, weight: Int) {
@@ -268,9 +242,5 @@ proof fn is_on_the_whole(
   require spot.within(half).is_like(whole)
   claim half.has(first, cut, value) == whole.has(first, last, value)
 
-  (total, same) = (spot.first + spot.last, spot.within(half))
-  prove same.mix(first, last) == half.mix(first, cut) * total
-  prove same.first + same.last == (half.first + half.last) * total
-  scaling_keeps_the_floor(value, half.mix(first, cut), half.first + half.last, total)
-  is_the_same_point(same, whole, first, last, value)
+  is_the_same_point(spot.within(half), whole, first, last, value)
 }
