@@ -82,10 +82,11 @@ fn main() {
   ordinary spans, whose pixel 0 is that column. They give the texture coordinate and the depth where
   each ray meets the wall, rounded down.
 - **Limits.** The width and the focal length go from 1 to 16,384, and the near depth from 1 to
-  8,000,000. Any other view fails with `:view_out_of_range`. Otherwise a corner with a number outside
-  −8,000,000 to 8,000,000 fails with `:wall_out_of_range`, even if the wall would be out of sight.
-- **Cost.** Projecting takes four integer divisions and allocates nothing, however many columns the
-  wall covers. That's about 75 ns, as measured under Speed.
+  8,000,000. Any other view fails with `:view_out_of_range`. Otherwise a corner with a number
+  outside −8,000,000 to 8,000,000 fails with `:wall_out_of_range`, even if the wall would be out of
+  sight.
+- **Cost.** Projecting takes at most four integer divisions and allocates nothing, however many
+  columns the wall covers. That's about 75 ns, as measured under Speed.
 
 demo/main.stet draws a checkered wall in the terminal, and then a room from inside, with a depth
 buffer. Build it with `stet build demo/main.stet -o tmp/demo`, and run `tmp/demo`.
@@ -110,6 +111,23 @@ rest. The claims are in perspective.stet.
   finding a run makes at most 257, however long it is. Making a span, a cursor or runs makes none,
   wherever they start.
 - None of these calls overflows, panics or goes on for ever, and only `coordinates` allocates.
+
+These hold for every view and wall:
+- Projecting is refused exactly when a number is outside its limits, and for the view whenever the
+  view is at fault.
+- A wall covers exactly the columns that are described above, and is out of sight exactly when there
+  are none. Both spans have a pixel for each, with the coordinate and the depth of the point that
+  its ray meets, rounded down. All that's proved of reading a span holds for these too.
+- No column is off the screen, no depth is nearer than the near depth, and no depth or coordinate is
+  from outside the corners'.
+- The order of a wall's corners makes no difference.
+- Two walls that go left and right from a shared corner never both cover a column. If a ray meets
+  either at the near depth or beyond, even at that corner, then one of them covers its column,
+  unless it goes through the pair's right end.
+- If a wall is cut in two, the halves cover just its columns, once each, with the same values. The
+  cut has to be a point of the wall, with the wall's coordinate there.
+- Projecting never overflows, panics, allocates or goes on for ever. It finds where two rays at most
+  meet the wall, and makes no correction.
 
 The proofs stop here:
 - They're about calls that stay inside the span. Asking for a pixel outside it is checked at run
@@ -139,9 +157,12 @@ put `claim never panics` on your own functions that call the package.
 - A projection's spans are predicted as other gentle walls are, however large the scene's units are.
 - The text of a refusal.
 
+That projecting takes the same time for any number of columns is only measured.
+
 The tests also compare the package with a plain division at each pixel, on generated spans and on
-the extremes of every number. test/vectors.sh runs them again on the processor's real vectors, and
-checks that a benchmark's frames add up the same with AVX-512, without it, and with no vectors.
+the extremes of every number, and compare projecting with a ray cast for each column.
+test/vectors.sh runs them again on the processor's real vectors, and checks that a benchmark's
+frames add up the same with AVX-512, without it, and with no vectors.
 
 ## Speed
 These times are from one core of an AMD Zen 5, and include making the spans.
