@@ -5,6 +5,8 @@ None.
 
 ## Rules that must always hold
 1. Every coordinate I get is the exact quotient, rounded down, and that goes for negative ones too.
+   If I clamp the span, each pixel has that coordinate if it's within the bounds, and otherwise the
+   nearer bound. Clamping again applies to the coordinates that the earlier bounds gave.
 2. Starting midway gives me the same coordinates as walking there.
 3. Runs cover each pixel once, in order, with that pixel's coordinate, and none could be longer.
 4. No pixel takes more than a fixed number of corrections, however steep my span is.
@@ -19,6 +21,10 @@ None.
    columns, once each, with the same values.
 9. No view or wall within the limits is refused, overflows or panics, and any other is refused.
    Projecting doesn't allocate or visit each column.
+10. Clamping is refused only for a lowest that's above the highest, even on a span with no pixels.
+    It doesn't allocate or visit each pixel, and the new span has as many pixels as the old.
+11. Spans that I don't clamp keep their answers, refusals and speed, and so does the one that I
+    clamp from. A clamped span reads about as quickly as any other.
 
 ## Other rules
 - A span's endpoints are its first and its last pixel. For a half-open span, leave the last undrawn.
@@ -31,3 +37,5 @@ None.
 - `coordinates` needs memory for the whole span. The other calls need none, on a span of any size.
 - `Span.between` accepts a wall that's wholly behind the eye, with both depths negative. Projecting
   such a wall says that it's out of sight.
+- Neighbouring pixels that are clamped to the same bound are one run, along with those that had that
+  coordinate already. It's found without visiting them, however many texels they crossed.
