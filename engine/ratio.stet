@@ -113,6 +113,19 @@ pub inline fn Ratio.divide_at(self, pixel: Size) -> Division {
   reciprocal.divide(@numerator_at(pixel), @denominator_at(pixel))
 }
 
+// Takes a coordinate that just one of the ends is below. Returns the first pixel that's on the same
+// side of it as the last.
+pub fn Ratio.crossing(self, level: Int) -> Size {
+  first = @first_numerator - i128(level) * @first_denominator
+  last = @last_numerator - i128(level) * @last_denominator
+
+  // The remainder changes steadily, and takes this many whole steps from its higher end to reach 0.
+  change = (@numerator_slope() - i128(level) * @denominator_slope()).abs()
+  steps = i128(@steps).mul_div(max(first, last), change, :floor)
+    else panic("a span crosses a level that's between its ends")
+  if first >= 0 { Int(steps) + 1 } else { @steps - Int(steps) }
+}
+
 // Between the ends, the numbers are no larger than at the ends, and nor is their quotient.
 pub proof fn is_divisible_at(ratio: Ratio, pixel: Int) {
   require 0 <= pixel <= ratio.steps
