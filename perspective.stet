@@ -7,9 +7,10 @@ must be proved
 part engine/proofs/projection
 
 import ./engine/blocks { Block }
+import ./engine/bounds { Bounds, Clamped, is_level_between, unbounded }
 import ./engine/corrections { corrections }
 import ./engine/narrow { Narrow }
-import ./engine/ratio { Ends, is_level_between }
+import ./engine/ratio { Ends }
 import ./engine/runs { Batch, Position }
 import ./engine/sight { Camera, Column, Hit, Near, Number, Pixels, Point, Sight }
 import ./engine/wide
@@ -35,13 +36,15 @@ Refusal is Shown {
 }
 
 // A line of `size` pixels, numbered from 0.
-pub type Span { ends: Ends, narrow: Narrow, pub readonly size: Size }
+pub type Span { ends: Ends, narrow: Narrow, bounds: Bounds, pub readonly size: Size }
   where ends.steps == max(size - 1, 1)
   claim @narrow.is_of(@ends)
 
-// Says that a pixel has this coordinate. `Span.new` claims what that means.
+spec fn Span.clamped(self) -> Clamped { @bounds.on(@ends.ratio()) }
+
+// Says that a pixel has this coordinate. `Span.new` and `Span.clamp` claim what that means.
 pub spec fn Span.has(self, pixel: Int, coordinate: Int) -> Bool {
-  @ends.ratio().has_coordinate(pixel, coordinate)
+  @clamped().has_coordinate(pixel, coordinate)
 }
 
 // A pixel has only one coordinate. So every call agrees on it, and starting midway gives the same
@@ -49,8 +52,6 @@ pub spec fn Span.has(self, pixel: Int, coordinate: Int) -> Bool {
 pub proof fn has_one_coordinate(span: Span, pixel: Int, a: Int, b: Int) {
   require span.has(pixel, a), span.has(pixel, b)
   claim a == b
-
-  ratio.has_one_coordinate(span.ends.ratio(), pixel, a, b)
 }
 
 // Makes the span whose first and last pixels are at these endpoints. A span of one pixel has just
@@ -92,7 +93,7 @@ pub inline fn Span.new(first: Endpoint, last: Endpoint, size: Size) -> Span fail
     steps: max(size - 1, 1),
   }
 
-  Span { ends, narrow: Narrow(ends), size }
+  Span { ends, narrow: Narrow(ends), bounds: unbounded, size }
 }
 
 // Makes the span that shows a wall between two corners, without rounding u/z or 1/z. It's refused
@@ -195,6 +196,20 @@ spec fn overflows(end: Endpoint) -> Bool {
   end.denominator != 0 and end.numerator / end.denominator > Int.max_value()
 }
 
+// This is apart from Refusal, so that a `match` on one needn't cover the other.
+pub type ClampRefusal = | lowest_above_highest
+
+ClampRefusal is Shown {
+  fn text(self) -> Text { "the lowest coordinate is above the highest" }
+}
+
+// Returns a span like this one, except that a coordinate below `lowest` becomes `lowest`, and one
+// above `highest` becomes `highest`.
+pub inline fn Span.clamp(self, lowest: Int, highest: Int) -> Span fails ClampRefusal {
+  if lowest > highest { fail :lowest_above_highest }
+  Span { ..self, bounds: @bounds.then(Bounds { lowest, highest }) }
+}
+
 // Returns one pixel's coordinate, which takes a reciprocal division.
 pub fn Span.at(self, pixel: Size) -> Int {
   require pixel < @size
@@ -204,7 +219,7 @@ pub fn Span.at(self, pixel: Size) -> Int {
   claim never panics
   claim terminates
 
-  @ends.ratio().divide_at(pixel).quotient
+  @bounds.clamp(@ends.ratio().divide_at(pixel).quotient)
 }
 
 // Returns every pixel's coordinate.
@@ -232,13 +247,14 @@ pub inline fn Span.fill(self, edit out: [Int], from: Size = 0) {
   claim terminates
 
   if @narrow.fits { @narrow.fill(from, edit out) } else { wide.fill(@ends, from, edit out) }
+  @bounds.clamp_all(edit out)
 }
 
 // Gives a span's coordinates one at a time, starting with that of `pixel`. A copy goes on from the
 // same pixel, by itself.
 pub type Cursor { pub readonly span: Span, pub readonly pixel: Size, block: Block }
   where block.start <= pixel <= block.end <= span.size
-  claim @block.is_exact(@span.ends.ratio())
+  claim @block.is_exact(@span.clamped())
 
 // Returns a cursor whose first coordinate is that of pixel `from`. It takes no longer to start far
 // along the span than at its beginning.
@@ -276,7 +292,7 @@ pub Cursor is Iterator {
 
     if @pixel == @block.end {
       if @pixel == @span.size { return none }
-      @block.move_to(@span.ends, @span.narrow, @pixel, @span.size)
+      @block.move_to(@span.ends, @span.narrow, @span.bounds, @pixel, @span.size)
     }
 
     coordinate = @block.coordinates[@pixel - @block.start]
@@ -291,7 +307,7 @@ pub data Run { start: Size, size: Size, coordinate: Int }
 // Gives a span's runs in order, starting at `pixel`.
 pub type Runs { pub readonly span: Span, pub readonly pixel: Size, batch: Batch }
   where pixel <= span.size
-  claim @batch.is_exact(@span.ends.ratio(), @pixel, @span.size)
+  claim @batch.is_exact(@span.clamped(), @pixel, @span.size)
 
 // Returns the runs from pixel `from` to the span's end. Each is as long as it can be, except that
 // the first starts at `from`. The time to find a run doesn't grow with its size.
@@ -328,14 +344,14 @@ pub Runs is Iterator {
     claim never panics
     claim terminates
 
-    spec at = Position { ratio: @span.ends.ratio(), pixel: @pixel, size: @span.size }
+    spec at = Position { span: @span.clamped(), pixel: @pixel, size: @span.size }
     if @batch.is_empty() {
       if @pixel == @span.size { return none }
-      @batch.move_to(@span.ends, @span.narrow, @pixel, @span.size)
+      @batch.move_to(@span.ends, @span.narrow, @span.bounds, @pixel, @span.size)
     }
 
     (coordinate, stop) = @batch.pop(proof_only(at))
-    proof is_level_between(at.ratio, @pixel, stop - 1, coordinate)
+    proof is_level_between(at.span, @pixel, stop - 1, coordinate)
     start = @pixel
 
     // This is proved never to panic. As a guard, it would be a warning in every importer's check.

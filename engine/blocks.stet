@@ -1,8 +1,9 @@
 // Works out coordinates a block at a time, so that readers who want one at a time still get the
 // speed of vectors.
+import ./bounds { Bounds, Clamped }
 import ./corrections { corrections }
 import ./narrow { Narrow }
-import ./ratio { Ends, Ratio }
+import ./ratio { Ends }
 import ./rows { block_size }
 import ./wide
 
@@ -13,8 +14,8 @@ pub type Block {
   pub readonly coordinates: [Int; block_size],
 } where 0 <= end - start <= block_size
 
-pub spec fn Block.is_exact(self, ratio: Ratio) -> Bool {
-  ratio.has_pixels(@start, @coordinates[..@end - @start])
+pub spec fn Block.is_exact(self, span: Clamped) -> Bool {
+  span.has_pixels(@start, @coordinates[..@end - @start])
 }
 
 // Makes a block with no pixels, which ends at this one.
@@ -23,14 +24,25 @@ pub inline fn Block.new(end: Size) -> Block {
 }
 
 // Moves to the pixels that start at `from`, and takes as many as fit from a span of `size`.
-pub inline fn Block.move_to(edit self, ends: Ends, narrow: Narrow, from: Size, size: Size) {
+pub inline fn Block.move_to(
+  edit self,
+  ends: Ends,
+  narrow: Narrow,
+  bounds: Bounds,
+  from: Size,
+  size: Size,
+) {
   require @start <= from <= @end, from < size
-  proved require narrow.is_of(ends) and size - 1 <= ends.steps and @is_exact(ends.ratio())
-  claim @start == from and @end == min(from + block_size, size) and @is_exact(ends.ratio())
+  proved require narrow.is_of(ends)
+    and size - 1 <= ends.steps
+    and @is_exact(bounds.on(ends.ratio()))
+  claim @start == from
+    and @end == min(from + block_size, size)
+    and @is_exact(bounds.on(ends.ratio()))
   claim corrections() <= 4 * block_size
 
   count = min(size - from, block_size)
-  refill(ends, narrow, from, count, from - @start, edit @coordinates)
+  refill(ends, narrow, bounds, from, count, from - @start, edit @coordinates)
   (@start, @end) = (from, from + count)
 }
 
@@ -39,18 +51,25 @@ pub inline fn Block.move_to(edit self, ends: Ends, narrow: Narrow, from: Size, s
 pub inline fn refill(
   ends: Ends,
   narrow: Narrow,
+  bounds: Bounds,
   from: Size,
   count: Size,
   known: Size,
   edit block: [Int; block_size],
 ) {
-  proved require narrow.is_of(ends) and wide.can_refill(ends, from, count, known, block)
-  claim ends.ratio().has_pixels(from, block[..count])
+  require known <= block_size
+  proved require narrow.is_of(ends) and 1 <= count <= block_size and from + count - 1 <= ends.steps
+  proved require known <= from and bounds.on(ends.ratio()).has_pixels(from - known, block[..known])
+  claim bounds.on(ends.ratio()).has_pixels(from, block[..count])
   claim corrections() <= 4 * block_size
 
+  // A prediction needs the exact quotients before it, which a coordinate at a bound may not be.
+  history = if bounds.spared(block[..known]) { known } else { 0 }
   if narrow.fits {
-    narrow.refill(from, known, edit block)
+    narrow.refill(from, history, edit block)
   } else {
-    wide.refill(ends, from, count, known, edit block)
+    wide.refill(ends, from, count, history, edit block)
   }
+
+  bounds.clamp_all(edit block)
 }

@@ -1,7 +1,6 @@
 // The two steadily changing numbers of a span. Both are scaled by the number of steps, so that they
 // are whole at every pixel. That leaves their ratio as it was.
 import ./exact { Exact }
-import ./lemmas { line_stays_up }
 import ./reciprocal { Division }
 
 // These are wider than an Int, since a span with negative denominators has every sign flipped.
@@ -73,18 +72,15 @@ pub spec fn Ratio.has_coordinate(self, pixel: Int, coordinate: Int) -> Bool {
   0 <= @exact_numerator(pixel) - coordinate * @exact_denominator(pixel) < @exact_denominator(pixel)
 }
 
+// The one coordinate that a pixel has.
+pub spec fn Ratio.quotient(self, pixel: Int) -> Int {
+  opaque
+  @exact_numerator(pixel).floor_div(max(@exact_denominator(pixel), 1))
+}
+
 // Says that these are the coordinates of the pixels that start at `from`.
 pub spec fn Ratio.has_pixels(self, from: Int, coordinates: [Int]) -> Bool {
   every k in 0..coordinates.size { @has_coordinate(from + k, coordinates[k]) }
-}
-
-// Says that the pixels `start..stop` are a run that couldn't go on any longer, in a span of `size`.
-// `is_level_between` covers the pixels between its ends.
-pub spec fn Ratio.has_run(self, start: Int, stop: Int, coordinate: Int, size: Int) -> Bool {
-  start < stop <= size
-    and @has_coordinate(start, coordinate)
-    and @has_coordinate(stop - 1, coordinate)
-    and (stop == size or not @has_coordinate(stop, coordinate))
 }
 
 pub spec fn Ratio.exact_numerator(self, pixel: Int) -> Int {
@@ -147,27 +143,4 @@ pub proof fn fits_in_an_int(ratio: Ratio, pixel: Int, coordinate: Int) {
   claim -(1 << 63) <= coordinate < 1 << 63
 
   is_divisible_at(ratio, pixel)
-}
-
-// A pixel has only one coordinate, so it can't matter how that was reached.
-pub proof fn has_one_coordinate(ratio: Ratio, pixel: Int, a: Int, b: Int) {
-  require ratio.has_coordinate(pixel, a), ratio.has_coordinate(pixel, b)
-  claim a == b
-}
-
-// Two pixels that have the same coordinate have it at every pixel between them.
-pub proof fn is_level_between(ratio: Ratio, first: Int, last: Int, coordinate: Int) {
-  require ratio.has_coordinate(first, coordinate), ratio.has_coordinate(last, coordinate)
-  claim every pixel in first..=last { ratio.has_coordinate(pixel, coordinate) } by {
-    base = ratio.first_numerator * ratio.steps - coordinate * ratio.first_denominator * ratio.steps
-    growth = ratio.numerator_slope() - coordinate * ratio.denominator_slope()
-    line_stays_up(base, growth, first, pixel, last)
-    line_stays_up(
-      ratio.first_denominator * ratio.steps - 1 - base,
-      ratio.denominator_slope() - growth,
-      first,
-      pixel,
-      last,
-    )
-  }
 }

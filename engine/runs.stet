@@ -4,11 +4,12 @@
 part proofs/marks
 
 import ./blocks
+import ./bounds { Bounds, Clamped }
 import ./corrections { corrections }
 import ./narrow { Narrow }
 import ./proofs/turning { Turn }
 import ./proofs/wrapping
-import ./ratio { Ends, Ratio, has_one_coordinate }
+import ./ratio { Ends }
 import ./reciprocal
 import ./rows { Line, block_size }
 import ./stretch { Stretch }
@@ -25,34 +26,33 @@ pub type Batch {
 }
 
 // Says that these are the runs that start at `pixel`, in a span of `size`.
-pub spec fn Batch.is_exact(self, ratio: Ratio, pixel: Int, size: Int) -> Bool {
+pub spec fn Batch.is_exact(self, span: Clamped, pixel: Int, size: Int) -> Bool {
   opaque
-  @has_runs(ratio, 0, pixel, size)
+  @has_runs(span, 0, pixel, size)
     and if @origin is some(origin) {
-      origin <= pixel <= origin + block_size and @has_pixels(ratio, origin, size)
+      origin <= pixel <= origin + block_size and @has_pixels(span, origin, size)
     }
 }
 
-spec fn Batch.has_runs(self, ratio: Ratio, k: Int, start: Int, size: Int) -> Bool {
+spec fn Batch.has_runs(self, span: Clamped, k: Int, start: Int, size: Int) -> Bool {
   decreases block_size - k
 
   if k < 0 or k >= block_size { return true }
-  if not is_marked(@marks, k) { return @has_runs(ratio, k + 1, start, size) }
-  ratio.has_run(start, @stops[k], @coordinates[k], size)
-    and @has_runs(ratio, k + 1, @stops[k], size)
+  if not is_marked(@marks, k) { return @has_runs(span, k + 1, start, size) }
+  span.has_run(start, @stops[k], @coordinates[k], size) and @has_runs(span, k + 1, @stops[k], size)
 }
 
-spec fn Batch.has_pixels(self, ratio: Ratio, origin: Int, size: Int) -> Bool {
+spec fn Batch.has_pixels(self, span: Clamped, origin: Int, size: Int) -> Bool {
   every k in 0..block_size {
     @stops[k] == origin + k + 1
-      and if origin + k < size { ratio.has_coordinate(origin + k, @coordinates[k]) }
+      and if origin + k < size { span.has_coordinate(origin + k, @coordinates[k]) }
   }
 }
 
 spec fn is_marked(marks: u64, k: Int) -> Bool { 0 <= k < block_size and (marks >> k) & 1 == 1 }
 
 // Where a reader is in a span of `size`.
-pub spec data Position { ratio: Ratio, pixel: Int, size: Int }
+pub spec data Position { span: Clamped, pixel: Int, size: Int }
 
 pub inline fn Batch.new() -> Batch {
   claim result.is_empty() and result.is_blank()
@@ -66,15 +66,15 @@ pub inline fn Batch.is_empty(self) -> Bool { @marks == 0 }
 
 // Removes the first run, and returns its coordinate and the pixel just past it.
 pub inline fn Batch.pop(edit self, at: ProofOnly<Position>) -> (Int, Int) {
-  proved require not @is_empty() and @is_exact(at.ratio, at.pixel, at.size)
-  claim at.ratio.has_run(at.pixel, result.1, result.0, at.size)
-  claim @is_exact(at.ratio, result.1, at.size)
+  proved require not @is_empty() and @is_exact(at.span, at.pixel, at.size)
+  claim at.span.has_run(at.pixel, result.1, result.0, at.size)
+  claim @is_exact(at.span, result.1, at.size)
 
   if @is_empty() { panic("a batch that has just been found has a run") }
   spec before = self
   k = @marks.trailing_zeros()
   @marks &= @marks - 1
-  proof pops(before, self, at.ratio, k, at.pixel, at.size)
+  proof pops(before, self, at.span, k, at.pixel, at.size)
   (@coordinates[k], @stops[k])
 }
 
@@ -85,55 +85,81 @@ spec fn is_inside(ends: Ends, narrow: Narrow, from: Int, size: Int) -> Bool {
 
 // Finds the run that starts at `from`, and usually more, in a time that doesn't grow with their
 // sizes.
-pub inline fn Batch.move_to(edit self, ends: Ends, narrow: Narrow, from: Size, size: Size) {
+pub inline fn Batch.move_to(
+  edit self,
+  ends: Ends,
+  narrow: Narrow,
+  bounds: Bounds,
+  from: Size,
+  size: Size,
+) {
   require from < size
-  proved require is_inside(ends, narrow, from, size) and @is_exact(ends.ratio(), from, size)
-  claim @is_exact(ends.ratio(), from, size) and not @is_empty()
+  proved require is_inside(ends, narrow, from, size)
+    and @is_exact(bounds.on(ends.ratio()), from, size)
+  claim @is_exact(bounds.on(ends.ratio()), from, size) and not @is_empty()
   claim corrections() <= 4 * block_size + 1
 
   if narrow.fits and size - from <= block_size {
-    @find_last(proof_only(ends), narrow, from, size)
+    @find_last(proof_only(ends), narrow, bounds, from, size)
   } else {
-    @find(ends, narrow, from, size)
+    @find(ends, narrow, bounds, from, size)
   }
 }
 
 // Most spans have only one block, which is quicker to divide than to choose a way for.
-simd fn Batch.find_last(edit self, ends: ProofOnly<Ends>, narrow: Narrow, from: Size, size: Size) {
+simd fn Batch.find_last(
+  edit self,
+  ends: ProofOnly<Ends>,
+  narrow: Narrow,
+  bounds: Bounds,
+  from: Size,
+  size: Size,
+) {
   require from < size <= from + block_size
   proved require is_inside(ends, narrow, from, size) and narrow.fits
-  claim @is_exact(ends.ratio(), from, size) and not @is_empty()
+  claim @is_exact(bounds.on(ends.ratio()), from, size) and not @is_empty()
   claim corrections() <= block_size
 
   narrow.divide(from, edit @coordinates)
-  @mark_pixels(proof_only(ends.ratio()), from, size)
+  bounds.clamp_all(edit @coordinates)
+  @mark_pixels(proof_only(bounds.on(ends.ratio())), from, size)
 }
 
-simd fn Batch.find(edit self, ends: Ends, narrow: Narrow, from: Size, size: Size) {
+simd fn Batch.find(edit self, ends: Ends, narrow: Narrow, bounds: Bounds, from: Size, size: Size) {
   require from < size
-  proved require is_inside(ends, narrow, from, size) and @is_exact(ends.ratio(), from, size)
-  claim @is_exact(ends.ratio(), from, size) and not @is_empty()
+  proved require is_inside(ends, narrow, from, size)
+    and @is_exact(bounds.on(ends.ratio()), from, size)
+  claim @is_exact(bounds.on(ends.ratio()), from, size) and not @is_empty()
   claim corrections() <= 4 * block_size + 1
 
   // The coordinate only moves one way, so once it has its last value it stays there.
   ratio = ends.ratio()
   here = Stretch(ratio, from)
-  last = if size == 1 { here.base } else { ends.last_coordinate() }
-  prove ratio.has_coordinate(size - 1, last)
-  if last == here.base {
-    return @keep_one(last, size, proof_only(Position { ratio, pixel: from, size }))
+  spec span = bounds.on(ratio)
+  end = if size == 1 { here.base } else { ends.last_coordinate() }
+  prove ratio.has_coordinate(size - 1, end)
+  (first, last) = (bounds.clamp(here.base), bounds.clamp(end))
+  if last == first {
+    return @keep_one(last, size, proof_only(Position { span, pixel: from, size }))
+  }
+
+  // A run that starts outside the bounds lasts until the coordinate has passed the nearer one.
+  if first != here.base {
+    stop = ratio.crossing(if last > first { first + 1 } else { first })
+    return @keep_one(first, stop, proof_only(Position { span, pixel: from, size }))
   }
 
   texels = (i128(last) - here.base).abs()
   direction = if last > here.base { 1 } else { -1 }
-  spec rest = Turn { ratio, from, size, base: here.base, direction, texels }
+  spec rest = Turn { span, from, size, base: here.base, direction, texels }
   turned = turn(here, direction, from, proof_only(rest))
   proof unfold is_turned(turned, rest)
 
-  // A block of pixels only has a whole run for certain if the first run is a single pixel.
-  if turned.line.numerator < turned.line.denominator and texels > size - from {
+  // A block of pixels only has a whole run for certain if the first run is a single pixel. Texels
+  // past the bounds count here, since clamping a span doesn't make it any less steep.
+  if turned.line.numerator < turned.line.denominator and (i128(end) - first).abs() > size - from {
     proof turning.is_first_run(rest, 0)
-    return @find_pixels(ends, narrow, from, size, proof_only(here.base))
+    return @find_pixels(ends, narrow, bounds, from, size, proof_only(here.base))
   }
 
   count = Int(min(texels, block_size))
@@ -141,7 +167,7 @@ simd fn Batch.find(edit self, ends: Ends, narrow: Narrow, from: Size, size: Size
     @keep_one(
       here.base,
       first_stop(turned, proof_only(rest)),
-      proof_only(Position { ratio, pixel: from, size }),
+      proof_only(Position { span, pixel: from, size }),
     )
   }
 }
@@ -153,7 +179,7 @@ simd fn Batch.find(edit self, ends: Ends, narrow: Narrow, from: Size, size: Size
 // run lasts for the room that's left over its speed. Each further texel adds a denominator to the
 // room.
 inline fn turn(here: Stretch, direction: Int, from: Size, rest: ProofOnly<Turn>) -> Stretch {
-  proved require here.is_of(rest.ratio, from) and rest.is_valid()
+  proved require here.is_of(rest.span.ratio, from) and rest.is_valid()
   proved require rest.from == from and rest.base == here.base and rest.direction == direction
   claim is_turned(result, rest)
 
@@ -187,7 +213,7 @@ spec fn is_turned(turned: Stretch, rest: Turn) -> Bool {
 // Returns where the first texel ends, without vectors.
 inline fn first_stop(turned: Stretch, rest: ProofOnly<Turn>) -> Int {
   proved require is_turned(turned, rest)
-  claim rest.ratio.has_run(rest.from, result, rest.base, rest.size)
+  claim rest.span.has_run(rest.from, result, rest.base, rest.size)
 
   proof unfold is_turned(turned, rest)
   (room, speed) = (turned.line.numerator, turned.line.denominator)
@@ -210,7 +236,7 @@ inline fn Batch.find_texels(
   require 1 <= count <= block_size
   proved require is_turned(turned, rest) and count == min(rest.texels, block_size)
   proved require base == rest.base and direction == rest.direction and size == rest.size
-  claim if result { @is_exact(rest.ratio, rest.from, size) and not @is_empty() }
+  claim if result { @is_exact(rest.span, rest.from, size) and not @is_empty() }
   claim corrections() <= block_size
 
   proof {
@@ -247,8 +273,8 @@ inline fn Batch.find_texels(
 }
 
 inline fn Batch.keep_one(edit self, coordinate: Int, stop: Int, at: ProofOnly<Position>) {
-  proved require at.ratio.has_run(at.pixel, stop, coordinate, at.size)
-  claim @is_exact(at.ratio, at.pixel, at.size) and not @is_empty()
+  proved require at.span.has_run(at.pixel, stop, coordinate, at.size)
+  claim @is_exact(at.span, at.pixel, at.size) and not @is_empty()
 
   (@marks, @origin) = (1, none)
   (@coordinates[0], @stops[0]) = (coordinate, stop)
@@ -259,32 +285,28 @@ inline fn Batch.find_pixels(
   edit self,
   ends: Ends,
   narrow: Narrow,
+  bounds: Bounds,
   from: Size,
   size: Size,
   first: ProofOnly<Int>,
 ) {
   require from < size
-  proved require is_inside(ends, narrow, from, size) and @is_exact(ends.ratio(), from, size)
-  proved require from + 1 < size and ends.ratio().has_run(from, from + 1, first, size)
-  claim @is_exact(ends.ratio(), from, size) and not @is_empty()
+  proved require is_inside(ends, narrow, from, size)
+    and @is_exact(bounds.on(ends.ratio()), from, size)
+  proved require from + 1 < size and bounds.on(ends.ratio()).has_run(from, from + 1, first, size)
+  claim @is_exact(bounds.on(ends.ratio()), from, size) and not @is_empty()
   claim corrections() <= 4 * block_size
 
   known = if @origin is some(origin) { from - origin } else { 0 }
-  blocks.refill(ends, narrow, from, min(size - from, block_size), known, edit @coordinates)
-  prove every coordinate: Int {
-    if ends.ratio().has_coordinate(from, coordinate) { coordinate == @coordinates[0] }
-  } by {
-    has_one_coordinate(ends.ratio(), from, coordinate, @coordinates[0])
-  }
-
-  @mark_pixels(proof_only(ends.ratio()), from, size)
+  blocks.refill(ends, narrow, bounds, from, min(size - from, block_size), known, edit @coordinates)
+  @mark_pixels(proof_only(bounds.on(ends.ratio())), from, size)
 }
 
 // Marks the runs that end among the coordinates, which are those of the pixels from `from` on.
-inline fn Batch.mark_pixels(edit self, ratio: ProofOnly<Ratio>, from: Size, size: Size) {
+inline fn Batch.mark_pixels(edit self, span: ProofOnly<Clamped>, from: Size, size: Size) {
   require from < size
-  proved require ratio.has_pixels(from, @coordinates[..min(size - from, block_size)])
-  claim @is_exact(ratio, from, size)
+  proved require span.has_pixels(from, @coordinates[..min(size - from, block_size)])
+  claim @is_exact(span, from, size)
   claim if size - from <= block_size or old @coordinates[0] != old @coordinates[1] {
     not @is_empty()
   }
@@ -297,7 +319,7 @@ inline fn Batch.mark_pixels(edit self, ratio: ProofOnly<Ratio>, from: Size, size
   }
 
   @origin = from
-  proof has_pixel_runs(self, ratio, from, size)
+  proof has_pixel_runs(self, span, from, size)
 }
 
 // Returns a bit for each item that differs from the next.

@@ -15,37 +15,37 @@ proof fn clears_first_mark(marks: u64) {
   }
 }
 
-proof fn skips(batch: Batch, ratio: Ratio, k: Int, next: Int, start: Int, size: Int) {
+proof fn skips(batch: Batch, span: Clamped, k: Int, next: Int, start: Int, size: Int) {
   require 0 <= k <= next <= block_size, every j in k..next { not is_marked(batch.marks, j) }
   decreases next - k
-  claim batch.has_runs(ratio, k, start, size) == batch.has_runs(ratio, next, start, size)
+  claim batch.has_runs(span, k, start, size) == batch.has_runs(span, next, start, size)
 
-  if k < next { skips(batch, ratio, k + 1, next, start, size) }
+  if k < next { skips(batch, span, k + 1, next, start, size) }
 }
 
-proof fn agree(a: Batch, b: Batch, ratio: Ratio, k: Int, start: Int, size: Int) {
+proof fn agree(a: Batch, b: Batch, span: Clamped, k: Int, start: Int, size: Int) {
   require 0 <= k <= block_size, a.coordinates == b.coordinates, a.stops == b.stops
   require every j in k..block_size { is_marked(a.marks, j) == is_marked(b.marks, j) }
   decreases block_size - k
-  claim a.has_runs(ratio, k, start, size) == b.has_runs(ratio, k, start, size)
+  claim a.has_runs(span, k, start, size) == b.has_runs(span, k, start, size)
 
   if k < block_size {
-    agree(a, b, ratio, k + 1, if is_marked(a.marks, k) { a.stops[k] } else { start }, size)
+    agree(a, b, span, k + 1, if is_marked(a.marks, k) { a.stops[k] } else { start }, size)
   }
 }
 
-proof fn pops(before: Batch, after: Batch, ratio: Ratio, k: Int, start: Int, size: Int) {
-  require before.marks != 0, k == before.marks.trailing_zeros(), before.is_exact(ratio, start, size)
+proof fn pops(before: Batch, after: Batch, span: Clamped, k: Int, start: Int, size: Int) {
+  require before.marks != 0, k == before.marks.trailing_zeros(), before.is_exact(span, start, size)
   require after == Batch { ..before, marks: before.marks & (before.marks -% 1) }
   claim 0 <= k < block_size
-    and ratio.has_run(start, before.stops[k], before.coordinates[k], size)
-    and after.is_exact(ratio, before.stops[k], size)
+    and span.has_run(start, before.stops[k], before.coordinates[k], size)
+    and after.is_exact(span, before.stops[k], size)
 
   clears_first_mark(before.marks)
   stop = before.stops[k]
-  skips(before, ratio, 0, k, start, size)
-  agree(before, after, ratio, k + 1, stop, size)
-  skips(after, ratio, 0, k + 1, stop, size)
+  skips(before, span, 0, k, start, size)
+  agree(before, after, span, k + 1, stop, size)
+  skips(after, span, 0, k + 1, stop, size)
 }
 
 // Says that each pixel is marked if it's the span's last, or the block has another that differs.
@@ -58,41 +58,37 @@ spec fn Batch.marks_pixels(self, origin: Int, size: Int) -> Bool {
   }
 }
 
-proof fn has_pixel_runs(batch: Batch, ratio: Ratio, origin: Int, size: Int) {
+proof fn has_pixel_runs(batch: Batch, span: Clamped, origin: Int, size: Int) {
   require batch.origin == origin, origin < size
-  require batch.has_pixels(ratio, origin, size), batch.marks_pixels(origin, size)
-  claim batch.is_exact(ratio, origin, size)
+  require batch.has_pixels(span, origin, size), batch.marks_pixels(origin, size)
+  claim batch.is_exact(span, origin, size)
 
-  has_pixel_runs_from(batch, ratio, origin, size, 0, origin)
+  has_pixel_runs_from(batch, span, origin, size, 0, origin)
 }
 
 proof fn has_pixel_runs_from(
   batch: Batch,
-  ratio: Ratio,
+  span: Clamped,
   origin: Int,
   size: Int,
   k: Int,
   start: Int,
 ) {
-  require batch.has_pixels(ratio, origin, size), batch.marks_pixels(origin, size)
+  require batch.has_pixels(span, origin, size), batch.marks_pixels(origin, size)
   require 0 <= k <= block_size, start <= origin + k
   require if k < block_size and origin + k < size {
-    ratio.has_coordinate(start, batch.coordinates[k])
+    span.has_coordinate(start, batch.coordinates[k])
   }
 
   decreases block_size - k
-  claim batch.has_runs(ratio, k, start, size)
+  claim batch.has_runs(span, k, start, size)
 
   if k == block_size { return }
   next = origin + k + 1
   if is_marked(batch.marks, k) {
-    if next < size and ratio.has_coordinate(next, batch.coordinates[k]) {
-      has_one_coordinate(ratio, next, batch.coordinates[k], batch.coordinates[k + 1])
-    }
-
-    has_pixel_runs_from(batch, ratio, origin, size, k + 1, next)
+    has_pixel_runs_from(batch, span, origin, size, k + 1, next)
   } else {
-    has_pixel_runs_from(batch, ratio, origin, size, k + 1, start)
+    has_pixel_runs_from(batch, span, origin, size, k + 1, start)
   }
 }
 
@@ -110,7 +106,7 @@ proof fn has_texel_runs(batch: Batch, rest: Turn) {
   require rest.is_valid(),
     batch.origin is none,
     every k in 0..block_size { batch.has_texel(rest, k) }
-  claim batch.is_exact(rest.ratio, rest.from, rest.size)
+  claim batch.is_exact(rest.span, rest.from, rest.size)
 
   turning.stops_at_an_end(rest, -1)
   has_texel_runs_from(batch, rest, 0, rest.from)
@@ -121,7 +117,7 @@ proof fn has_texel_runs_from(batch: Batch, rest: Turn, k: Int, start: Int) {
   require 0 <= k <= block_size, rest.stops_at(k - 1, start)
   require start == if k == 0 { rest.from } else { batch.stops[k - 1] }
   decreases block_size - k
-  claim batch.has_runs(rest.ratio, k, start, rest.size)
+  claim batch.has_runs(rest.span, k, start, rest.size)
 
   if k == block_size { return }
   turning.is_a_run(rest, k, start, batch.stops[k])

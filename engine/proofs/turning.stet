@@ -1,18 +1,19 @@
 // Why a span that's turned around gives the pixels where its texels end.
+import ../bounds { Clamped }
 import ../exact { Exact }
 import ../lemmas { line_stays_up }
-import ../ratio { Ratio, fits_in_an_int, is_divisible_at }
+import ../ratio { fits_in_an_int, is_divisible_at }
 
 // The rest of a span of `size`, from pixel `from` on. Its coordinate starts at `base`, and has
 // moved by `texels` in `direction` by the last pixel.
-pub spec data Turn { ratio: Ratio, from: Int, size: Int, base: Int, direction: Int, texels: Int }
+pub spec data Turn { span: Clamped, from: Int, size: Int, base: Int, direction: Int, texels: Int }
 
 pub spec fn Turn.is_valid(self) -> Bool {
-  0 <= @from < @size <= @ratio.steps + 1
+  0 <= @from < @size <= @span.ratio.steps + 1
     and (@direction == 1 or @direction == -1)
     and @texels >= 1
-    and @ratio.has_coordinate(@from, @base)
-    and @ratio.has_coordinate(@size - 1, @texel(@texels))
+    and @span.ratio.has_coordinate(@from, @base)
+    and @span.ratio.has_coordinate(@size - 1, @texel(@texels))
 }
 
 pub spec fn Turn.texel(self, k: Int) -> Int {
@@ -21,7 +22,7 @@ pub spec fn Turn.texel(self, k: Int) -> Int {
 
 // The turned line. Its quotient at k is how far it is to the last pixel that's within k texels.
 pub spec fn Turn.line(self) -> Exact {
-  here = @ratio.exact().seen_from(@from, @base)
+  here = @span.ratio.exact().seen_from(@from, @base)
   is_rising = @direction == 1
   Exact {
     numerator: if is_rising { here.denominator - 1 - here.numerator } else { here.numerator },
@@ -50,7 +51,7 @@ pub spec fn Turn.stops_at(self, k: Int, stop: Int) -> Bool {
 proof fn passing(turn: Turn, k: Int, pixel: Int) {
   require turn.direction == 1 or turn.direction == -1
 
-  spec exact = turn.ratio.exact()
+  spec exact = turn.span.ratio.exact()
   claim turn.has_passed(k, pixel)
     == if turn.direction == 1 {
       exact.remainder(pixel, turn.base + k + 1) >= 0
@@ -69,11 +70,11 @@ proof fn passing(turn: Turn, k: Int, pixel: Int) {
 
 // A pixel shows texel k if it has passed the one before, and not that one.
 proof fn shows(turn: Turn, k: Int, pixel: Int) {
-  require turn.direction == 1 or turn.direction == -1, 0 <= pixel <= turn.ratio.steps
+  require turn.direction == 1 or turn.direction == -1, 0 <= pixel <= turn.span.ratio.steps
 
   spec has_reached = turn.has_passed(k - 1, pixel)
   spec has_left = turn.has_passed(k, pixel)
-  claim turn.ratio.has_coordinate(pixel, turn.texel(k)) == (has_reached and not has_left)
+  claim turn.span.ratio.has_coordinate(pixel, turn.texel(k)) == (has_reached and not has_left)
   claim if has_left { has_reached }
 
   passing(turn, k - 1, pixel)
@@ -83,10 +84,10 @@ proof fn shows(turn: Turn, k: Int, pixel: Int) {
 // A pixel that shows one texel has passed just those before it.
 proof fn has_passed_those_before(turn: Turn, shown: Int, k: Int, pixel: Int) {
   require turn.direction == 1 or turn.direction == -1
-  require turn.ratio.has_coordinate(pixel, turn.texel(shown))
+  require turn.span.ratio.has_coordinate(pixel, turn.texel(shown))
   claim turn.has_passed(k, pixel) == (k < shown)
 
-  exact = turn.ratio.exact()
+  exact = turn.span.ratio.exact()
   (left, denominator) = (exact.remainder(pixel, turn.texel(shown)), exact.denominator_at(pixel))
   passing(turn, k, pixel)
   prove 0 <= left < denominator
@@ -145,7 +146,7 @@ pub proof fn is_a_run(turn: Turn, k: Int, start: Int, stop: Int) {
   require turn.is_valid(), turn.stops_at(k - 1, start), turn.stops_at(k, stop)
   claim start <= stop
   claim if start < stop {
-    turn.ratio.has_run(start, stop, turn.texel(k), turn.size)
+    turn.span.has_run(start, stop, turn.texel(k), turn.size)
       and -(1 << 63) <= turn.texel(k) < 1 << 63
   }
 
@@ -153,14 +154,14 @@ pub proof fn is_a_run(turn: Turn, k: Int, start: Int, stop: Int) {
   if start < stop {
     shows(turn, k, start)
     shows(turn, k, stop - 1)
-    fits_in_an_int(turn.ratio, start, turn.texel(k))
+    fits_in_an_int(turn.span.ratio, start, turn.texel(k))
   }
 }
 
 // The first texel has a pixel at least.
 pub proof fn is_first_run(turn: Turn, more: Int) {
   require turn.is_valid(), turn.line().has_quotient(0, more)
-  claim turn.ratio.has_run(turn.from, turn.from + 1 + more, turn.base, turn.size)
+  claim turn.span.has_run(turn.from, turn.from + 1 + more, turn.base, turn.size)
   claim turn.from + 1 + more < turn.size
 
   stops_at_an_end(turn, -1)
