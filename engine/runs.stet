@@ -4,7 +4,7 @@
 part proofs/marks
 
 import ./blocks
-import ./bounds { Bounds, Clamped }
+import ./bounds { Bounds, Clamped, unbounded }
 import ./corrections { corrections }
 import ./narrow { Narrow }
 import ./proofs/turning { Turn }
@@ -120,12 +120,36 @@ simd fn Batch.find_last(
   claim @is_exact(bounds.on(ends.ratio()), from, size) and not @is_empty()
   claim corrections() <= block_size
 
+  spec span = bounds.on(ends.ratio())
   narrow.divide(from, edit @coordinates)
+
+  // If these two paths joined before the marking, the coordinates wouldn't stay in registers.
+  if bounds == unbounded { return @mark_pixels(proof_only(span), from, size) }
   bounds.clamp_all(edit @coordinates)
-  @mark_pixels(proof_only(bounds.on(ends.ratio())), from, size)
+  @mark_pixels(proof_only(span), from, size)
 }
 
 simd fn Batch.find(edit self, ends: Ends, narrow: Narrow, bounds: Bounds, from: Size, size: Size) {
+  require from < size
+  proved require is_inside(ends, narrow, from, size)
+    and @is_exact(bounds.on(ends.ratio()), from, size)
+  claim @is_exact(bounds.on(ends.ratio()), from, size) and not @is_empty()
+  claim corrections() <= 4 * block_size + 1
+
+  // This makes a copy of the search with no clamping in it. Sharing one made a steep span's runs a
+  // seventh slower, clamped or not.
+  if bounds == unbounded { return @search(ends, narrow, unbounded, from, size) }
+  @search(ends, narrow, bounds, from, size)
+}
+
+inline fn Batch.search(
+  edit self,
+  ends: Ends,
+  narrow: Narrow,
+  bounds: Bounds,
+  from: Size,
+  size: Size,
+) {
   require from < size
   proved require is_inside(ends, narrow, from, size)
     and @is_exact(bounds.on(ends.ratio()), from, size)
