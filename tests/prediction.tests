@@ -96,6 +96,31 @@ fn reads_a_projection(screen: Screen, is_huge: Bool) -> Bool {
     and seen.depths.coordinates() == samples.map(sample => sample.depth)
 }
 
+// The last texel is cut off, and the first is left alone.
+fn reads_a_clamped_wall(screen: Screen, reading: Reading) -> Bool {
+  tested claim Walk.step.calls.size == (screen.size - 64) / 8
+
+  texels = screen.size * 3 / 10
+  sample = View { screen, is_wide: false, is_reversed: false }.wall(texels)
+  span = sample.span().clamp(-1, texels - 1)
+  coordinates = match reading {
+    :fill => span.coordinates()
+    :cursor => span.cursor().list()
+  }
+
+  coordinates == sample.plain(0, sample.size).map(it => min(it, texels - 1))
+}
+
+// Each pixel moves about 1,000 texels, so going by the texels that are left between the bounds
+// would work out a block for each run.
+fn reads_clamped_runs(screen: Screen) -> Bool {
+  tested claim corrections() <= 3 * 66
+
+  size = screen.size * 1000
+  span = case((0, 1), (size * 1000, 1), size + 1).span()
+  span.clamp(size, size + 100_000).runs().count() == 101
+}
+
 test "a gentle wall is predicted after its first block, and not divided" {
   expect reads_a_gentle_wall(each_view(), each(Reading.all))
 }
@@ -111,4 +136,12 @@ test "runs take about a division for each texel, or for each pixel where those a
 
 test "a projection's spans are predicted like any other, however large the scene's units are" {
   expect reads_a_projection(each(Screen.all), each(false, true))
+}
+
+test "a clamped wall is predicted like any other" {
+  expect reads_a_clamped_wall(each(Screen.all), each(Reading.all))
+}
+
+test "a clamped span's runs take no division for the pixels that are past its bounds" {
+  expect reads_clamped_runs(each(Screen.all))
 }
