@@ -6,11 +6,12 @@ must be proved
 
 part engine/proofs/projection
 
+import cost
 import ./engine/blocks { Block }
 import ./engine/bounds { Bounds, Clamped, is_level_between, unbounded }
 import ./engine/corrections { corrections }
 import ./engine/narrow { Narrow }
-import ./engine/ratio { Ends }
+import ./engine/ratio { Ends, is_the_quotient }
 import ./engine/runs { Batch, Position }
 import ./engine/sight { Camera, Column, Hit, Near, Number, Pixels, Point, Sight }
 import ./engine/wide
@@ -91,6 +92,15 @@ pub inline fn Span.new(first: Endpoint, last: Endpoint, size: Size) -> Span fail
     last_numerator: last.numerator,
     last_denominator: last.denominator,
     steps: max(size - 1, 1),
+  }
+
+  prove every pixel in 0..size {
+    every coordinate: Int {
+      unbounded.on(ends.ratio()).has_coordinate(pixel, coordinate)
+        == ends.ratio().has_coordinate(pixel, coordinate)
+    }
+  } by {
+    is_the_quotient(ends.ratio(), pixel)
   }
 
   Span { ends, narrow: Narrow(ends), bounds: unbounded, size }
@@ -206,8 +216,36 @@ ClampRefusal is Shown {
 // Returns a span like this one, except that a coordinate below `lowest` becomes `lowest`, and one
 // above `highest` becomes `highest`.
 pub inline fn Span.clamp(self, lowest: Int, highest: Int) -> Span fails ClampRefusal {
+  claim fails == (lowest > highest)
+  claim if succeeds { result.size == @size }
+  claim if succeeds {
+    every pixel in 0..@size {
+      every coordinate: Int {
+        if @has(pixel, coordinate) { result.has(pixel, nearest(coordinate, lowest, highest)) }
+      }
+    }
+  }
+
+  // Nothing is read from outside the texture, whatever the span was clamped to before.
+  claim if succeeds {
+    every pixel in 0..@size {
+      every coordinate: Int {
+        if result.has(pixel, coordinate) { lowest <= coordinate <= highest }
+      }
+    }
+  }
+
+  claim cost.steps() <= 10 and corrections() == 0
+  claim never allocates
+  claim never panics
+  claim terminates
+
   if lowest > highest { fail :lowest_above_highest }
   Span { ..self, bounds: @bounds.then(Bounds { lowest, highest }) }
+}
+
+spec fn nearest(coordinate: Int, lowest: Int, highest: Int) -> Int {
+  if coordinate < lowest { lowest } else if coordinate > highest { highest } else { coordinate }
 }
 
 // Returns one pixel's coordinate, which takes a reciprocal division.
@@ -219,6 +257,7 @@ pub fn Span.at(self, pixel: Size) -> Int {
   claim never panics
   claim terminates
 
+  proof is_the_quotient(@ends.ratio(), pixel)
   @bounds.clamp(@ends.ratio().divide_at(pixel).quotient)
 }
 
@@ -247,6 +286,11 @@ pub inline fn Span.fill(self, edit out: [Int], from: Size = 0) {
   claim terminates
 
   if @narrow.fits { @narrow.fill(from, edit out) } else { wide.fill(@ends, from, edit out) }
+  prove @ends.ratio().has_pixels(from, out)
+  prove every at in 0..out.size { out[at] == @ends.ratio().quotient(from + at) } by {
+    is_the_quotient(@ends.ratio(), from + at)
+  }
+
   @bounds.clamp_all(edit out)
 }
 

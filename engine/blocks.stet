@@ -1,9 +1,9 @@
 // Works out coordinates a block at a time, so that readers who want one at a time still get the
 // speed of vectors.
-import ./bounds { Bounds, Clamped }
+import ./bounds { Bounds, Clamped, were_spared }
 import ./corrections { corrections }
 import ./narrow { Narrow }
-import ./ratio { Ends }
+import ./ratio { Ends, is_the_quotient }
 import ./rows { block_size }
 import ./wide
 
@@ -65,10 +65,19 @@ pub inline fn refill(
 
   // A prediction needs the exact quotients before it, which a coordinate at a bound may not be.
   history = if bounds.spared(block[..known]) { known } else { 0 }
+  proof if history > 0 {
+    were_spared(bounds.on(ends.ratio()), from - known, block[..known])
+  }
+
   if narrow.fits {
     narrow.refill(from, history, edit block)
   } else {
     wide.refill(ends, from, count, history, edit block)
+  }
+
+  prove ends.ratio().has_pixels(from, block[..count])
+  prove every k in 0..count { block[k] == ends.ratio().quotient(from + k) } by {
+    is_the_quotient(ends.ratio(), from + k)
   }
 
   bounds.clamp_all(edit block)

@@ -1,5 +1,5 @@
 // The lowest and highest coordinates that a span may show.
-import ./ratio { Ratio }
+import ./ratio { Ratio, is_the_quotient, moves_one_way }
 
 pub data Bounds { lowest: Int, highest: Int } where lowest <= highest
 
@@ -23,10 +23,14 @@ pub inline fn Bounds.spared(self, coordinates: [Int]) -> Bool {
 }
 
 pub inline fn Bounds.clamp_all(self, edit coordinates: [Int]) {
+  claim every k in 0..coordinates.size { coordinates[k] == @clamp(old coordinates[k]) }
+
   if self != unbounded { @clamp_each(edit coordinates) }
 }
 
 simd fn Bounds.clamp_each(self, edit coordinates: [Int]) {
+  claim every k in 0..coordinates.size { coordinates[k] == @clamp(old coordinates[k]) }
+
   for edit coordinate in coordinates { coordinate = @clamp(coordinate) }
 }
 
@@ -58,5 +62,17 @@ pub spec fn Clamped.has_run(self, start: Int, stop: Int, coordinate: Int, size: 
 pub proof fn is_level_between(span: Clamped, first: Int, last: Int, coordinate: Int) {
   require 0 <= first <= last <= span.ratio.steps
   require span.has_coordinate(first, coordinate), span.has_coordinate(last, coordinate)
-  claim every pixel in first..=last { span.has_coordinate(pixel, coordinate) }
+  claim every pixel in first..=last { span.has_coordinate(pixel, coordinate) } by {
+    moves_one_way(span.ratio, first, pixel, last)
+  }
+}
+
+pub proof fn were_spared(span: Clamped, from: Int, coordinates: [Int]) {
+  require 0 <= from, from + coordinates.size - 1 <= span.ratio.steps
+  require span.has_pixels(from, coordinates), span.bounds.spared(coordinates)
+  claim every k in 0..coordinates.size { span.ratio.has_coordinate(from + k, coordinates[k]) } by {
+    is_the_quotient(span.ratio, from + k)
+    moves_one_way(span.ratio, from, from + k, from + coordinates.size - 1)
+    prove span.has_coordinate(from, coordinates[0])
+  }
 }

@@ -1,6 +1,6 @@
 // The two steadily changing numbers of a span. Both are scaled by the number of steps, so that they
 // are whole at every pixel. That leaves their ratio as it was.
-import ./exact { Exact }
+import ./exact { Exact, is_between }
 import ./reciprocal { Division }
 
 // These are wider than an Int, since a span with negative denominators has every sign flipped.
@@ -112,14 +112,40 @@ pub inline fn Ratio.divide_at(self, pixel: Size) -> Division {
 // Takes a coordinate that just one of the ends is below. Returns the first pixel that's on the same
 // side of it as the last.
 pub fn Ratio.crossing(self, level: Int) -> Size {
+  spec ends_below = @quotient(@steps) < level
+  proved require (@quotient(0) < level) != ends_below
+  claim 1 <= result <= @steps
+  claim every pixel in 0..=@steps {
+    ((@quotient(pixel) < level) == ends_below) == (pixel >= result)
+  }
+
+  claim never panics
+  claim terminates
+
   first = @first_numerator - i128(level) * @first_denominator
   last = @last_numerator - i128(level) * @last_denominator
+
+  prove (first < 0) == (@quotient(0) < level) and (last < 0) == ends_below by {
+    is_below(self, 0, level)
+    is_below(self, @steps, level)
+  }
 
   // The remainder changes steadily, and takes this many whole steps from its higher end to reach 0.
   change = (@numerator_slope() - i128(level) * @denominator_slope()).abs()
   steps = i128(@steps).mul_div(max(first, last), change, :floor)
     else panic("a span crosses a level that's between its ends")
-  if first >= 0 { Int(steps) + 1 } else { @steps - Int(steps) }
+  prove change == (last - first).abs()
+  prove steps * change <= @steps * max(first, last) < (steps + 1) * change
+  crossing = if first >= 0 { Int(steps) + 1 } else { @steps - Int(steps) }
+  prove every pixel in 0..=@steps {
+    (@quotient(pixel) < level) == ((pixel < crossing) == (first < 0))
+  } by {
+    is_below(self, pixel, level)
+    prove @exact().remainder(pixel, level) == first * (@steps - pixel) + last * pixel
+    changes_sign(first, last, @steps, steps, pixel)
+  }
+
+  crossing
 }
 
 // Between the ends, the numbers are no larger than at the ends, and nor is their quotient.
@@ -143,4 +169,48 @@ pub proof fn fits_in_an_int(ratio: Ratio, pixel: Int, coordinate: Int) {
   claim -(1 << 63) <= coordinate < 1 << 63
 
   is_divisible_at(ratio, pixel)
+}
+
+pub proof fn is_the_quotient(ratio: Ratio, pixel: Int) {
+  require 0 <= pixel <= ratio.steps
+  claim ratio.has_coordinate(pixel, ratio.quotient(pixel))
+  claim -(1 << 63) <= ratio.quotient(pixel) < 1 << 63
+  claim every coordinate: Int {
+    ratio.has_coordinate(pixel, coordinate) == (coordinate == ratio.quotient(pixel))
+  }
+
+  is_divisible_at(ratio, pixel)
+  unfold ratio.quotient(pixel)
+  fits_in_an_int(ratio, pixel, ratio.quotient(pixel))
+}
+
+pub proof fn is_below(ratio: Ratio, pixel: Int, level: Int) {
+  require 0 <= pixel <= ratio.steps
+  claim (ratio.quotient(pixel) < level) == (ratio.exact().remainder(pixel, level) < 0)
+
+  is_the_quotient(ratio, pixel)
+}
+
+pub proof fn moves_one_way(ratio: Ratio, first: Int, pixel: Int, last: Int) {
+  require 0 <= first <= pixel <= last <= ratio.steps
+
+  spec (a, b) = (ratio.quotient(first), ratio.quotient(last))
+  claim min(a, b) <= ratio.quotient(pixel) <= max(a, b)
+
+  is_the_quotient(ratio, first)
+  is_the_quotient(ratio, pixel)
+  is_the_quotient(ratio, last)
+  is_between(ratio.exact(), first, a, pixel, ratio.quotient(pixel), last, b)
+}
+
+// A number that goes steadily from `first` to `last` isn't negative within `reach` steps of its
+// higher end, and is everywhere else.
+proof fn changes_sign(first: Int, last: Int, steps: Int, reach: Int, pixel: Int) {
+  spec change = (last - first).abs()
+
+  require (first < 0) != (last < 0),
+    reach * change <= steps * max(first, last) < (reach + 1) * change
+
+  claim (first * (steps - pixel) + last * pixel >= 0)
+    == (reach >= if first >= 0 { pixel } else { steps - pixel })
 }

@@ -9,7 +9,7 @@ import ./corrections { corrections }
 import ./narrow { Narrow }
 import ./proofs/turning { Turn }
 import ./proofs/wrapping
-import ./ratio { Ends }
+import ./ratio { Ends, Ratio, is_the_quotient, moves_one_way }
 import ./reciprocal
 import ./rows { Line, block_size }
 import ./stretch { Stretch }
@@ -122,6 +122,10 @@ simd fn Batch.find_last(
 
   spec span = bounds.on(ends.ratio())
   narrow.divide(from, edit @coordinates)
+  prove span.ratio.has_pixels(from, @coordinates[..size - from])
+  prove every k in 0..size - from { @coordinates[k] == span.ratio.quotient(from + k) } by {
+    is_the_quotient(span.ratio, from + k)
+  }
 
   // If these two paths joined before the marking, the coordinates wouldn't stay in registers.
   if bounds == unbounded { return @mark_pixels(proof_only(span), from, size) }
@@ -161,16 +165,20 @@ inline fn Batch.search(
   here = Stretch(ratio, from)
   spec span = bounds.on(ratio)
   end = if size == 1 { here.base } else { ends.last_coordinate() }
-  prove ratio.has_coordinate(size - 1, end)
+  proof {
+    is_the_quotient(ratio, from)
+    is_the_quotient(ratio, size - 1)
+  }
+
+  prove here.base == ratio.quotient(from) and end == ratio.quotient(size - 1)
   (first, last) = (bounds.clamp(here.base), bounds.clamp(end))
   if last == first {
     return @keep_one(last, size, proof_only(Position { span, pixel: from, size }))
   }
 
-  // A run that starts outside the bounds lasts until the coordinate has passed the nearer one.
   if first != here.base {
-    stop = ratio.crossing(if last > first { first + 1 } else { first })
-    return @keep_one(first, stop, proof_only(Position { span, pixel: from, size }))
+    spec at = Position { span, pixel: from, size }
+    return @keep_one(first, bound_stop(ratio, first, last, proof_only(at)), proof_only(at))
   }
 
   texels = (i128(last) - here.base).abs()
@@ -194,6 +202,19 @@ inline fn Batch.search(
       proof_only(Position { span, pixel: from, size }),
     )
   }
+}
+
+// Returns where a run that starts outside the bounds ends, which is where the quotient has passed
+// the nearer one. It takes that bound, and the span's last coordinate.
+inline fn bound_stop(ratio: Ratio, bound: Int, last: Int, at: ProofOnly<Position>) -> Size {
+  proved require ratio == at.span.ratio and 0 <= at.pixel < at.size == ratio.steps + 1
+  proved require at.span.has_coordinate(at.pixel, bound) and bound != ratio.quotient(at.pixel)
+  proved require at.span.has_coordinate(ratio.steps, last) and last != bound
+  claim at.span.has_run(at.pixel, result, bound, at.size)
+  claim never panics
+
+  proof moves_one_way(ratio, 0, at.pixel, ratio.steps)
+  ratio.crossing(if last > bound { bound + 1 } else { bound })
 }
 
 // Takes the stretch at pixel `from`, whose coordinate rises or falls by the span's end. Returns a

@@ -2,18 +2,19 @@
 import ../bounds { Clamped }
 import ../exact { Exact }
 import ../lemmas { line_stays_up }
-import ../ratio { fits_in_an_int, is_divisible_at }
+import ../ratio { is_below, is_the_quotient, moves_one_way }
 
-// The rest of a span of `size`, from pixel `from` on. Its coordinate starts at `base`, and has
-// moved by `texels` in `direction` by the last pixel.
+// The rest of a span of `size`, from pixel `from` on. Its coordinate starts at `base`, which
+// clamping didn't change, and has moved by `texels` in `direction` by the last pixel.
 pub spec data Turn { span: Clamped, from: Int, size: Int, base: Int, direction: Int, texels: Int }
 
 pub spec fn Turn.is_valid(self) -> Bool {
   0 <= @from < @size <= @span.ratio.steps + 1
     and (@direction == 1 or @direction == -1)
     and @texels >= 1
-    and @span.ratio.has_coordinate(@from, @base)
-    and @span.ratio.has_coordinate(@size - 1, @texel(@texels))
+    and @span.ratio.quotient(@from) == @base
+    and @span.has_coordinate(@from, @base)
+    and @span.has_coordinate(@size - 1, @texel(@texels))
 }
 
 pub spec fn Turn.texel(self, k: Int) -> Int {
@@ -36,28 +37,32 @@ pub spec fn Turn.line(self) -> Exact {
   }
 }
 
-// Says that a pixel's coordinate has moved by more than k texels.
+// Says that a pixel's quotient has moved by more than k texels.
 spec fn Turn.has_passed(self, k: Int, pixel: Int) -> Bool {
   opaque
   @line().remainder(k, pixel - @from) < 0
 }
 
-// Says that `stop` is the first pixel that has moved by more than k texels, or the span's end.
+// Says that `stop` is the first pixel that has moved by more than k texels, or the span's end. The
+// last texel goes on to the end, even if the quotient leaves it.
 pub spec fn Turn.stops_at(self, k: Int, stop: Int) -> Bool {
   @from <= stop <= @size
-    and every pixel in @from..@size { @has_passed(k, pixel) == (pixel >= stop) }
+    and every pixel in @from..@size { (k < @texels and @has_passed(k, pixel)) == (pixel >= stop) }
 }
 
 proof fn passing(turn: Turn, k: Int, pixel: Int) {
-  require turn.direction == 1 or turn.direction == -1
+  require turn.direction == 1 or turn.direction == -1, 0 <= pixel <= turn.span.ratio.steps
 
-  spec exact = turn.span.ratio.exact()
+  spec quotient = turn.span.ratio.quotient(pixel)
   claim turn.has_passed(k, pixel)
-    == if turn.direction == 1 {
-      exact.remainder(pixel, turn.base + k + 1) >= 0
-    } else {
-      exact.remainder(pixel, turn.base - k) < 0
-    }
+    == if turn.direction == 1 { quotient > turn.texel(k) } else { quotient < turn.texel(k) }
+
+  exact = turn.span.ratio.exact()
+  is_below(
+    turn.span.ratio,
+    pixel,
+    if turn.direction == 1 { turn.base + k + 1 } else { turn.base - k },
+  )
 
   // Turning only regroups the remainder's terms, by texel in place of by pixel.
   prove turn.line().remainder(k, pixel - turn.from)
@@ -70,35 +75,25 @@ proof fn passing(turn: Turn, k: Int, pixel: Int) {
 
 // A pixel shows texel k if it has passed the one before, and not that one.
 proof fn shows(turn: Turn, k: Int, pixel: Int) {
-  require turn.direction == 1 or turn.direction == -1, 0 <= pixel <= turn.span.ratio.steps
+  require turn.is_valid(), turn.from <= pixel < turn.size
 
-  spec has_reached = turn.has_passed(k - 1, pixel)
-  spec has_left = turn.has_passed(k, pixel)
-  claim turn.span.ratio.has_coordinate(pixel, turn.texel(k)) == (has_reached and not has_left)
+  spec has_reached = k - 1 < turn.texels and turn.has_passed(k - 1, pixel)
+  spec has_left = k < turn.texels and turn.has_passed(k, pixel)
+  claim turn.span.has_coordinate(pixel, turn.texel(k)) == (has_reached and not has_left)
   claim if has_left { has_reached }
 
   passing(turn, k - 1, pixel)
   passing(turn, k, pixel)
-}
-
-// A pixel that shows one texel has passed just those before it.
-proof fn has_passed_those_before(turn: Turn, shown: Int, k: Int, pixel: Int) {
-  require turn.direction == 1 or turn.direction == -1
-  require turn.span.ratio.has_coordinate(pixel, turn.texel(shown))
-  claim turn.has_passed(k, pixel) == (k < shown)
-
-  exact = turn.span.ratio.exact()
-  (left, denominator) = (exact.remainder(pixel, turn.texel(shown)), exact.denominator_at(pixel))
-  passing(turn, k, pixel)
-  prove 0 <= left < denominator
+  moves_one_way(turn.span.ratio, turn.from, pixel, turn.size - 1)
 }
 
 proof fn at_the_ends(turn: Turn, k: Int) {
   require turn.is_valid()
   claim (turn.line().numerator_at(k) < 0) == (k < 0)
-  claim (turn.line().remainder(k, turn.size - 1 - turn.from) < 0) == (k < turn.texels)
+  claim if k < turn.texels { turn.line().remainder(k, turn.size - 1 - turn.from) < 0 }
 
-  has_passed_those_before(turn, turn.texels, k, turn.size - 1)
+  passing(turn, k, turn.from)
+  passing(turn, k, turn.size - 1)
 }
 
 // The turned line can be divided at each texel that the span leaves, and its quotient is small.
@@ -154,7 +149,6 @@ pub proof fn is_a_run(turn: Turn, k: Int, start: Int, stop: Int) {
   if start < stop {
     shows(turn, k, start)
     shows(turn, k, stop - 1)
-    fits_in_an_int(turn.span.ratio, start, turn.texel(k))
   }
 }
 
