@@ -73,6 +73,5 @@ pub proof fn were_spared(span: Clamped, from: Int, coordinates: [Int]) {
   claim every k in 0..coordinates.size { span.ratio.has_coordinate(from + k, coordinates[k]) } by {
     is_the_quotient(span.ratio, from + k)
     moves_one_way(span.ratio, from, from + k, from + coordinates.size - 1)
-    prove span.has_coordinate(from, coordinates[0])
   }
 }

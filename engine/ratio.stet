@@ -134,8 +134,6 @@ pub fn Ratio.crossing(self, level: Int) -> Size {
   change = (@numerator_slope() - i128(level) * @denominator_slope()).abs()
   steps = i128(@steps).mul_div(max(first, last), change, :floor)
     else panic("a span crosses a level that's between its ends")
-  prove change == (last - first).abs()
-  prove steps * change <= @steps * max(first, last) < (steps + 1) * change
   crossing = if first >= 0 { Int(steps) + 1 } else { @steps - Int(steps) }
   prove every pixel in 0..=@steps {
     (@quotient(pixel) < level) == ((pixel < crossing) == (first < 0))
@@ -180,15 +178,11 @@ pub proof fn is_the_quotient(ratio: Ratio, pixel: Int) {
   }
 
   is_divisible_at(ratio, pixel)
-  unfold ratio.quotient(pixel)
-  fits_in_an_int(ratio, pixel, ratio.quotient(pixel))
 }
 
 pub proof fn is_below(ratio: Ratio, pixel: Int, level: Int) {
   require 0 <= pixel <= ratio.steps
   claim (ratio.quotient(pixel) < level) == (ratio.exact().remainder(pixel, level) < 0)
-
-  is_the_quotient(ratio, pixel)
 }
 
 pub proof fn moves_one_way(ratio: Ratio, first: Int, pixel: Int, last: Int) {
@@ -197,6 +191,7 @@ pub proof fn moves_one_way(ratio: Ratio, first: Int, pixel: Int, last: Int) {
   spec (a, b) = (ratio.quotient(first), ratio.quotient(last))
   claim min(a, b) <= ratio.quotient(pixel) <= max(a, b)
 
+  // `is_between` takes a quotient for each of the three pixels.
   is_the_quotient(ratio, first)
   is_the_quotient(ratio, pixel)
   is_the_quotient(ratio, last)

@@ -82,6 +82,7 @@ proof fn shows(turn: Turn, k: Int, pixel: Int) {
   claim turn.span.has_coordinate(pixel, turn.texel(k)) == (has_reached and not has_left)
   claim if has_left { has_reached }
 
+  // Both are tests of the quotient, which is between those of the first and last pixels.
   passing(turn, k - 1, pixel)
   passing(turn, k, pixel)
   moves_one_way(turn.span.ratio, turn.from, pixel, turn.size - 1)
