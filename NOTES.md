@@ -30,7 +30,8 @@ None.
 - A span's endpoints are its first and its last pixel. For a half-open span, leave the last undrawn.
 - A denominator may be negative all the way. One that changes sign between two pixels reaches zero.
 - Pixels are predicted eight apart, wherever one correction is nearly always enough for that. That
-  holds even on a processor where dividing them all would be a little quicker.
+  holds even on a processor where dividing them all would be a little quicker. The exception is a
+  clamped span's cursor or runs, which divide the block after one that has a pixel at a bound.
 - A span of one pixel has its first endpoint's coordinate, and a span of none has no coordinates.
   Both are still refused for endpoints that a longer span would be refused for.
 - A cursor or runs may start just past the last pixel, and then give nothing.

@@ -43,6 +43,7 @@ fn main() {
 | `span.cursor(from)` | An iterator over the coordinates, starting at any pixel. |
 | `span.runs(from)` | An iterator over the runs of pixels that share a coordinate. |
 | `span.at(pixel)` | One coordinate. |
+| `span.clamp(lowest, highest)` | A span whose coordinates are kept within those bounds. |
 
 `from` is 0 unless you give it, and asking for a pixel outside the span panics. Making a span fails
 with `:denominator_reaches_zero` if the denominator is zero at an end or changes sign, and with
@@ -91,6 +92,36 @@ fn main() {
 demo/main.stet draws a checkered wall in the terminal, and then a room from inside, with a depth
 buffer. Build it with `stet build demo/main.stet -o tmp/demo`, and run `tmp/demo`.
 
+## Clamping a span
+A wall that goes from coordinate 0 to 64 can show 64 itself, which a texture of 64 texels doesn't
+have. Clamp its span once, and your inner loop needs no test.
+
+```stet
+import graphics/perspective { Corner, Span }
+
+fn main() {
+  wall = Span.between(Corner { coordinate: 0, depth: 1 }, Corner { coordinate: 64, depth: 3 }, 9)
+  texels = wall.clamp(0, 63)
+  Console.print("{texels.coordinates()}")  // [0, 2, 6, 10, 16, 22, 32, 44, 63]
+  Console.print("{wall.at(8)}")  // 64
+
+  // Pixels that are clamped to the same bound are one run.
+  for run in texels.clamp(10, 22).runs() {
+    Console.print("texel {run.coordinate} covers {run.start}..{run.start + run.size}")
+  }
+}
+```
+
+- **The bounds** are both included. They can be any Ints, and may be equal. A coordinate below the
+  lowest becomes the lowest, and one above the highest becomes the highest.
+- **The answer** is an ordinary Span with as many pixels, and the first is unchanged. Any span can
+  be clamped, including a projection's coordinates or depths.
+- **Clamping again** applies the new bounds to the coordinates that the earlier ones gave.
+- **A lowest that's above the highest** fails with `:lowest_above_highest`, a ClampRefusal, even if
+  the span has no pixels.
+- **Cost.** Clamping allocates nothing and visits no pixel. It takes about 5 ns, and reading then
+  takes a little longer, as measured under Speed.
+
 ## What's proved
 These hold for every span, however large its numbers are, and for the vectors' code as well as the
 rest. The claims are in perspective.stet.
@@ -98,8 +129,8 @@ rest. The claims are in perspective.stet.
 - A span is refused exactly when its denominator reaches zero or an end's coordinate doesn't fit in
   an Int, and the refusal gives the right one of those reasons.
 - Every coordinate from `at`, `fill`, `coordinates`, a cursor or runs is the exact quotient of the
-  numbers that `Span.new` was given, rounded down, whatever their signs. So they all agree, and
-  starting midway gives the same values as walking there.
+  numbers that `Span.new` was given, rounded down, whatever their signs, and then clamped if the
+  span was. So they all agree, and starting midway gives the same values as walking there.
 - A cursor gives one coordinate for each pixel from where it starts, and then ends.
 - Each run starts where the one before it stopped, has at least one pixel, and ends only where the
   coordinate changes or the span does. The runs end exactly when the span does.
@@ -111,6 +142,14 @@ rest. The claims are in perspective.stet.
   finding a run makes at most 257, however long it is. Making a span, a cursor or runs makes none,
   wherever they start.
 - None of these calls overflows, panics or goes on for ever, and only `coordinates` allocates.
+
+These hold for clamping any span, including one that's clamped already:
+- It's refused exactly when the lowest is above the highest.
+- The new span has as many pixels. Each has the coordinate that it had if that's within the bounds,
+  and otherwise the nearer bound, so none is outside them. All that's proved of reading a span holds
+  for this one too, including that no run could be longer, and the limits on corrections.
+- Clamping never overflows, panics or allocates. It makes no correction, and takes at most ten
+  steps, however many pixels the span has. A step is about a pass of a loop, or 16 bytes copied.
 
 These hold for every view and wall:
 - Projecting is refused exactly when a number is outside its limits, and for the view whenever the
@@ -140,8 +179,8 @@ The proofs stop here:
 - The floats' errors are bounded by lemmas in engine/proofs/, which take floats to round as IEEE 754
   says. They trust the compiler to keep that meaning when it makes vectors.
 
-A program that imports the package proves some of this again, so its first `stet prove` takes about
-two minutes of processor time.
+A program that imports the package proves some of this again, so its first `stet prove` takes two
+or three minutes of processor time.
 
 Stet rejects the release of a program that calls the package under `must not panic`, since it
 doesn't use the package's claims for that. Write `must only panic explicitly` there instead, and
@@ -155,14 +194,17 @@ put `claim never panics` on your own functions that call the package.
 - A program that imports the package, as the examples above do, gets no warning about its guards or
   its loops, and prints what the examples say (test/import.sh).
 - A projection's spans are predicted as other gentle walls are, however large the scene's units are.
+- A clamped wall is predicted like any other while it's inside its bounds, and a clamped span's runs
+  don't divide the pixels that are far past them.
 - The text of a refusal.
 
-That projecting takes the same time for any number of columns is only measured.
+That projecting takes the same time for any number of columns is only measured. So is the speed of
+reading a span, clamped or not.
 
 The tests also compare the package with a plain division at each pixel, on generated spans and on
-the extremes of every number, and compare projecting with a ray cast for each column.
-test/vectors.sh runs them again on the processor's real vectors, and checks that a benchmark's
-frames add up the same with AVX-512, without it, and with no vectors.
+the extremes of every number, clamped and not, and compare projecting with a ray cast for each
+column. test/vectors.sh runs them again on the processor's real vectors, and checks that a
+benchmark's frames add up the same with AVX-512, without it, and with no vectors.
 
 ## Speed
 These times are from one core of an AMD Zen 5, and include making the spans.
@@ -189,8 +231,20 @@ at a time, at about 16 ns a pixel. That's about five times as long as a plain 12
 
 Use `fill` in an inner loop, `runs` when each texel covers many pixels, and `at` for a single pixel.
 
-A Span takes about 120 bytes. A cursor holds a block, in about 650 bytes, and runs hold two, in
+A Span takes about 140 bytes. A cursor holds a block, in about 670 bytes, and runs hold two, in
 about 1,200.
+
+bench/clamp.stet times clamping, which takes about 5 ns for 3 pixels or for 2^56. These are
+nanoseconds a pixel, before and after a span's last texel is clamped off. They leave out making it.
+
+| Span | `fill` | `cursor` | `runs` |
+|-|-:|-:|-:|
+| About two pixels a texel | 0.42, 0.50 | 0.9, 1.1 | 1.1, 1.1 |
+| A magnified texture | 0.42, 0.49 | 1.0, 1.2 | 0.08, 0.08 |
+| 16.16 fixed point, too quick to predict | 0.26, 0.34 | 0.8, 0.9 | 1.5, 1.9 |
+| 20 pixels | 0.5, 0.7 | 1.3, 1.6 | 2.5, 2.8 |
+| 3 pixels | 2.5, 3.7 | 6.3, 9.6 | 9.6, 12 |
+| Numbers that need 128 bits | 0.9, 1.0 | 1.5, 1.7 | 1.1, 1.1 |
 
 bench/project.stet times projecting. These times are from one core of an Intel Xeon, which fills a
 span at about 1 ns a pixel, so they don't compare with those above.

@@ -60,7 +60,7 @@ fn time_clamping(size: Size) {
 fn main() {
   time_clamping(3)
   time_clamping(Size.largest())
-  time_reading("About a texel a pixel", 1920, 1024)
+  time_reading("About two pixels a texel", 1920, 1024)
   time_reading("A magnified texture", 1920, 64)
   time_reading("16.16 fixed point, which moves too quickly to predict", 1920, 512 << 16)
   time_reading("A hundred pixels", 100, 64)

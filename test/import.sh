@@ -40,3 +40,11 @@ from column 0
 [-26, -12, 20, 180]
 [3, 4, 8, 24]
 END
+
+try_example 3 <<'END'
+[0, 2, 6, 10, 16, 22, 32, 44, 63]
+64
+texel 10 covers 0..4
+texel 16 covers 4..5
+texel 22 covers 5..9
+END
