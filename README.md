@@ -148,8 +148,7 @@ These hold for clamping any span, including one that's clamped already:
 - The new span has as many pixels. Each has the coordinate that it had if that's within the bounds,
   and otherwise the nearer bound, so none is outside them. All that's proved of reading a span holds
   for this one too, including that no run could be longer, and the limits on corrections.
-- Clamping never overflows, panics or allocates. It makes no correction, and takes at most ten
-  steps, however many pixels the span has. A step is about a pass of a loop, or 16 bytes copied.
+- Clamping never overflows, panics, allocates or goes on for ever, and makes no correction.
 
 These hold for every view and wall:
 - Projecting is refused exactly when a number is outside its limits, and for the view whenever the
@@ -198,8 +197,8 @@ put `claim never panics` on your own functions that call the package.
   don't divide the pixels that are far past them.
 - The text of a refusal.
 
-That projecting takes the same time for any number of columns is only measured. So is the speed of
-reading a span, clamped or not.
+That projecting and clamping take the same time for any number of pixels is only measured. So is the
+speed of reading a span, clamped or not.
 
 The tests also compare the package with a plain division at each pixel, on generated spans and on
 the extremes of every number, clamped and not, and compare projecting with a ray cast for each

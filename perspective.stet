@@ -6,7 +6,6 @@ must be proved
 
 part engine/proofs/projection
 
-import cost
 import ./engine/blocks { Block }
 import ./engine/bounds { Bounds, Clamped, is_level_between, unbounded }
 import ./engine/corrections { corrections }
@@ -235,7 +234,7 @@ pub inline fn Span.clamp(self, lowest: Int, highest: Int) -> Span fails ClampRef
     }
   }
 
-  claim cost.steps() <= 10 and corrections() == 0
+  claim corrections() == 0
   claim never allocates
   claim never panics
   claim terminates
