@@ -123,58 +123,58 @@ fn main() {
   takes a little longer, as measured under Speed.
 
 ## What's proved
-These hold for every span, however large its numbers are, and for the vectors' code as well as the
-rest. The claims are in perspective.stet.
+These hold for every span, however large its numbers are, including one that's clamped or comes from
+a projection. They cover the vectors' code too. The claims are in perspective.stet.
 
 - A span is refused exactly when its denominator reaches zero or an end's coordinate doesn't fit in
   an Int, and the refusal gives the right one of those reasons.
-- Every coordinate from `at`, `fill`, `coordinates`, a cursor or runs is the exact quotient of the
-  numbers that `Span.new` was given, rounded down, whatever their signs, and then clamped if the
-  span was. So they all agree, and starting midway gives the same values as walking there.
+- `at`, `fill`, `coordinates`, a cursor and runs all give a pixel's exact quotient, rounded down
+  even if it's negative, and then clamped if the span was. So they all agree, and starting midway
+  gives the same values as walking there.
 - A cursor gives one coordinate for each pixel from where it starts, and then ends.
 - Each run starts where the one before it stopped, has at least one pixel, and ends only where the
   coordinate changes or the span does. The runs end exactly when the span does.
-- `Span.between` is refused exactly when the wall touches the plane of the eye, and always with
-  `:denominator_reaches_zero`. Otherwise each pixel shows the texel that its ray hits, and never one
-  from outside the corners. A wall of two pixels or more starts and ends at its corners.
-- However steep a span is, `at` makes one correction at most. `fill` and `coordinates` make at most
-  four a pixel on average, and 128 more. A cursor makes at most 256 for each block of 64 pixels, and
-  finding a run makes at most 257, however long it is. Making a span, a cursor or runs makes none,
-  wherever they start.
+- `Span.between` is refused exactly when a depth is zero or the two have opposite signs, and always
+  with `:denominator_reaches_zero`. Otherwise each pixel shows the texel that its ray hits, which is
+  between the corners' coordinates, both included. A wall of two pixels or more starts and ends at
+  its corners.
+- Corrections have a fixed limit, however steep a span is. What's proved is each call's total, and
+  not any one pixel's share of it. `at` makes one at most. `fill` and `coordinates` make at most
+  4n + 128 for n pixels. A cursor makes at most 256 for each block of 64 pixels, and finding a run
+  makes at most 257, however long it is. Making a span, a cursor or runs makes none.
 - None of these calls overflows, panics or goes on for ever, and only `coordinates` allocates.
 
 These hold for clamping any span, including one that's clamped already:
 - It's refused exactly when the lowest is above the highest.
 - The new span has as many pixels. Each has the coordinate that it had if that's within the bounds,
-  and otherwise the nearer bound, so none is outside them. All that's proved of reading a span holds
-  for this one too, including that no run could be longer, and the limits on corrections.
+  and otherwise the nearer bound, so none is outside them.
 - Clamping never overflows, panics, allocates or goes on for ever, and makes no correction.
 
 These hold for every view and wall:
-- Projecting is refused exactly when a number is outside its limits, and for the view whenever the
-  view is at fault.
+- Projecting is refused exactly when a number is outside its limits. The reason is
+  `:view_out_of_range` if the view has such a number, and otherwise `:wall_out_of_range`.
 - A wall covers exactly the columns that are described above, and is out of sight exactly when there
   are none. Both spans have a pixel for each, with the coordinate and the depth of the point that
-  its ray meets, rounded down. All that's proved of reading a span holds for these too.
+  its ray meets, rounded down.
 - No column is off the screen, no depth is nearer than the near depth, and no depth or coordinate is
   from outside the corners'.
 - The order of a wall's corners makes no difference.
-- Two walls that go left and right from a shared corner never both cover a column. If a ray meets
-  either at the near depth or beyond, even at that corner, then one of them covers its column,
-  unless it goes through the pair's right end.
+- Two walls that share a corner join without a seam, if the eye sees one go left from it and the
+  other go right. They never both cover a column. If a column's ray meets either at the near depth
+  or beyond, even at that corner, then one of them covers it, unless the ray goes through the pair's
+  right end. Walls that go the same way on the screen can overlap, whichever way they go in x.
 - If a wall is cut in two, the halves cover just its columns, once each, with the same values. The
   cut has to be a point of the wall, with the wall's coordinate there.
-- Projecting never overflows, panics, allocates or goes on for ever. It finds where two rays at most
-  meet the wall, and makes no correction.
+- Projecting never overflows, panics, allocates or goes on for ever. It casts two rays at most,
+  however many columns the wall covers, and makes no correction.
 
 The proofs stop here:
 - They're about calls that stay inside the span. Asking for a pixel outside it is checked at run
   time, and panics.
 - They don't cover running out of memory, as `coordinates` would on a span of 2^56 pixels.
-- A correction is counted as a call of one of the five functions in engine/corrections.stet, each of
-  which is proved to move a quotient by one at most. A new way to correct would have to be added to
-  that list. The limits are on a call's total, and say nothing about time, or about how that total
-  is shared among the call's pixels.
+- A correction moves one pixel's quotient by one at most. Only those made by the five functions that
+  engine/corrections.stet lists are counted, so a new way to correct would have to be added there.
+  The limits say nothing about time.
 - The floats' errors are bounded by lemmas in engine/proofs/, which take floats to round as IEEE 754
   says. They trust the compiler to keep that meaning when it makes vectors.
 
@@ -183,7 +183,9 @@ or three minutes of processor time.
 
 Stet rejects the release of a program that calls the package under `must not panic`, since it
 doesn't use the package's claims for that. Write `must only panic explicitly` there instead, and
-put `claim never panics` on your own functions that call the package.
+put `claim never panics` on your own functions that call the package. Even then, Stet can't always
+prove that a clamped coordinate is a safe index, as in `texture[texels.at(0)]`. Where it can't,
+write `texture.get(coordinate) else panic("it was clamped")`.
 
 ## What's only tested
 - Gentle walls are predicted after their first block, and steep ones are divided without trying.
