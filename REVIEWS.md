@@ -36,3 +36,35 @@ All of it went through callers that import the package, and aren't committed.
 
 The history shows that the owner has settled README.md's other gaps: `must not panic`, the speed of
 the steepest spans, and limits on a call's corrections in place of a pixel's.
+
+## 2027-01-09, of 81e700f
+I found no bug. I looked where the review above didn't, and its two questions are still open.
+
+### What I tried
+Again the callers aren't committed.
+- **Readers in use.** On about 870,000 generated spans, clamped and not, I paused cursors and runs,
+  copied them midway, read the copies in turn, read past their ends, and went on from a cursor with
+  runs and back. `fill` wrote into windows of a larger buffer, at every alignment, and left the rest
+  alone. All matched a plain 128-bit division.
+- **Other builds.** Those spans were shared among native builds (plain, `--min` and `--no-avx512`),
+  JavaScript, Wasm with and without relaxed SIMD and fused multiply-add, and a C library. Its host
+  tried each rounding mode, flushing to zero and floating-point traps. Valgrind reported nothing on
+  3,000 of them, and a span that's made in a `const` gave the same coordinates. I ran nothing on
+  ARM, a Mac or Windows.
+- **Walls.** All 912,600 small walls and views on a grid, which is full of ties, matched a ray for
+  each column. In 20,000 closed convex rooms, every column was covered once, and clamping kept out
+  the coordinate 64 that 1,616 of their walls reached. Each refusal's text names its reason.
+- **Before and after clamping was added** (08f358e). The benchmark's frames add up the same. Their
+  best times are within about 5% for `fill`, cursors and runs, which is less than the noise here.
+- **Times.** I read 20,000 generated spans of 4,096 pixels in each way, clamped and not. The one
+  large difference is below.
+- **Releasing the package** with `stet release` passes.
+
+### For the owner to decide
+1. **May clamping make a very deep wall's runs four times slower?** Take `Span.between` from
+   coordinate 0 at depth 1,000 to 2,048 at depth 1, with 1,920 pixels. Its 123 runs take 0.53 µs on
+   an Intel Xeon. Clamped to 256 and 2,048, it still has 123 runs, and they take 2.4 µs. At a depth
+   of 20 they take about 30% longer, and clamping off only the last texel costs almost nothing. I
+   don't count it as a bug, since an unclamped wall from 256 to 2,048 takes 2.1 µs too, so the
+   clamped one is "about as quick as any other". But README.md's "a little longer" wouldn't lead a
+   user to expect it.
