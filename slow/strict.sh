@@ -71,23 +71,51 @@ five_ways() {
   for k in out { total += texture[k] }'
 }
 
+# The same readers, as other callers would write them.
+every_way() {
+  five_ways
+  way list_by_index 'list = texels.coordinates()
+  for pixel in from..list.size { total += texture[list[pixel]] }'
+  way list_sliced 'for k in texels.coordinates()[from..] { total += texture[k] }'
+  way runs_by_pixel 'for run in texels.runs(from) {
+    for _ in 0..run.size { total += texture[run.coordinate] }
+  }'
+  way runs_by_hand 'var runs = texels.runs(from)
+  while runs.next() is some(run) { total += u64(texture[run.coordinate]) * u64(run.size) }'
+  way runs_listed 'for run in texels.runs(from).list() {
+    total += u64(texture[run.coordinate]) * u64(run.size)
+  }'
+  way cursor_by_hand 'var cursor = texels.cursor(from)
+  while cursor.next() is some(k) { total += texture[k] }'
+  way cursor_listed 'for k in texels.cursor(from).list() { total += texture[k] }'
+  way cursor_mapped 'for texel in texels.cursor(from).map(k => texture[k]) { total += texel }'
+  way part_of_a_buffer 'var out = [0; 16]
+  count = min(out.size, texels.size - from)
+  texels.fill(edit out[..count], from)
+  for at in 0..count { total += texture[out[at]] }'
+}
+
 begin_program
 
 name=wall clamping='texels = scene.span.clamp(0, 63)'
 starts='0, 8' totals='1, 127'
 way one_pixel 'if from < texels.size { total = texture[texels.at(from)] }'
 starts='0, 5' totals='399, 326'
-five_ways
+every_way
 
 name=twice clamping='texels = scene.span.clamp(-100, 100).clamp(10, 22)'
 starts='0, 5' totals='297, 180'
-five_ways
+every_way
+
+name=apart clamping='texels = scene.span.clamp(100, 200).clamp(0, 63)'
+starts='0, 5, 9' totals='1143, 508, 0'
+every_way
 
 # Its texels are 127, 85 and 43.
 name=projected clamping='seen = scene.view.project(scene.first, scene.last) else return 0
   texels = seen.coordinates.clamp(0, 63)'
 starts='0, 1, 2' totals='255, 128, 43'
-five_ways
+every_way
 
 end_program
 stet prove -v >report 2>&1 || { grep -v ': proved\|: counted' report; exit 1; }
