@@ -257,7 +257,7 @@ pub fn Span.at(self, pixel: Size) -> Int {
   claim terminates
 
   proof is_the_quotient(@ends.ratio(), pixel)
-  @bounds.clamp(@ends.ratio().divide_at(pixel).quotient)
+  @bounds.clamp(@ends.to_ratio().divide_at(pixel).quotient)
 }
 
 // Returns every pixel's coordinate.

@@ -176,13 +176,15 @@ inline fn Narrow.predict_blocks(self, from: Size, start: Size, edit out: [Int]) 
 inline fn Narrow.can_predict(self, from: Size, history: [Int]) -> Bool {
   require history.size == history_size
 
-  is_calm(@float, from) and @is_steady(history)
+  is_calm(@float, from) and is_steady(history, @low.denominator_slope, 1 << 60)
 }
 
-inline fn Narrow.is_steady(self, history: [Int]) -> Bool {
-  require history.size == history_size
-
-  is_steady(history, @low.denominator_slope, 1 << 60)
+// Says that a walk may start after these coordinates.
+spec fn Narrow.is_steady(self, history: [Int]) -> Bool {
+  history.size == history_size
+    and is_int(history[0])
+    and is_int(history[history_size - 1])
+    and magnitude((history[history_size - 1] -% history[0]) * @low.denominator_slope) <= 1 << 58
 }
 
 spec fn Narrow.course(self, pixel: Int) -> Course {

@@ -22,7 +22,7 @@ fn first_miss(exact: [Int]) -> Size {
 
 fn exact_line(ends: Ends) -> List<Int> {
   var exact = List.filled(1920, 0)
-  walker.fill(ends.ratio(), 0, edit exact)
+  walker.fill(ends.to_ratio(), 0, edit exact)
   exact
 }
 

@@ -33,7 +33,21 @@ pub data Ends {
     first_numerator != Int.min_value() or first_denominator != -1,
     last_numerator != Int.min_value() or last_denominator != -1
 
-pub inline fn Ends.ratio(self) -> Ratio {
+// This is apart from `to_ratio`, since a `proved require` mustn't call code (test/requires.sh).
+pub spec fn Ends.ratio(self) -> Ratio {
+  sign = @first_denominator.sign()
+  Ratio {
+    first_numerator: i128(@first_numerator) * sign,
+    first_denominator: i128(@first_denominator) * sign,
+    last_numerator: i128(@last_numerator) * sign,
+    last_denominator: i128(@last_denominator) * sign,
+    steps: @steps,
+  }
+}
+
+pub inline fn Ends.to_ratio(self) -> Ratio {
+  claim result == @ratio()
+
   sign = @first_denominator.sign()
   Ratio {
     first_numerator: i128(@first_numerator) * sign,

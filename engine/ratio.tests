@@ -7,7 +7,7 @@ fn ratio_of(first: (Int, Int), last: (Int, Int), steps: Steps) -> Ratio {
     steps,
   }
 
-  ends.ratio()
+  ends.to_ratio()
 }
 
 fn expect_exact_crossing(ratio: Ratio, level: Int) {

@@ -66,7 +66,7 @@ pub inline fn Batch.is_empty(self) -> Bool { @marks == 0 }
 
 // Removes the first run, and returns its coordinate and the pixel just past it.
 pub inline fn Batch.pop(edit self, at: ProofOnly<Position>) -> (Int, Int) {
-  proved require not @is_empty() and @is_exact(at.span, at.pixel, at.size)
+  proved require @marks != 0 and @is_exact(at.span, at.pixel, at.size)
   claim at.span.has_run(at.pixel, result.1, result.0, at.size)
   claim @is_exact(at.span, result.1, at.size)
 
@@ -161,7 +161,7 @@ inline fn Batch.search(
   claim corrections() <= 4 * block_size + 1
 
   // The coordinate only moves one way, so once it has its last value it stays there.
-  ratio = ends.ratio()
+  ratio = ends.to_ratio()
   here = Stretch(ratio, from)
   spec span = bounds.on(ratio)
   end = if size == 1 { here.base } else { ends.last_coordinate() }

@@ -84,7 +84,19 @@ pub type Walk<n> {
   pub readonly course: ProofOnly<Course>,
 }
 
-inline fn Walk.limb(self, index: Int, k: Int) -> Limb {
+// This is apart from `get_limb`, since a `proved require` mustn't call code (test/requires.sh).
+spec fn Walk.limb(self, index: Int, k: Int) -> Limb {
+  require 0 <= index < n, 0 <= k < width
+
+  Limb {
+    remainder: @remainders[index][k],
+    bend: @bends[index][k],
+    denominator: @denominators[index][k],
+    prediction: @predictions[index][k],
+  }
+}
+
+inline fn Walk.get_limb(self, index: Int, k: Int) -> Limb {
   require 0 <= index < n, 0 <= k < width
 
   Limb {
@@ -304,6 +316,9 @@ inline fn Walk.step(edit self) -> Lanes {
     lane_proofs.stays_sound(before.lane(k), before.course, k, before.row_slopes())
     prove @lane(k) == before.lane(k).advanced(n, before.row_slopes())
     prove before.lane(k).is_followed_by(@lane(k), n)
+
+    // This step keeps the search short for an importer, who has no saved one.
+    prove before.lane(k).advanced(n, before.row_slopes()).is_sound(before.course.advanced(), k)
   }
 
   overran
@@ -361,6 +376,6 @@ inline fn Walk.advance_limb(edit self, index: Int, downs: Lanes, ups: Lanes) {
 
   slope = @slopes[index]
   for k in 0..width {
-    @set_limb(index, k, @limb(index, k).advanced(slope, downs[k], ups[k]))
+    @set_limb(index, k, @get_limb(index, k).advanced(slope, downs[k], ups[k]))
   }
 }

@@ -34,7 +34,7 @@ pub fn refill(ends: Ends, from: Size, count: Size, known: Size, edit block: [Int
   claim corrections() <= 4 * block_size
 
   if not try_vectors(ends, from, count, known, edit block) {
-    walker.fill(ends.ratio(), from, edit block[..count])
+    walker.fill(ends.to_ratio(), from, edit block[..count])
   }
 }
 
@@ -57,7 +57,7 @@ pub fn fill(ends: Ends, from: Size, edit out: [Int]) {
       (at, known) = (at + count, count)
     } else {
       end = min(at + single_walk, out.size)
-      walker.fill(ends.ratio(), from + at, edit out[at..end])
+      walker.fill(ends.to_ratio(), from + at, edit out[at..end])
       (at, known) = (end, 0)
     }
   }
@@ -76,7 +76,7 @@ simd fn try_vectors(
   claim if result { ends.ratio().has_pixels(from, block[..count]) }
   claim corrections() <= 1 + 2 * block_size and (result or corrections() <= 1 + block_size)
 
-  ratio = ends.ratio()
+  ratio = ends.to_ratio()
   here = Stretch(ratio, from)
   prove here.reaches(count) by {
     is_divisible_at(ratio, from + count - 1)
