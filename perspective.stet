@@ -35,7 +35,8 @@ Refusal is Shown {
   }
 }
 
-// A line of `size` pixels, numbered from 0.
+// A line of `size` pixels, numbered from 0. Each reader claims to keep within `bounds` by plain
+// comparisons, since Stet can't remove an importer's guard by a spec function such as `has`.
 pub type Span { ends: Ends, narrow: Narrow, bounds: Bounds, pub readonly size: Size }
   where ends.steps == max(size - 1, 1)
   claim @narrow.is_of(@ends)
@@ -227,6 +228,10 @@ pub inline fn Span.clamp(self, lowest: Int, highest: Int) -> Span fails ClampRef
 
   // Nothing is read from outside the texture, whatever the span was clamped to before.
   claim if succeeds {
+    lowest <= result.bounds.lowest and result.bounds.highest <= highest
+  }
+
+  claim if succeeds {
     every pixel in 0..@size {
       every coordinate: Int {
         if result.has(pixel, coordinate) { lowest <= coordinate <= highest }
@@ -251,6 +256,7 @@ spec fn nearest(coordinate: Int, lowest: Int, highest: Int) -> Int {
 pub fn Span.at(self, pixel: Size) -> Int {
   require pixel < @size
   claim @has(pixel, result)
+  claim @bounds.lowest <= result <= @bounds.highest
   claim corrections() <= 1
   claim never allocates
   claim never panics
@@ -263,6 +269,7 @@ pub fn Span.at(self, pixel: Size) -> Int {
 // Returns every pixel's coordinate.
 pub fn Span.coordinates(self) -> List<Int> {
   claim result.size == @size and every pixel, coordinate in result { @has(pixel, coordinate) }
+  claim every coordinate in result { @bounds.lowest <= coordinate <= @bounds.highest }
   claim corrections() <= 4 * @size + 128
   claim never panics
   claim terminates
@@ -277,6 +284,7 @@ pub fn Span.coordinates(self) -> List<Int> {
 pub inline fn Span.fill(self, edit out: [Int], from: Size = 0) {
   require from + out.size <= @size
   claim every at, coordinate in out { @has(from + at, coordinate) }
+  claim every coordinate in out { @bounds.lowest <= coordinate <= @bounds.highest }
 
   // However steep the span is, a pixel takes four at most. The lanes past its end take the rest.
   claim corrections() <= 4 * out.size + 128
@@ -317,6 +325,9 @@ pub Cursor is Iterator {
     claim identical(@span, old @span) and (result is none) == (old @pixel == @span.size)
     claim @pixel == min(old @pixel + 1, @span.size)
     claim if result is some(coordinate) { @span.has(old @pixel, coordinate) }
+    claim if result is some(coordinate) {
+      @span.bounds.lowest <= coordinate <= @span.bounds.highest
+    }
 
     // This is in the form that shows an importer's `for` to end.
     claim @span.size == old @span.size and (result is none or old @pixel < @pixel <= @span.size)
@@ -380,6 +391,10 @@ pub Runs is Iterator {
       run.size > 0
         and (every pixel in run.start..@pixel { @span.has(pixel, run.coordinate) })
         and (@pixel == @span.size or not @span.has(@pixel, run.coordinate))
+    }
+
+    claim if result is some(run) {
+      @span.bounds.lowest <= run.coordinate <= @span.bounds.highest
     }
 
     claim corrections() <= 257
