@@ -1,5 +1,5 @@
 #!/bin/sh
-# A program that imports the package under `must only panic explicitly` can index a texture by a
+# A program that imports the package under either `must` line on panics can index a texture by a
 # clamped coordinate, with no test, claim or proof of its own. Run this from the project's top. It
 # takes a few minutes the first time, since an importer proves the package's claims again.
 set -eu
@@ -21,6 +21,8 @@ must only panic explicitly
 import graphics/perspective { Corner, Span, View, WallCorner }
 
 data Scene { span: Span, view: View, first: WallCorner, last: WallCorner }
+
+pub fn fitted(span: Span) -> Span { span.clamp(0, 63) }
 END
 }
 
@@ -40,6 +42,13 @@ fn main() {
 $(cat calls)
 }
 END
+}
+
+accept() {
+  stet prove -v >report 2>&1 || { grep -v ': proved\|: counted' report; exit 1; }
+  if grep 'warning' report; then exit 1; fi
+  stet run src/main.stet >printed
+  diff expected printed
 }
 
 # Adds a function that makes its texels by $clamping, and reads them by the code that's given. It
@@ -111,6 +120,13 @@ name=apart clamping='texels = scene.span.clamp(100, 200).clamp(0, 63)'
 starts='0, 5, 9' totals='1143, 508, 0'
 every_way
 
+name=by_a_helper clamping='texels = fitted(scene.span)'
+starts='0, 5' totals='399, 326'
+five_ways
+
+name=by_size clamping='texels = scene.span.clamp(0, texture.size - 1)'
+five_ways
+
 # Its texels are 127, 85 and 43.
 name=projected clamping='seen = scene.view.project(scene.first, scene.last) else return 0
   texels = seen.coordinates.clamp(0, 63)'
@@ -118,10 +134,13 @@ starts='0, 1, 2' totals='255, 128, 43'
 every_way
 
 end_program
-stet prove -v >report 2>&1 || { grep -v ': proved\|: counted' report; exit 1; }
-if grep 'warning' report; then exit 1; fi
-stet run src/main.stet >printed
-diff expected printed
+accept
+
+# The stricter line also rejects a sum that may overflow, so the totals wrap.
+sed 's/must only panic explicitly/must not panic/; s/total += /total = total +% /' \
+  src/main.stet >stricter
+mv stricter src/main.stet
+accept
 
 # Bounds that don't fit the texture are rejected, at each index and nowhere else.
 begin_program
