@@ -25,6 +25,9 @@ None.
     It doesn't allocate or visit each pixel, and the new span has as many pixels as the old.
 11. Spans that I don't clamp keep their answers, refusals and speed, and so does the one that I
     clamp from. A clamped span reads about as quickly as any other.
+12. If I clamp a span to my texture and read it in one function, I can index the texture by its
+    coordinates with no test, claim or proof, however I read them, and my release is accepted. It's
+    rejected if the bounds don't fit. Importing the package brings no warning or guard.
 
 ## Other rules
 - A span's endpoints are its first and its last pixel. For a half-open span, leave the last undrawn.

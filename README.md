@@ -122,6 +122,36 @@ fn main() {
 - **Cost.** Clamping allocates nothing and visits no pixel. It takes about 5 ns, and reading then
   takes a little longer, as measured under Speed.
 
+### Indexing a texture
+Under `must only panic explicitly` or `must not panic`, Stet accepts a clamped coordinate as an
+index with no test, claim or proof of yours. That goes for `at`, `coordinates`, `fill`, a cursor and
+runs, from any pixel. It goes for a projection's span too, and for one that's clamped again, by the
+bounds that you gave last. Bounds that don't fit the texture are rejected.
+
+```stet
+must only panic explicitly
+
+import graphics/perspective { Corner, Span }
+
+fn draw(span: Span, texture: [Int; 64]) -> List<Int> {
+  texels = span.clamp(0, 63)
+  texels.coordinates().map(coordinate => texture[coordinate])
+}
+
+fn main() {
+  wall = Span.between(Corner { coordinate: 0, depth: 1 }, Corner { coordinate: 64, depth: 3 }, 9)
+  var texture = [0; 64]
+  for k in 0..64 { texture[k] = 2 * k + 1 }
+  Console.print("{draw(wall, texture)}")  // [1, 5, 13, 21, 33, 45, 65, 89, 127]
+}
+```
+
+- **The limit.** Clamp in the function that indexes, or in a small helper that it calls. Stet
+  doesn't look at a function's callers, so it rejects the index if the span, cursor, runs or list
+  came in as a parameter, even one that every caller has clamped. Pass the span, and clamp it there.
+- **At run time,** Stet usually removes its own test of the index too. It keeps one for each run, and
+  in some other loops. `stet check -v` lists those, and `stet prove` shows that they never fail.
+
 ## What's proved
 These hold for every span, however large its numbers are, including one that's clamped or comes from
 a projection. They cover the vectors' code too. The claims are in perspective.stet.
@@ -178,14 +208,8 @@ The proofs stop here:
 - The floats' errors are bounded by lemmas in engine/proofs/, which take floats to round as IEEE 754
   says. They trust the compiler to keep that meaning when it makes vectors.
 
-A program that imports the package proves some of this again, so its first `stet prove` takes two
-or three minutes of processor time.
-
-Stet rejects the release of a program that calls the package under `must not panic`, since it
-doesn't use the package's claims for that. Write `must only panic explicitly` there instead, and
-put `claim never panics` on your own functions that call the package. Even then, Stet can't always
-prove that a clamped coordinate is a safe index, as in `texture[texels.at(0)]`. Where it can't,
-write `texture.get(coordinate) else panic("it was clamped")`.
+A program that imports the package proves some of this again, so its first `stet prove` takes about
+five minutes of processor time.
 
 ## What's only tested
 - Gentle walls are predicted after their first block, and steep ones are divided without trying.
@@ -194,6 +218,8 @@ write `texture.get(coordinate) else panic("it was clamped")`.
   file counts those.
 - A program that imports the package, as the examples above do, gets no warning about its guards or
   its loops, and prints what the examples say (test/import.sh).
+- Stet accepts an importer's index by a clamped coordinate, in each way of reading, and rejects it
+  if the bounds don't fit (slow/strict.sh). That the coordinate is within the bounds is proved.
 - A projection's spans are predicted as other gentle walls are, however large the scene's units are.
 - A clamped wall is predicted like any other while it's inside its bounds, and a clamped span's runs
   don't divide the pixels that are far past them.

@@ -20,6 +20,7 @@ try_example() {
   stet check -v >report 2>&1 || { cat report; exit 1; }
   if grep 'warning' report; then exit 1; fi
   grep -q '^Guards .* 0 remain' report || { cat report; exit 1; }
+  if grep 'left to the prover' report; then exit 1; fi
 
   stet run src/main.stet >printed
   diff expected printed
@@ -47,4 +48,8 @@ try_example 3 <<'END'
 texel 10 covers 0..4
 texel 16 covers 4..5
 texel 22 covers 5..9
+END
+
+try_example 4 <<'END'
+[1, 5, 13, 21, 33, 45, 65, 89, 127]
 END
