@@ -24,7 +24,8 @@ None.
 10. Clamping is refused only for a lowest that's above the highest, even on a span with no pixels.
     It doesn't allocate or visit each pixel, and the new span has as many pixels as the old.
 11. Spans that I don't clamp keep their answers, refusals and speed, and so does the one that I
-    clamp from. A clamped span reads about as quickly as any other.
+    clamp from. A clamped span reads about as quickly as any other, though it may be several times
+    slower than the one that I clamped.
 12. If I clamp a span to my texture and read it in one function, I can index the texture by its
     coordinates with no test, claim or proof, however I read them, and my release is accepted. It's
     rejected if the bounds don't fit. Importing the package brings no warning or guard.

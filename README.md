@@ -119,8 +119,9 @@ fn main() {
 - **Clamping again** applies the new bounds to the coordinates that the earlier ones gave.
 - **A lowest that's above the highest** fails with `:lowest_above_highest`, a ClampRefusal, even if
   the span has no pixels.
-- **Cost.** Clamping allocates nothing and visits no pixel. It takes about 5 ns, and reading then
-  takes a little longer, as measured under Speed.
+- **Cost.** Clamping allocates nothing and visits no pixel. It takes about 5 ns. Expect `fill`
+  then to take up to half as long again, and a very deep wall's runs four or five times as long, as
+  measured under Speed.
 
 ### Indexing a texture
 Under `must only panic explicitly` or `must not panic`, Stet accepts a clamped coordinate as an
@@ -272,6 +273,11 @@ nanoseconds a pixel, before and after a span's last texel is clamped off. They l
 | 20 pixels | 0.5, 0.7 | 1.3, 1.6 | 2.5, 2.8 |
 | 3 pixels | 2.5, 3.7 | 6.3, 9.6 | 9.6, 12 |
 | Numbers that need 128 bits | 0.9, 1.0 | 1.5, 1.7 | 1.1, 1.1 |
+
+It can cost more than that table shows. On an Intel Xeon, filling a wall of 1,920 pixels and 1,024
+texels goes from 1.5 to 2.25 µs when its last coordinate is clamped off. The 123 runs of a wall
+that's 1,000 times as deep at its start go from 0.53 to 2.4 µs when the farthest 256 of its 2,048
+texels are clamped off, and a like wall that starts at texel 256 takes 2.2 µs unclamped.
 
 bench/project.stet times projecting. These times are from one core of an Intel Xeon, which fills a
 span at about 1 ns a pixel, so they don't compare with those above.

@@ -1,5 +1,8 @@
 # Reviews
 
+The owner has since settled all three questions below. A strict importer can index a texture by any
+clamped coordinate, and both slower times are accepted, and given in README.md.
+
 ## 2027-01-09, of a6c7dfa
 I found no bug.
 
