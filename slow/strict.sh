@@ -133,6 +133,21 @@ name=projected clamping='seen = scene.view.project(scene.first, scene.last) else
 starts='0, 1, 2' totals='255, 128, 43'
 every_way
 
+# A texture may be a slice of any size.
+cat >>src/main.stet <<'END'
+
+fn look_up(span: Span, texels: [Int]) -> List<Int> {
+  if texels.is_empty() { return [] }
+  span.clamp(0, texels.size - 1).coordinates().map(coordinate => texels[coordinate])
+}
+END
+cat >>calls <<'END'
+  var twenty = [0; 20]
+  for k in 0..20 { twenty[k] = 2 * k + 1 }
+  Console.print("{look_up(scene.span, twenty)}")
+END
+echo '[1, 5, 13, 21, 33, 39, 39, 39, 39]' >>expected
+
 end_program
 accept
 

@@ -9,6 +9,10 @@ fn seen(first: WallCorner, last: WallCorner) -> Projection {
 
 fn passing_the_eye() -> Projection { seen(corner(-3, -4, -100), corner(-3, 28, 220)) }
 
+fn receding_wall() -> Span {
+  Span.between(Corner { coordinate: 0, depth: 1 }, Corner { coordinate: 64, depth: 3 }, 9)
+}
+
 fn seven(size: Size) -> Span { case((7, 1), (7, 1), size).span() }
 
 fn runs_of(size: Size, coordinates: [Int]) -> List<Run> {
@@ -16,7 +20,7 @@ fn runs_of(size: Size, coordinates: [Int]) -> List<Run> {
 }
 
 test "a wall's far corner is kept inside its texture, and the first span is unchanged" {
-  wall = Span.between(Corner { coordinate: 0, depth: 1 }, Corner { coordinate: 64, depth: 3 }, 9)
+  wall = receding_wall()
   clamped = wall.clamp(0, 63)
   expect clamped.size == 9 and clamped.coordinates() == [0, 2, 6, 10, 16, 22, 32, 44, 63]
   expect clamped.at(8) == 63 and clamped.cursor(from: 6).list() == [32, 44, 63]
@@ -77,4 +81,37 @@ test "the pixels at a bound are one run, however many texels they cross" {
     Run { start: half, size: 1, coordinate: 0 },
     Run { start: half + 1, size: half - 1, coordinate: 1 },
   ]
+}
+
+test "reading from just past the last pixel gives nothing" {
+  span = receding_wall().clamp(10, 22)
+  expect span.cursor(from: 9).list() == [] and span.runs(from: 9).list() == []
+  var out = List<Int>()
+  span.fill(edit out, from: 9)
+  expect out == []
+}
+
+test "a copy of runs goes on by itself" {
+  var runs = receding_wall().clamp(10, 22).runs()
+  expect runs.next() == Run { start: 0, size: 4, coordinate: 10 }
+  rest = [Run { start: 4, size: 1, coordinate: 16 }, Run { start: 5, size: 4, coordinate: 22 }]
+  expect (copy runs).list() == rest
+  expect runs.pixel == 4
+  for run in rest { expect runs.next() == run }
+  expect runs.next() is none
+}
+
+test "filling part of a buffer leaves the rest alone" {
+  var out = [-1; 7]
+  receding_wall().clamp(10, 22).fill(edit out[2..=4], from: 3)
+  expect out == [-1, -1, 10, 16, 22, -1, -1]
+}
+
+test "a span that falls through both bounds has a long run at each" {
+  runs = case((1000, 1), (-1000, 3), 200).span().clamp(-300, 5).runs(from: 7).list()
+  expect runs.size == 88
+  expect runs[0] == Run { start: 7, size: 92, coordinate: 5 }
+  expect runs[1] == Run { start: 99, size: 1, coordinate: 2 }
+  expect runs[86] == Run { start: 184, size: 1, coordinate: -299 }
+  expect runs[87] == Run { start: 185, size: 15, coordinate: -300 }
 }

@@ -24,6 +24,13 @@ test "the one quotient that's too large for an Int is refused" {
   expect case((0, -1), (Int.min_value(), -1), 9).span() fails :coordinate_too_large
 }
 
+test "a denominator that reaches zero is the reason given, if there are two" {
+  first = (Int.min_value(), -1)
+  size = each(0, 1, 9)
+  expect case(first, (0, 1), size).span() fails :denominator_reaches_zero
+  expect case(first, (0, -1), size).span() fails :coordinate_too_large
+}
+
 test "small and extreme spans are exact at their ends and inside" {
   size = each(2, 3, 1000, Size.largest())
   for sample in small_cases(size) + extreme_cases(size) {
@@ -57,6 +64,13 @@ test "a wall's span shows the points that rays from the eye hit" {
   // it at x = 8t / (4 - 3t), and the pixels are at t = 0, 1/4, 1/2, 3/4 and 1.
   span = Span.between(Corner { coordinate: 0, depth: 2 }, Corner { coordinate: 80, depth: 8 }, 5)
   expect span.coordinates() == [0, 6, 16, 34, 80]
+}
+
+test "a wall that's behind the eye has the coordinates of its mirror image" {
+  ahead = each(1, -1)
+  first = Corner { coordinate: 0, depth: i32(ahead) }
+  last = Corner { coordinate: 64, depth: i32(3 * ahead) }
+  expect Span.between(first, last, 9).coordinates() == [0, 2, 6, 10, 16, 22, 32, 44, 64]
 }
 
 test "a refusal says why" {
