@@ -1,5 +1,5 @@
 import random
-import ./model { Case, Shape, case, extreme_cases, small_cases }
+import ./model { Case, Shape, case, extreme_cases, screen_wall, small_cases }
 
 fn expect_exact_fill(sample: Case, from: Size, count: Size) {
   var out = List.filled(count, 0x5555)
@@ -90,15 +90,10 @@ test "wide spans are exact where a quotient is whole, or a hair from it" {
 
 test "wide walls as wide as a screen are exact" (seed: u64, texel_bits: u8) {
   var rng = random.new(seed)
-  size = 32 + rng.below(2000)
   texels = 1 << (texel_bits % 40)
-  ends = [0, 1].map(_ => {
-    denominator = 1 + rng.below((1 << 62) / texels)
-    ((rng.below(2 * texels) - texels) * denominator + rng.below(2), denominator)
-  })
-
+  sample = screen_wall(edit rng, texels, (edit draws) => 1 + draws.below((1 << 62) / texels))
   from = rng.below(16)
-  expect_exact_fill(case(ends[0], ends[1], size), from, size - from)
+  expect_exact_fill(sample, from, sample.size - from)
 }
 
 // The coordinate moves by more than 2^48 a pixel at the far end, and by far less at the near one.

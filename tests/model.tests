@@ -1,7 +1,9 @@
 // The plain version that the package is tested against, and the spans that it's tested on.
 import perspective { Endpoint, Span }
+import random
 
-pub data Case { first: Endpoint, last: Endpoint, size: Size }
+// A span, and the lowest and highest coordinates that it's clamped to, in turn.
+pub data Case { first: Endpoint, last: Endpoint, size: Size, clamps: List<(Int, Int)> = [] }
 
 pub fn case(first: (Int, Int), last: (Int, Int), size: Size) -> Case {
   Case {
@@ -11,19 +13,52 @@ pub fn case(first: (Int, Int), last: (Int, Int), size: Size) -> Case {
   }
 }
 
-pub fn Case.span(self) -> Span { Span.new(@first, @last, @size) }
+// Takes the bounds in either order.
+pub fn Case.clamped(self, bounds: (Int, Int)) -> Case {
+  (a, b) = bounds
+  Case { ..self, clamps: @clamps + [(min(a, b), max(a, b))] }
+}
 
-// The definition: blend the endpoints, divide, and round down.
+pub fn Case.span(self) -> Span {
+  var span = Span.new(@first, @last, @size)
+  for (lowest, highest) in @clamps { span = span.clamp(lowest, highest) }
+  span
+}
+
+// The definition: blend the endpoints, divide, round down, and compare with each bound.
 pub fn Case.plain_at(self, pixel: Size) -> Int {
   behind = i128(pixel)
   ahead = i128(max(@size - 1, 1) - pixel)
   numerator = @first.numerator * ahead + @last.numerator * behind
   denominator = @first.denominator * ahead + @last.denominator * behind
-  Int(numerator.floor_div(denominator))
+  var coordinate = Int(numerator.floor_div(denominator))
+  for (lowest, highest) in @clamps {
+    if coordinate < lowest { coordinate = lowest }
+    if coordinate > highest { coordinate = highest }
+  }
+
+  coordinate
 }
 
 pub fn Case.plain(self, from: Size, count: Size) -> List<Int> {
   List.filled_by(count, i => @plain_at(from + i))
+}
+
+// Looks at both ends of up to `most` runs, so the span may be too long to list.
+pub fn Case.expect_exact_runs(self, from: Size, most: Size) {
+  var runs = @span().runs(from), start = from
+  for _ in 0..most {
+    run = runs.next() else {
+      expect start == @size
+      return
+    }
+
+    expect run.start == start and run.size > 0
+    start += run.size
+    expect @plain_at(run.start) == run.coordinate
+    expect @plain_at(start - 1) == run.coordinate
+    expect start == @size or @plain_at(start) != run.coordinate
+  }
 }
 
 // Generated Ints are mostly tiny or huge, so this spreads them over every magnitude.
@@ -61,4 +96,27 @@ pub fn extreme_cases(size: Size) -> List<Case> {
   all_cases([low, low + 1, -1, 0, high], [1, 2, high - 1, high], size)
     + all_cases([low + 1, 1, high], [low, low + 1, -1], size)
     + all_cases([low, high], [low, -2], size)
+}
+
+// Draws a wall that's about as wide as a screen, with coordinates within `texels` of zero. Many of
+// its ends are whole, or a hair from it.
+pub fn screen_wall(
+  edit rng: random.Rng,
+  texels: Int,
+  draw_denominator: fn(edit random.Rng) -> Int,
+) -> Case {
+  size = 32 + rng.below(2000)
+  ends = [0, 1].map(_ => {
+    denominator = draw_denominator(edit rng)
+    ((rng.below(2 * texels) - texels) * denominator + rng.below(2), denominator)
+  })
+
+  case(ends[0], ends[1], size)
+}
+
+// Draws such a wall with denominators of several magnitudes. A wide one's are as large as its
+// numerators leave room for.
+pub fn any_screen_wall(edit rng: random.Rng, texels: Int, is_wide: Bool) -> Case {
+  most = if is_wide { (1 << 62) / texels } else { 1 << 20 }
+  screen_wall(edit rng, texels, (edit draws) => 1 + draws.below(most >> draws.below(8)))
 }

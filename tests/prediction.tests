@@ -102,13 +102,7 @@ fn reads_a_clamped_wall(screen: Screen, reading: Reading) -> Bool {
 
   texels = screen.size * 3 / 10
   sample = View { screen, is_wide: false, is_reversed: false }.wall(texels)
-  span = sample.span().clamp(-1, texels - 1)
-  coordinates = match reading {
-    :fill => span.coordinates()
-    :cursor => span.cursor().list()
-  }
-
-  coordinates == sample.plain(0, sample.size).map(it => min(it, texels - 1))
+  is_read_exactly(sample.clamped((-1, texels - 1)), reading)
 }
 
 // Each pixel moves about 1,000 texels, so going by the texels that are left between the bounds

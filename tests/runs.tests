@@ -1,6 +1,6 @@
 import perspective { Run }
 import random
-import ./model { Case, Shape, case, extreme_cases, small_cases }
+import ./model { Case, Shape, any_screen_wall, case, extreme_cases, small_cases }
 
 fn plain_runs(sample: Case, from: Size) -> List<Run> {
   var runs = List<Run>()
@@ -14,23 +14,6 @@ fn plain_runs(sample: Case, from: Size) -> List<Run> {
   }
 
   runs
-}
-
-// For spans that are too long to list, this looks at both ends of the first few runs.
-fn expect_exact_edges(sample: Case, from: Size) {
-  var runs = sample.span().runs(from), start = from
-  for _ in 0..12 {
-    run = runs.next() else {
-      expect start == sample.size
-      return
-    }
-
-    expect run.start == start and run.size > 0
-    start += run.size
-    expect sample.plain_at(run.start) == run.coordinate
-    expect sample.plain_at(start - 1) == run.coordinate
-    expect start == sample.size or sample.plain_at(start) != run.coordinate
-  }
 }
 
 test "runs get shorter as a wall recedes" {
@@ -57,27 +40,19 @@ test "the runs of any short span" (shape: Shape, size: u8, offset: u8) {
 test "runs too long to walk end at the right pixels" {
   size = each(1000, 1 << 32, Size.largest())
   for sample in small_cases(size) + extreme_cases(size) {
-    for from in [0, size / 2, size - 9] { expect_exact_edges(sample, from) }
+    for from in [0, size / 2, size - 9] { sample.expect_exact_runs(from, 12) }
   }
 }
 
 test "the runs of any long span" (shape: Shape, size_bits: u8, offset: Size) {
   size = 1 << (size_bits % 57)
-  expect_exact_edges(shape.with_size(size), offset % size)
+  shape.with_size(size).expect_exact_runs(offset % size, 12)
 }
 
 // These pass between finding runs by their texels and by their pixels, in both directions.
 test "the runs of walls as wide as a screen" (seed: u64, texel_bits: u8, is_wide: Bool) {
   var rng = random.new(seed)
-  size = 32 + rng.below(2000)
-  texels = 1 << (texel_bits % 15)
-  most = if is_wide { (1 << 62) / texels } else { 1 << 20 }
-  ends = [0, 1].map(_ => {
-    denominator = 1 + rng.below(most >> rng.below(8))
-    ((rng.below(2 * texels) - texels) * denominator + rng.below(2), denominator)
-  })
-
-  sample = case(ends[0], ends[1], size)
+  sample = any_screen_wall(edit rng, 1 << (texel_bits % 15), is_wide)
   from = rng.below(16)
   expect sample.span().runs(from).list() == plain_runs(sample, from)
 }
