@@ -1,6 +1,6 @@
 // Predicting and dividing give the same coordinates, so only a count of the calls that do each can
 // tell whether a span was predicted. The claims here count them as the tests run.
-import perspective
+import perspective { View }
 import /engine/corrections { corrections }
 import /engine/rows { Row }
 import /engine/walk { Walk }
@@ -16,14 +16,14 @@ table Screen | size: Size {
   large      | 1920
 }
 
-data View { screen: Screen, is_wide: Bool, is_reversed: Bool }
+data Scene { screen: Screen, is_wide: Bool, is_reversed: Bool }
 
-fn each_view() -> View {
-  View { screen: each(Screen.all), is_wide: each(false, true), is_reversed: each(false, true) }
+fn each_scene() -> Scene {
+  Scene { screen: each(Screen.all), is_wide: each(false, true), is_reversed: each(false, true) }
 }
 
 // A wall with this many texels, whose far end is a tenth farther than its near one.
-fn View.wall(self, texels: Int) -> Case {
+fn Scene.wall(self, texels: Int) -> Case {
   start = if @is_wide { 1 << 48 } else { 0 }
   near = (start * 10_000, 10_000)
   far = ((start + texels) * 9000, 9000)
@@ -45,40 +45,40 @@ fn has_exact_runs(sample: Case) -> Bool {
 }
 
 // This moves two or three texels in every eight pixels, so no prediction can miss.
-fn reads_a_gentle_wall(view: View, reading: Reading) -> Bool {
-  tested claim Walk.step.calls.size == (view.screen.size - 64) / 8
+fn reads_a_gentle_wall(scene: Scene, reading: Reading) -> Bool {
+  tested claim Walk.step.calls.size == (scene.screen.size - 64) / 8
   tested claim Walker.advance never called
 
   // A narrow fill also divides its last row, whether or not that's done already.
-  tested claim if view.is_wide {
+  tested claim if scene.is_wide {
     Row.divide_wide.calls.size == 8 and Row.divide never called
   } else {
     Row.divide.calls.size == 8 + Int(reading == :fill) and Row.divide_wide never called
   }
 
-  is_read_exactly(view.wall(view.screen.size * 3 / 10), reading)
+  is_read_exactly(scene.wall(scene.screen.size * 3 / 10), reading)
 }
 
-fn reads_a_steep_wall(view: View, reading: Reading) -> Bool {
+fn reads_a_steep_wall(scene: Scene, reading: Reading) -> Bool {
   tested claim Walk.step never called and Walker.advance never called
 
-  is_read_exactly(view.wall(view.screen.size * 1000), reading)
+  is_read_exactly(scene.wall(scene.screen.size * 1000), reading)
 }
 
 // The proved limit on corrections would let each run work out a block of its own. Here a texel is
 // divided once, and the rest is for the lanes past the last texel and for the span's last block.
-fn reads_magnified_runs(view: View) -> Bool {
-  tested claim corrections() <= view.screen.size / 10 + 2 * 65
+fn reads_magnified_runs(scene: Scene) -> Bool {
+  tested claim corrections() <= scene.screen.size / 10 + 2 * 65
 
-  has_exact_runs(view.wall(view.screen.size / 10))
+  has_exact_runs(scene.wall(scene.screen.size / 10))
 }
 
 // A block can't tell where its last pixel's run ends, so it gives 63 runs. It takes a division for
 // each pixel, and up to two to start from.
-fn reads_one_pixel_runs(view: View) -> Bool {
-  tested claim corrections() <= view.screen.size.ceil_div(63) * 66
+fn reads_one_pixel_runs(scene: Scene) -> Bool {
+  tested claim corrections() <= scene.screen.size.ceil_div(63) * 66
 
-  has_exact_runs(view.wall(view.screen.size * 1000))
+  has_exact_runs(scene.wall(scene.screen.size * 1000))
 }
 
 // These are the counts of a gentle wall that isn't wide, for each of a projection's two spans.
@@ -87,13 +87,13 @@ fn reads_a_projection(screen: Screen, is_huge: Bool) -> Bool {
   tested claim Row.divide.calls.size == 2 * 9
   tested claim Row.divide_wide never called and Walker.advance never called
 
-  view = perspective.View { width: screen.size, focal_length: screen.size, near: 1 }
+  view = View { width: screen.size, focal_length: screen.size, near: 1 }
   (x, depth) = if is_huge { (4_000_000, 7_999_000) } else { (600, 1000) }
   (first, last) = (corner(-x, depth, 0), corner(x, depth + 90, screen.size * 3 / 10))
   seen = view.project(first, last) else return false
-  samples = cast(view, first, last)
-  seen.coordinates.coordinates() == samples.map(sample => sample.coordinate)
-    and seen.depths.coordinates() == samples.map(sample => sample.depth)
+  columns = cast(view, first, last)
+  seen.coordinates.coordinates() == columns.map(it => it.coordinate)
+    and seen.depths.coordinates() == columns.map(it => it.depth)
 }
 
 // The last texel is cut off, and the first is left alone.
@@ -101,7 +101,7 @@ fn reads_a_clamped_wall(screen: Screen, reading: Reading) -> Bool {
   tested claim Walk.step.calls.size == (screen.size - 64) / 8
 
   texels = screen.size * 3 / 10
-  sample = View { screen, is_wide: false, is_reversed: false }.wall(texels)
+  sample = Scene { screen, is_wide: false, is_reversed: false }.wall(texels)
   is_read_exactly(sample.clamped((-1, texels - 1)), reading)
 }
 
@@ -116,16 +116,16 @@ fn reads_clamped_runs(screen: Screen) -> Bool {
 }
 
 test "a gentle wall is predicted after its first block, and not divided" {
-  expect reads_a_gentle_wall(each_view(), each(Reading.all))
+  expect reads_a_gentle_wall(each_scene(), each(Reading.all))
 }
 
 test "a wall that moves too quickly is divided, with no time lost on predicting" {
-  expect reads_a_steep_wall(each_view(), each(Reading.all))
+  expect reads_a_steep_wall(each_scene(), each(Reading.all))
 }
 
 test "runs take about a division for each texel, or for each pixel where those are fewer" {
-  view = each_view()
-  expect reads_magnified_runs(view) and reads_one_pixel_runs(view)
+  scene = each_scene()
+  expect reads_magnified_runs(scene) and reads_one_pixel_runs(scene)
 }
 
 test "a projection's spans are predicted like any other, however large the scene's units are" {

@@ -7,9 +7,9 @@ const largest = View { width: 16_384, focal_length: 16_384, near: 1 }
 
 // Returns the first column, the coordinates and the depths, in either order of the corners.
 fn shown(view: View, first: WallCorner, last: WallCorner) -> (Int, List<Int>, List<Int>) {
-  samples = projected(view, first, last)
-  expect samples == projected(view, last, first)
-  (samples[0].column, samples.map(it => it.coordinate), samples.map(it => it.depth))
+  columns = projected(view, first, last)
+  expect columns == projected(view, last, first)
+  (columns[0].column, columns.map(it => it.coordinate), columns.map(it => it.depth))
 }
 
 fn each_order(first: WallCorner, last: WallCorner) -> (WallCorner, WallCorner) {

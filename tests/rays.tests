@@ -5,19 +5,19 @@ import random
 pub const limit = 8_000_000
 
 // What a column shows.
-pub data Sample { column: Int, coordinate: Int, depth: Int }
+pub data CoveredColumn { column: Int, coordinate: Int, depth: Int }
 
 pub fn corner(x: Int, depth: Int, coordinate: Int) -> WallCorner {
   WallCorner { x, depth, coordinate }
 }
 
 // Returns what the package says that each covered column shows.
-pub fn projected(view: View, first: WallCorner, last: WallCorner) -> List<Sample> {
+pub fn projected(view: View, first: WallCorner, last: WallCorner) -> List<CoveredColumn> {
   seen = view.project(first, last) else return []
   (coordinates, depths) = (seen.coordinates.coordinates(), seen.depths.coordinates())
   expect coordinates.size == depths.size and depths.size > 0
   List.filled_by(depths.size, pixel => {
-    Sample {
+    CoveredColumn {
       column: seen.first_column + pixel,
       coordinate: coordinates[pixel],
       depth: depths[pixel],
@@ -26,13 +26,13 @@ pub fn projected(view: View, first: WallCorner, last: WallCorner) -> List<Sample
 }
 
 // The definition: cast every column's ray at the wall.
-pub fn cast(view: View, first: WallCorner, last: WallCorner) -> List<Sample> {
+pub fn cast(view: View, first: WallCorner, last: WallCorner) -> List<CoveredColumn> {
   List
     .filled_by(view.width, column => column)
     .filter_map(column => cast_one(view, first, last, column))
 }
 
-fn cast_one(view: View, first: WallCorner, last: WallCorner, column: Int) -> Sample? {
+fn cast_one(view: View, first: WallCorner, last: WallCorner, column: Int) -> CoveredColumn? {
   // The ray goes `across` to the right for every `ahead` of depth.
   (across, ahead) = (i128(2 * column + 1 - view.width), i128(2 * view.focal_length))
   (dx, dz) = (last.x - first.x, last.depth - first.depth)
@@ -48,7 +48,7 @@ fn cast_one(view: View, first: WallCorner, last: WallCorner, column: Int) -> Sam
   depth = Int((first.depth * whole + dz * part).floor_div(whole))
   if depth < view.near { return none }
   moved = Int(((last.coordinate - first.coordinate) * part).floor_div(whole))
-  Sample { column, coordinate: first.coordinate + moved, depth }
+  CoveredColumn { column, coordinate: first.coordinate + moved, depth }
 }
 
 // Returns a number from 1 to `most`, of any magnitude.

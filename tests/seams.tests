@@ -3,7 +3,7 @@ import random
 import ./rays { any_corner, any_scale, any_view, corner, limit, projected }
 
 fn columns(view: View, first: WallCorner, last: WallCorner) -> List<Int> {
-  projected(view, first, last).map(sample => sample.column)
+  projected(view, first, last).map(it => it.column)
 }
 
 fn WallCorner.moved(self, step: WallCorner, times: Int) -> WallCorner {
@@ -12,7 +12,7 @@ fn WallCorner.moved(self, step: WallCorner, times: Int) -> WallCorner {
 
 fn expect_a_clean_cut(view: View, first: WallCorner, cut: WallCorner, last: WallCorner) {
   halves = projected(view, first, cut) + projected(view, cut, last)
-  expect halves.sorted_by(sample => sample.column) == projected(view, first, last)
+  expect halves.sorted_by(it => it.column) == projected(view, first, last)
 }
 
 test "a wall's halves cover its columns once each, wherever it's cut" {

@@ -1,4 +1,4 @@
-// Compares clamped spans with a plain division and two comparisons at each pixel.
+// Clamps many spans, listed or drawn, and compares each way of reading them with the model.
 import random
 import ./model { Case, Shape, any_screen_wall, case, extreme_cases, small_cases }
 

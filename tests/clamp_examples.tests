@@ -1,3 +1,4 @@
+// Clamps particular spans, whose answers are written out.
 import perspective { ClampRefusal, Corner, Projection, Run, Span, View, WallCorner }
 import ./model { case }
 import ./rays { corner }
