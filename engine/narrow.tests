@@ -1,14 +1,5 @@
+import ./pairs { ends_of }
 import ./walker
-
-fn wall(first: (Int, Int), last: (Int, Int), steps: Size) -> Ends {
-  Ends {
-    first_numerator: first.0,
-    first_denominator: first.1,
-    last_numerator: last.0,
-    last_denominator: last.1,
-    steps,
-  }
-}
 
 // The start of the first block where some lane's change differs from its last by more than one.
 fn first_miss(exact: [Int]) -> Size {
@@ -41,18 +32,18 @@ fn walked(ends: Ends) -> Size {
 }
 
 test "a walk goes on until a second correction is needed" {
-  ends = wall((0, 100), (each(-2000, -300, 40, 2000), each(1, 60, 100, 170)), 1919)
+  ends = ends_of((0, 100), (each(-2000, -300, 40, 2000), each(1, 60, 100, 170)), 1919)
   expect walked(ends) == first_miss(exact_line(ends))
 }
 
 // The first wall moves two or three texels in every eight pixels, so no prediction can miss.
 test "a gentle wall is walked from end to end, and a steep one isn't" {
-  expect walked(wall((0, 10), (5000, 9), 1919)) == 1920
-  expect walked(wall((0, -10), (-5000, -9), 1919)) == 1920
-  expect walked(wall((0, 100), (2000, 1), 1919)) < 1900
+  expect walked(ends_of((0, 10), (5000, 9), 1919)) == 1920
+  expect walked(ends_of((0, -10), (-5000, -9), 1919)) == 1920
+  expect walked(ends_of((0, 100), (2000, 1), 1919)) < 1900
 }
 
 test "a wall that starts too steep to predict becomes calm as it nears" {
-  line = Narrow(wall((2000, 1), (0, 100), 1919)).float
+  line = Narrow(ends_of((2000, 1), (0, 100), 1919)).float
   expect not is_calm(line, block_size) and is_calm(line, 1500)
 }

@@ -1,14 +1,4 @@
-fn ratio_of(first: (Int, Int), last: (Int, Int), steps: Steps) -> Ratio {
-  ends = Ends {
-    first_numerator: first.0,
-    first_denominator: first.1,
-    last_numerator: last.0,
-    last_denominator: last.1,
-    steps,
-  }
-
-  ends.to_ratio()
-}
+import ./pairs { ratio_of }
 
 fn expect_exact_crossing(ratio: Ratio, level: Int) {
   starts_below = ratio.divide_at(0).quotient < level

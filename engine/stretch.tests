@@ -1,15 +1,9 @@
+import ./pairs { ratio_of }
 import ./walker
 
 // Predicts the block at `from` from the exact one before it, and says whether that worked.
 fn is_predicted(first: (Int, Int), last: (Int, Int), steps: Size, from: Size) -> Bool {
-  ratio = Ratio {
-    first_numerator: first.0,
-    first_denominator: first.1,
-    last_numerator: last.0,
-    last_denominator: last.1,
-    steps,
-  }
-
+  ratio = ratio_of(first, last, steps)
   var block = [0; block_size], exact = [0; block_size]
   walker.fill(ratio, from - block_size, edit block)
   walker.fill(ratio, from, edit exact)

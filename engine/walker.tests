@@ -1,13 +1,7 @@
-fn steps_along(first: (Int, Int), last: (Int, Int), steps: Size) -> List<Step> {
-  ratio = Ratio {
-    first_numerator: first.0,
-    first_denominator: first.1,
-    last_numerator: last.0,
-    last_denominator: last.1,
-    steps,
-  }
+import ./pairs { ratio_of }
 
-  var walker = Walker(ratio, 0), taken = List<Step>()
+fn steps_along(first: (Int, Int), last: (Int, Int), steps: Size) -> List<Step> {
+  var walker = Walker(ratio_of(first, last, steps), 0), taken = List<Step>()
   for _ in 0..steps { taken.push(walker.advance()) }
   taken
 }
