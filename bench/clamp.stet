@@ -1,20 +1,15 @@
 // Times clamping a span, and reading it beside the span that it was clamped from.
-import perspective { Endpoint, Span }
+import perspective { Span }
 import extra/timing
+import ./walls { walls }
 
-// There are enough different walls that the processor can't learn their branches by heart. Each
-// goes from 0 to `texels`, or back. Raising `scale` widens the numbers.
-fn walls(size: Size, texels: Int, scale: Int) -> List<Span> {
-  List.filled_by(256, i => {
-    (near, far) = ((10_000 + 37 * i) * scale, (21_000 + 53 * i) * scale)
-    at_near = Endpoint { numerator: 0, denominator: far }
-    at_far = Endpoint { numerator: texels * near, denominator: near }
-    if i % 2 == 0 { Span.new(at_near, at_far, size) } else { Span.new(at_far, at_near, size) }
-  })
+// These all have the same texels, so that one pair of bounds suits them all.
+fn spans_of(size: Size, texels: Int, scale: Int) -> List<Span> {
+  walls(size, scale, _ => texels).map(wall => wall.span())
 }
 
 fn time_reading(title: Str, size: Size, texels: Int, scale: Int = 1) {
-  spans = walls(size, texels, scale)
+  spans = spans_of(size, texels, scale)
   kinds = [
     ("unclamped", timing.inputs(spans)),
     ("less a texel", timing.inputs(spans.map(span => span.clamp(0, texels - 1)))),
@@ -43,7 +38,7 @@ fn time_reading(title: Str, size: Size, texels: Int, scale: Int = 1) {
 }
 
 fn time_clamping(size: Size) {
-  inputs = timing.inputs(walls(size, 64, 1))
+  inputs = timing.inputs(spans_of(size, 64, 1))
 
   // Each answer is kept, so that the compiler can't skip making it.
   var kept: List<Span?> = [none]

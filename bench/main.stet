@@ -1,21 +1,7 @@
 // Times the package against a division at every pixel. Each call covers one span, so a time divided
 // by the span's size is the time for a pixel.
-import perspective { Endpoint, Span }
 import extra/timing
-
-data Wall { first: Endpoint, last: Endpoint, size: Size }
-
-// There are enough different walls that the processor can't learn their branches by heart. Raising
-// `scale` widens the numbers, and leaves the coordinates as they were.
-fn walls(size: Size, texels: Int, scale: Int) -> List<Wall> {
-  List.filled_by(256, i => {
-    (near, far) = ((10_000 + 37 * i) * scale, (21_000 + 53 * i) * scale)
-    at_near = Endpoint { numerator: 0, denominator: far }
-    at_far = Endpoint { numerator: (texels + texels * i / 64) * near, denominator: near }
-    (first, last) = if i % 2 == 0 { (at_near, at_far) } else { (at_far, at_near) }
-    Wall { first, last, size }
-  })
-}
+import ./walls { Wall, walls }
 
 fn divide_64(wall: Wall, edit out: [Int]) {
   var numerator = wall.first.numerator * (wall.size - 1)
@@ -37,10 +23,8 @@ fn divide_128(wall: Wall, edit out: [Int]) {
   }
 }
 
-fn Wall.span(self) -> Span { Span.new(@first, @last, @size) }
-
 fn compare(title: Str, size: Size, texels: Int, scale: Int = 1) {
-  inputs = timing.inputs(walls(size, texels, scale))
+  inputs = timing.inputs(walls(size, scale, i => texels + texels * i / 64))
   var out = List.filled(size, 0)
   report = timing.run(timing.Options { time_per_case: 200ms }, (edit bench) => {
     bench.time("divide", inputs, wall => {
