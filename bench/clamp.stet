@@ -1,5 +1,5 @@
 // Times clamping a span, and reading it beside the span that it was clamped from.
-import perspective { Span }
+import perspective { Corner, Span }
 import extra/timing
 import ./walls { walls }
 
@@ -52,6 +52,27 @@ fn time_clamping(size: Size) {
   Console.print("Clamping {kept[0]?.size else 0} pixels\n{report.text()}\n")
 }
 
+// This is clamping at its dearest. The wall passes its farthest 256 texels within its first pixel,
+// so it has as many runs either way. The third span starts where the clamped one does.
+fn time_a_deep_wall() {
+  near = Corner { coordinate: 2048, depth: 1 }
+  deep = Span.between(Corner { coordinate: 0, depth: 1000 }, near, 1920)
+  like = Span.between(Corner { coordinate: 256, depth: 1000 }, near, 1920)
+  kinds = [
+    ("unclamped", timing.inputs([deep])),
+    ("from texel 256", timing.inputs([deep.clamp(256, 2048)])),
+    ("of a like wall", timing.inputs([like])),
+  ]
+
+  report = timing.run(timing.Options { time_per_case: 200ms }, (edit bench) => {
+    for (kind, inputs) in kinds {
+      bench.time("runs {kind}", inputs, span => span.runs().count())
+    }
+  })
+
+  Console.print("A very deep wall, {deep.runs().count()} runs\n{report.text()}\n")
+}
+
 fn main() {
   time_clamping(3)
   time_clamping(Size.largest())
@@ -62,4 +83,5 @@ fn main() {
   time_reading("A short span", 20, 8)
   time_reading("A tiny span", 3, 4)
   time_reading("Numbers that need 128 bits", 1920, 1024, scale: 1 << 36)
+  time_a_deep_wall()
 }

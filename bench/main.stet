@@ -56,4 +56,5 @@ fn main() {
   compare("A short span", 20, 8)
   compare("A tiny span", 3, 2)
   compare("Numbers that need 128 bits", 1920, 512, scale: 1 << 36)
+  compare("Too steep for vectors", 128, 1 << 45, scale: 2)
 }
