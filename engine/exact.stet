@@ -1,6 +1,6 @@
 // A numerator and a denominator that change steadily, as integers of any size. The claims say what
 // the code's wrapped integers and rounded floats stand for in terms of these.
-import ./lemmas { line_stays_up }
+import ./proofs/integers { line_stays_up }
 
 pub spec data Exact {
   numerator: Int,

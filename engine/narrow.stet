@@ -2,13 +2,13 @@
 part proofs/narrow
 
 import ./corrections { corrections }
+import ./proofs/integers { magnitude }
 import ./proofs/lanes as lane_proofs { Course }
 import ./proofs/near { is_near }
 import ./proofs/quotients
 import ./proofs/scales { is_about, max_float_scale }
 import ./proofs/wrapping { is_int }
 import ./ratio { Ends }
-import ./reciprocal { magnitude }
 import ./rows { Line, Row, Task, block_size, is_low, is_tracked, rows_per_block, store, width }
 import ./walk { Walk, history_size, is_calm, is_steady }
 

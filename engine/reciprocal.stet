@@ -1,5 +1,6 @@
 // Exact division of 128-bit integers by way of a floating-point reciprocal. The floats only
 // estimate the quotient, and the integer remainder settles it.
+import ./proofs/integers { magnitude }
 import ./proofs/near { is_near }
 import ./proofs/quotients { is_rounded, max_parts }
 import ./proofs/rounding { rounder, rounder_bits }
@@ -94,8 +95,6 @@ inline fn settle(guess: Int, numerator: i128, denominator: i128) -> Division {
   borrow = excess >> 127  // This is -1 or 0. A branch here would be mispredicted half the time.
   Division { quotient: guess + Int.wrap(borrow), remainder: excess + (borrow & denominator) }
 }
-
-pub spec fn magnitude(n: Int) -> Int { max(n, -n) }
 
 // Rounds to the nearest integer, in a way that vectorizes.
 pub inline fn nearest(x: F64) -> Int {

@@ -5,12 +5,13 @@ part proofs/stretch
 import ./corrections { corrections }
 import ./exact { Exact, is_between, is_the_same_line }
 import ./limb { limb_bits }
-import ./proofs/lanes as lane_proofs { Course, is_at_most, max_distance }
+import ./proofs/integers { is_at_most, magnitude }
+import ./proofs/lanes as lane_proofs { Course, max_distance }
 import ./proofs/near
 import ./proofs/scales { is_about, max_float_scale, max_weight, rounding }
 import ./proofs/wrapping { is_int }
 import ./ratio { Ratio, fits_in_an_int, is_divisible_at }
-import ./reciprocal { is_converted, magnitude, to_float }
+import ./reciprocal { is_converted, to_float }
 import ./rows { Line, Row, Task, block_size, is_low, is_tracked, rows_per_block, store, width }
 import ./walk { Walk, history_size, is_calm, is_steady }
 

@@ -5,7 +5,7 @@ part proofs/walk
 import ./corrections { corrections }
 import ./exact { is_between }
 import ./limb { Limb, limb_bits }
-import ./proofs/lanes as lane_proofs { Course, Lane, Slopes, is_at_most, sign }
+import ./proofs/lanes as lane_proofs { Course, Lane, Slopes, sign }
 import ./proofs/wrapping { is_int }
 import ./rows { Lanes, Line, block_size, is_low, rows_per_block, store, width }
 

@@ -8,7 +8,7 @@
 // That prediction was right exactly when this lands in 0..denominator. Otherwise each correction
 // moves the change by one, and the remainder by one denominator.
 import ./corrections { corrections }
-import ./proofs/lanes { is_at_most }
+import ./proofs/integers { is_at_most }
 import ./ratio { Ratio, fits_in_an_int, is_divisible_at }
 
 // How far off a prediction may be. Past that, the pixel is divided instead.

@@ -3,6 +3,7 @@
 import ../exact { Exact, is_between }
 import ../limb { Limb, limb_bits }
 import ../rows { block_size, width }
+import ./integers { is_at_most, magnitude }
 import ./wrapping { is_int, wraps_to }
 
 const limb_base = 1 << limb_bits
@@ -77,8 +78,6 @@ pub spec fn Lane.is_near_base(self, course: Course) -> Bool {
     or (is_at_most(@change, 2 * max_distance + course.pixel)
       and is_at_most(@quotient, max_distance + course.pixel * (max_distance / 4 + 1024)))
 }
-
-pub spec fn is_at_most(n: Int, bound: Int) -> Bool { -bound <= n <= bound }
 
 // This is negative where the number with these limbs is.
 pub spec fn sign(limbs: Int, low: Int, high: Int) -> Int {
@@ -260,6 +259,6 @@ pub proof fn starts_sound(lane: Lane, course: Course, k: Int, oldest: Int, newes
 }
 
 proof fn bends_less(change: Int, travel: Int, slope: Int, bound: Int) {
-  require is_at_most(change, max(travel, -travel)), is_at_most(travel * slope, bound)
+  require is_at_most(change, magnitude(travel)), is_at_most(travel * slope, bound)
   claim is_at_most(2 * width * change * slope, 2 * width * bound)
 }

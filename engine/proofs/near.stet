@@ -1,4 +1,5 @@
 // Follows the rounding error of a float that stands for an integer.
+import ./integers { magnitude }
 import ./reals { is_size, real }
 import ./within { is_bounded, is_within, unit }
 
@@ -58,7 +59,7 @@ pub proof fn of_halves(high: Int, low: Int) {
   require -(1 << 62) < high < 1 << 62, -(1 << 63) <= low < 1 << 63
 
   spec n = high * (1 << 64) + low
-  spec size = max(max(n, -n), 1)
+  spec size = max(magnitude(n), 1)
 
   require is_size(size)
 
@@ -155,7 +156,7 @@ pub proof fn multiply(x: F64, a: Int, small: Int, parts: Int, factor: Int, size:
 
 pub proof fn of_magnitude(n: Int, size: Int) {
   require is_size(size), -size <= n <= size, -(1 << 63) <= n < 1 << 63
-  claim is_near(F64(n).abs(), max(n, -n), size, 4)
+  claim is_near(F64(n).abs(), magnitude(n), size, 4)
 
   if n >= 0 {
     of_int(n, size)
@@ -218,7 +219,7 @@ pub proof fn scaled_slope(slope: F64, n: Int, steep: Int, parts: Int, pixel: Int
 
 // The same for a slope that's measured against itself, and so may have no size at all.
 pub proof fn scaled_own_slope(slope: F64, n: Int, pixel: Int, size: Int) {
-  spec steep = max(n, -n)
+  spec steep = magnitude(n)
 
   require is_near(slope, n, max(steep, 1), 9), n != 0 or slope == 0.0, 0 <= pixel <= 1 << 56
   require is_size(size), steep * pixel <= size

@@ -1,6 +1,7 @@
 // Ties floats to integers of up to 124 bits. The prover only knows `F64(n)` for an Int, so `real`
 // puts a wider integer together from two of those, and these lemmas say that it adds and multiplies
 // as the integers do, give or take a few roundings.
+import ./integers { magnitude }
 import ./within { is_bounded, is_within, unit }
 
 const limb = 1 << 62
@@ -68,21 +69,21 @@ proof fn negated(n: Int, size: Int) {
   require is_size(size), -size <= n <= size
   claim real(-n) == -real(n)
 
-  ordered(max(n, -n), size)
+  ordered(magnitude(n), size)
 }
 
 pub proof fn bounded(n: Int, size: Int) {
   require is_size(size), -size <= n <= size
   claim is_bounded(real(n), 1.001 * real(size)) and 0.999 <= real(size) <= 3e37
 
-  ordered(max(n, -n), size)
+  ordered(magnitude(n), size)
 }
 
 pub proof fn of_int(n: Int, size: Int) {
   require is_size(size), -size <= n <= size, -(1 << 63) <= n < 1 << 63
   claim is_within(F64(n), real(n), 3.2 * unit * real(size))
 
-  spec m = max(n, -n)
+  spec m = magnitude(n)
   split(m)
   ordered(m, size)
   if n != 0 {
@@ -101,7 +102,7 @@ proof fn of_nonzero_halves(high: Int, low: Int) {
   require -limb < high < limb, -(1 << 63) <= low < 1 << 63
 
   spec n = high * (1 << 64) + low
-  spec size = max(n, -n)
+  spec size = magnitude(n)
 
   require is_size(size)
 
@@ -114,7 +115,7 @@ pub proof fn of_halves(high: Int, low: Int) {
   require -limb < high < limb, -(1 << 63) <= low < 1 << 63
 
   spec n = high * (1 << 64) + low
-  spec size = max(max(n, -n), 1)
+  spec size = max(magnitude(n), 1)
 
   require is_size(size)
 
@@ -221,7 +222,7 @@ pub proof fn bounded_by_product(n: Int, a: Int, b: Int) {
   require 1 <= a < 1 << 123, 1 <= b < limb, -(1 << 123) < n < 1 << 123, -a * b <= n <= a * b
   claim is_bounded(real(n), 1.003 * (real(a) * F64(b)))
 
-  enough = min(b, max(n, -n) / a + 1)
+  enough = min(b, magnitude(n) / a + 1)
   at_most_product(a, enough, n)
   by_more(real(n), real(a), F64(enough), F64(b))
 }
@@ -237,7 +238,7 @@ pub proof fn is_less(a: Int, b: Int) {
   require -(1 << 124) < a < 1 << 124, is_size(b), is_bounded(real(a), 0.99 * real(b))
   claim -b < a < b
 
-  size = max(a, -a)
+  size = magnitude(a)
   if size >= b { ordered(b, size) }
 }
 
@@ -266,8 +267,8 @@ pub proof fn subtrahend(a: Int, b: Int, size: Int) {
   claim is_bounded(real(a) * F64(b), 1.003 * real(size))
 
   bounded(a, size)
-  product(a, max(b, -b), size)
-  bounded_product(a, max(b, -b), size)
+  product(a, magnitude(b), size)
+  bounded_product(a, magnitude(b), size)
   if b >= 0 {
     negated(a * b, size)
     within.negate(real(a) * F64(b), real(a * b), 6.3 * unit * real(size))

@@ -1,4 +1,5 @@
 // What a test of a division's scale, which is made in floats, says about the integers.
+import ./integers { magnitude }
 import ./near { is_near }
 import ./quotients { is_divisible, is_rounded, max_scale }
 import ./reals { real }
@@ -230,10 +231,10 @@ pub proof fn about_sum(a: Int, b: Int, x: F64, n: Int) {
   require -(1 << 63) <= a < 1 << 63, -(1 << 63) <= b < 1 << 63, n <= 1 << 63, is_about(x, n)
   require is_close(x, n)
 
-  spec sum = max(a, -a) + max(b, -b) + n
+  spec sum = magnitude(a) + magnitude(b) + n
   claim is_about(F64(a).abs() + F64(b).abs() + x, sum)
 
-  (p, q) = (max(a, -a), max(b, -b))
+  (p, q) = (magnitude(a), magnitude(b))
   near.of_magnitude(a, sum)
   near.of_magnitude(b, sum)
   near.add(F64(a).abs(), p, 4, F64(b).abs(), q, 4, sum)

@@ -1,8 +1,8 @@
 // Why a span that's turned around gives the pixels where its texels end.
 import ../bounds { Clamped }
 import ../exact { Exact }
-import ../lemmas { line_stays_up }
 import ../ratio { is_below, is_the_quotient, moves_one_way }
+import ./integers { line_stays_up }
 
 // The rest of a span of `size`, from pixel `from` on. Its coordinate starts at `base`, which
 // clamping didn't change, and has moved by `texels` in `direction` by the last pixel.

@@ -1,4 +1,9 @@
-// Facts of arithmetic that the other modules' proofs use.
+// The terms and facts about plain integers that the other proofs share.
+
+pub spec fn magnitude(n: Int) -> Int { max(n, -n) }
+
+// Says that a number is no farther from zero than `bound`.
+pub spec fn is_at_most(n: Int, bound: Int) -> Bool { -bound <= n <= bound }
 
 // A straight line that isn't below zero at two points isn't below zero between them.
 pub proof fn line_stays_up(base: Int, slope: Int, first: Int, middle: Int, last: Int) {
