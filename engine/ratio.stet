@@ -64,7 +64,7 @@ pub inline fn Ends.last_coordinate(self) -> Int {
   last = @last_numerator.floor_div(@last_denominator)
   spec ratio = @ratio()
   prove 0 <= ratio.last_numerator - last * ratio.last_denominator < ratio.last_denominator
-  prove ratio.exact_denominator(@steps) == ratio.last_denominator * @steps
+  prove ratio.exact().denominator_at(@steps) == ratio.last_denominator * @steps
   last
 }
 
@@ -83,26 +83,18 @@ pub fn Ratio.denominator_at(self, pixel: Size) -> i128 {
 
 // Says that a coordinate is the exact quotient at a pixel, rounded down.
 pub spec fn Ratio.has_coordinate(self, pixel: Int, coordinate: Int) -> Bool {
-  0 <= @exact_numerator(pixel) - coordinate * @exact_denominator(pixel) < @exact_denominator(pixel)
+  @exact().has_quotient(pixel, coordinate)
 }
 
 // The one coordinate that a pixel has.
 pub spec fn Ratio.quotient(self, pixel: Int) -> Int {
   opaque
-  @exact_numerator(pixel).floor_div(max(@exact_denominator(pixel), 1))
+  @exact().numerator_at(pixel).floor_div(max(@exact().denominator_at(pixel), 1))
 }
 
 // Says that these are the coordinates of the pixels that start at `from`.
 pub spec fn Ratio.has_pixels(self, from: Int, coordinates: [Int]) -> Bool {
   every k in 0..coordinates.size { @has_coordinate(from + k, coordinates[k]) }
-}
-
-pub spec fn Ratio.exact_numerator(self, pixel: Int) -> Int {
-  @first_numerator * @steps + (@last_numerator - @first_numerator) * pixel
-}
-
-pub spec fn Ratio.exact_denominator(self, pixel: Int) -> Int {
-  @first_denominator * @steps + (@last_denominator - @first_denominator) * pixel
 }
 
 pub spec fn Ratio.exact(self) -> Exact {
@@ -117,7 +109,7 @@ pub spec fn Ratio.exact(self) -> Exact {
 pub inline fn Ratio.divide_at(self, pixel: Size) -> Division {
   require pixel <= @steps
   claim @has_coordinate(pixel, result.quotient)
-  claim result.remainder == @exact_numerator(pixel) - result.quotient * @exact_denominator(pixel)
+  claim result.remainder == @exact().remainder(pixel, result.quotient)
 
   proof is_divisible_at(self, pixel)
   reciprocal.divide(@numerator_at(pixel), @denominator_at(pixel))
@@ -164,8 +156,8 @@ pub fn Ratio.crossing(self, level: Int) -> Size {
 pub proof fn is_divisible_at(ratio: Ratio, pixel: Int) {
   require 0 <= pixel <= ratio.steps
 
-  spec numerator = ratio.exact_numerator(pixel)
-  spec denominator = ratio.exact_denominator(pixel)
+  spec numerator = ratio.exact().numerator_at(pixel)
+  spec denominator = ratio.exact().denominator_at(pixel)
   claim 1 <= denominator <= 1 << 119 and -(1 << 119) <= numerator <= 1 << 119
   claim -(1 << 63) * denominator <= numerator < (1 << 63) * denominator
 

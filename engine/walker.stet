@@ -157,7 +157,7 @@ inline fn Walker.corrected(self, guess: Guess, denominator: i128, made: ProofOnl
     and @is_predicting
     and @may_guess(guess, made)
     and made < max_corrections
-  proved require denominator == @ratio.exact_denominator(@pixel + 1) and denominator >= 1
+  proved require denominator == @ratio.exact().denominator_at(@pixel + 1) and denominator >= 1
   claim @may_guess(result, made + 1) and is_at_most(result.change - guess.change, 1)
 
   proof {
