@@ -3,7 +3,7 @@ part proofs/narrow
 
 import ./corrections { corrections }
 import ./proofs/integers { magnitude }
-import ./proofs/lanes as lane_proofs { Course }
+import ./proofs/lanes as lane_proofs { Course, one_limb_limit }
 import ./proofs/near { is_near }
 import ./proofs/quotients
 import ./proofs/scales { is_about, max_float_scale }
@@ -26,7 +26,9 @@ pub type Narrow {
   pub readonly fits: Bool,
   pub readonly task: ProofOnly<Task>,
 }
-  claim if @fits { @task.is_given_by(@low, @float) and @task.most <= 1 << 60 }
+  claim if @fits {
+    @task.is_given_by(@low, @float) and @task.most <= one_limb_limit
+  }
 
 // Says that this was made from these ends.
 pub spec fn Narrow.is_of(self, ends: Ends) -> Bool {
@@ -72,7 +74,7 @@ inline fn float_line(ends: Ends, sign: Int) -> Line<F64> {
 }
 
 inline fn is_narrow(ends: Ends) -> Bool {
-  claim if result { is_in_scale(ends) and task_of(ends).most <= 1 << 60 }
+  claim if result { is_in_scale(ends) and task_of(ends).most <= one_limb_limit }
 
   (first, last) = (F64(ends.first_denominator).abs(), F64(ends.last_denominator).abs())
   (least, most) = (first.min_ignoring_nan(last), first.max_ignoring_nan(last))
@@ -176,15 +178,17 @@ inline fn Narrow.predict_blocks(self, from: Size, start: Size, edit out: [Int]) 
 inline fn Narrow.can_predict(self, from: Size, history: [Int]) -> Bool {
   require history.size == history_size
 
-  is_calm(@float, from) and is_steady(history, @low.denominator_slope, 1 << 60)
+  is_calm(@float, from) and is_steady(history, @low.denominator_slope, one_limb_limit)
 }
 
-// Says that a walk may start after these coordinates.
+// Says that a walk may start after these coordinates. `can_predict` tests that by `walk.is_steady`,
+// which a `proved require` mustn't call (test/requires.sh).
 spec fn Narrow.is_steady(self, history: [Int]) -> Bool {
   history.size == history_size
     and is_int(history[0])
     and is_int(history[history_size - 1])
-    and magnitude((history[history_size - 1] -% history[0]) * @low.denominator_slope) <= 1 << 58
+    and magnitude((history[history_size - 1] -% history[0]) * @low.denominator_slope)
+      <= one_limb_limit / 4
 }
 
 spec fn Narrow.course(self, pixel: Int) -> Course {

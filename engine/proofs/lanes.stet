@@ -8,6 +8,9 @@ import ./wrapping { is_int, wraps_to }
 
 const limb_base = 1 << limb_bits
 
+// The largest denominator that a walk of one limb can follow.
+pub const one_limb_limit = 1 << 60
+
 // A walk of two limbs starts no farther than this from its base, so that its low limb can't wrap.
 pub const max_distance = 1 << 24
 
@@ -17,7 +20,7 @@ pub spec data Course { exact: Exact, limbs: Int, base: Int, first: Int, pixel: I
 
 // A prediction may be out by six of these, and the limbs have room for eight.
 pub spec fn Course.limit(self) -> Int {
-  if @limbs == 1 { 1 << 60 } else { 1 << (60 + limb_bits) }
+  if @limbs == 1 { one_limb_limit } else { one_limb_limit * limb_base }
 }
 
 pub spec fn Course.is_walkable_at(self, pixel: Int) -> Bool {

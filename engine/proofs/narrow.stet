@@ -41,7 +41,7 @@ proof fn tests_hold(ends: Ends, first: F64, last: F64, largest: F64) {
   )
   require most * F64(ends.steps) <= max_denominator, largest * most <= max_scale * least * least
 
-  claim is_in_scale(ends) and task_of(ends).most <= 1 << 60
+  claim is_in_scale(ends) and task_of(ends).most <= one_limb_limit
 
   (a, b) = (magnitude(ends.first_denominator), magnitude(ends.last_denominator))
   near.of_magnitude(ends.first_denominator, a)
@@ -64,7 +64,7 @@ proof fn is_estimated(ends: Ends, sign: Int, pixel: Int) {
 
   spec task = task_of(ends)
 
-  require is_in_scale(ends), task.most <= 1 << 60
+  require is_in_scale(ends), task.most <= one_limb_limit
 
   claim task.is_estimated(float_line(ends, sign), pixel)
 
@@ -122,7 +122,7 @@ proof fn tracks(first: Int, last: Int, sign: Int, steps: Size, pixel: Int, steep
 }
 
 proof fn is_walkable(course: Course, task: Task, float: Line<F64>, pixel: Int) {
-  require course.exact == task.exact, course.limbs == 1, task.most <= 1 << 60
+  require course.exact == task.exact, course.limbs == 1, task.most <= one_limb_limit
   require task.is_estimated(float, pixel)
   claim course.is_walkable_at(pixel)
 }
