@@ -41,7 +41,7 @@ pub proof fn is_the_same_line(exact: Exact, pixel: Int, base: Int, k: Int, quoti
 }
 
 // A quotient only moves one way, so between two pixels it's between their quotients.
-pub proof fn is_between(
+pub proof fn stays_between(
   exact: Exact,
   first: Int,
   a: Int,

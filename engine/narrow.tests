@@ -4,8 +4,8 @@ import ./walker
 // The start of the first block where some lane's change differs from its last by more than one.
 fn first_miss(exact: [Int]) -> Size {
   for pixel in block_size..exact.size {
-    turn = exact[pixel] - 2 * exact[pixel - width] + exact[pixel - 2 * width]
-    if turn.abs() > 1 { return pixel.round_down(block_size) }
+    miss = exact[pixel] - 2 * exact[pixel - width] + exact[pixel - 2 * width]
+    if miss.abs() > 1 { return pixel.round_down(block_size) }
   }
 
   exact.size

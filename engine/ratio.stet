@@ -1,6 +1,6 @@
 // The two steadily changing numbers of a span. Both are scaled by the number of steps, so that they
 // are whole at every pixel. That leaves their ratio as it was.
-import ./exact { Exact, is_between }
+import ./exact { Exact, stays_between }
 import ./reciprocal { Division }
 
 // These are wider than an Int, since a span with negative denominators has every sign flipped.
@@ -197,11 +197,11 @@ pub proof fn moves_one_way(ratio: Ratio, first: Int, pixel: Int, last: Int) {
   spec (a, b) = (ratio.quotient(first), ratio.quotient(last))
   claim min(a, b) <= ratio.quotient(pixel) <= max(a, b)
 
-  // `is_between` takes a quotient for each of the three pixels.
+  // `stays_between` takes a quotient for each of the three pixels.
   is_the_quotient(ratio, first)
   is_the_quotient(ratio, pixel)
   is_the_quotient(ratio, last)
-  is_between(ratio.exact(), first, a, pixel, ratio.quotient(pixel), last, b)
+  stays_between(ratio.exact(), first, a, pixel, ratio.quotient(pixel), last, b)
 }
 
 // A number that goes steadily from `first` to `last` isn't negative within `reach` steps of its

@@ -59,14 +59,14 @@ inline fn estimate(numerator: i128, denominator: i128) -> Int {
 
   (x, y) = (to_float(numerator), to_float(denominator))
   spec most = magnitude(numerator) / denominator + 1
-  proof is_divisible(x, numerator, y, denominator, most)
+  proof conversions_are_divisible(x, numerator, y, denominator, most)
   proof quotients.is_roundable(x, numerator, y, denominator, most, denominator)
   guess = nearest(x * (1.0 / y))
   proof quotients.is_one_off(x, numerator, y, denominator, most, denominator, guess)
   guess
 }
 
-proof fn is_divisible(x: F64, numerator: Int, y: F64, denominator: Int, most: Int) {
+proof fn conversions_are_divisible(x: F64, numerator: Int, y: F64, denominator: Int, most: Int) {
   require can_divide(numerator, denominator), most == magnitude(numerator) / denominator + 1
   require magnitude(numerator) <= (1 << estimate_bits) * denominator
   require is_converted(x, numerator), is_converted(y, denominator)

@@ -25,13 +25,13 @@ pub data Sight { camera: Camera, left: Point, right: Point }
 
 // Takes the corners in either order.
 pub inline fn Sight.new(camera: Camera, first: Point, last: Point) -> Sight {
-  (left, right) = if turn(first, last) >= 0 { (first, last) } else { (last, first) }
+  (left, right) = if cross_product(first, last) >= 0 { (first, last) } else { (last, first) }
   Sight { camera, left, right }
 }
 
 // This is positive if the eye turns right to follow a wall from one point to the other, even where
 // they're behind it. It's zero if the wall is edge on, or has no length.
-inline fn turn(from: Point, to: Point) -> Int { from.depth * to.x - to.depth * from.x }
+inline fn cross_product(from: Point, to: Point) -> Int { from.depth * to.x - to.depth * from.x }
 
 // Returns how far a point is to the right of a column's ray, times twice the focal length. Each
 // further column takes twice the point's depth from that.
@@ -40,7 +40,9 @@ pub inline fn Camera.offset(self, point: Point, column: Column) -> Offset {
 }
 
 // A column's ray meets the wall at this depth, over the difference of the corners' offsets.
-inline fn Sight.depth_numerator(self) -> Int { 2 * @camera.focal_length * turn(@left, @right) }
+inline fn Sight.depth_numerator(self) -> Int {
+  2 * @camera.focal_length * cross_product(@left, @right)
+}
 
 // Says that the left corner is on a column's ray or to its left, that the right corner is to its
 // right, and that their offsets differ by little enough to put the wall at the near depth or

@@ -3,7 +3,7 @@
 part proofs/stretch
 
 import ./corrections { corrections }
-import ./exact { Exact, is_between, is_the_same_line }
+import ./exact { Exact, is_the_same_line, stays_between }
 import ./limb { limb_bits }
 import ./proofs/integers { is_at_most, magnitude }
 import ./proofs/lanes as lane_proofs { Course, max_distance }

@@ -3,7 +3,7 @@
 part proofs/walk
 
 import ./corrections { corrections }
-import ./exact { is_between }
+import ./exact { stays_between }
 import ./limb { Limb, limb_bits }
 import ./proofs/lanes as lane_proofs { Course, Lane, Slopes, sign }
 import ./proofs/wrapping { is_int }

@@ -167,11 +167,11 @@ inline fn Walker.corrected(self, guess: Guess, denominator: i128, made: ProofOnl
   }
 
   (change, remainder, bend) = (guess.change, guess.remainder, guess.bend)
-  turn = i128(@denominator_slope) << 1
+  bend_per_texel = i128(@denominator_slope) << 1
   if remainder < 0 {
-    Guess { change: change - 1, remainder: remainder + denominator, bend: bend - turn }
+    Guess { change: change - 1, remainder: remainder + denominator, bend: bend - bend_per_texel }
   } else {
-    Guess { change: change + 1, remainder: remainder - denominator, bend: bend + turn }
+    Guess { change: change + 1, remainder: remainder - denominator, bend: bend + bend_per_texel }
   }
 }
 

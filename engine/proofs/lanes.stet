@@ -1,6 +1,6 @@
 // Why one lane of a walk is exact. Its limbs only have the low bits of its remainders, so this has
 // to show that a wrong prediction is never so far out that it wraps around and looks right.
-import ../exact { Exact, is_between }
+import ../exact { Exact, stays_between }
 import ../limb { Limb, limb_bits }
 import ../rows { block_size, width }
 import ./integers { is_at_most, magnitude }
@@ -256,8 +256,8 @@ pub proof fn starts_sound(lane: Lane, course: Course, k: Int, oldest: Int, newes
   claim lane.is_sound(course, k)
 
   (first, last) = (course.pixel - 2 * width, course.pixel - 1)
-  is_between(exact, first, oldest, pixel - width, lane.quotient, last, newest)
-  is_between(exact, first, oldest, pixel - 2 * width, lane.quotient - lane.change, last, newest)
+  stays_between(exact, first, oldest, pixel - width, lane.quotient, last, newest)
+  stays_between(exact, first, oldest, pixel - 2 * width, lane.quotient - lane.change, last, newest)
   bends_less(lane.change, newest - oldest, exact.denominator_slope, course.limit() / 4)
 }
 

@@ -5,12 +5,17 @@ spec fn View.offset(self, column: Int, corner: WallCorner) -> Int {
   @side(column, corner.x, corner.depth)
 }
 
-spec fn turn(from: WallCorner, to: WallCorner) -> Int { to.x * from.depth - from.x * to.depth }
+// This is apart from the one in sight.stet, which it checks.
+spec fn cross_product(from: WallCorner, to: WallCorner) -> Int {
+  to.x * from.depth - from.x * to.depth
+}
 
 // Says that a wall covers a column, and that its corners are in this order on the screen.
 spec fn View.covers_rightward(self, left: WallCorner, right: WallCorner, column: Int) -> Bool {
   (a, b) = (@offset(column, left), @offset(column, right))
-  0 <= column < @width and a <= 0 < b and @near * (b - a) <= 2 * @focal_length * turn(left, right)
+  0 <= column < @width
+    and a <= 0 < b
+    and @near * (b - a) <= 2 * @focal_length * cross_product(left, right)
 }
 
 proof fn covers_one_way(view: View, first: WallCorner, last: WallCorner, column: Int) {
@@ -22,7 +27,7 @@ proof fn covers_one_way(view: View, first: WallCorner, last: WallCorner, column:
 
   (a, b) = (view.offset(column, first), view.offset(column, last))
   spot = view.meeting(first, last, column)
-  prove first.depth * b - last.depth * a == 2 * view.focal_length * turn(first, last)
+  prove first.depth * b - last.depth * a == 2 * view.focal_length * cross_product(first, last)
   prove view.side(column, spot.mix(first.x, last.x), spot.mix(first.depth, last.depth))
     == a * spot.first + b * spot.last
 }
@@ -35,7 +40,7 @@ proof fn is_seen_as(view: View, first: WallCorner, last: WallCorner, wall: Sight
   require view.width == wall.camera.width,
     view.focal_length == wall.camera.focal_length,
     view.near == wall.camera.near
-  require if turn(first, last) >= 0 {
+  require if cross_product(first, last) >= 0 {
     first.is_at(wall.left) and last.is_at(wall.right)
   } else {
     last.is_at(wall.left) and first.is_at(wall.right)
@@ -52,12 +57,12 @@ proof fn is_seen_as(view: View, first: WallCorner, last: WallCorner, wall: Sight
   }
 
   covers_one_way(view, first, last, column)
-  (left, right) = if turn(first, last) >= 0 { (first, last) } else { (last, first) }
+  (left, right) = if cross_product(first, last) >= 0 { (first, last) } else { (last, first) }
   (a, b) = (view.offset(column, left), view.offset(column, right))
   prove a == wall.camera.offset(wall.left, column) and b == wall.camera.offset(wall.right, column)
   prove wall.hit(column).depth == left.depth * b - right.depth * a
   prove if wall.covers(column) {
-    if turn(first, last) >= 0 {
+    if cross_product(first, last) >= 0 {
       spot.first == b and spot.last == -a
     } else {
       spot.first == -a and spot.last == b
@@ -132,7 +137,7 @@ proof fn is_the_meeting(view: View, first: WallCorner, last: WallCorner, column:
 
   (a, b) = (view.offset(column, first), view.offset(column, last))
   prove a * spot.first + b * spot.last == 0
-  prove first.depth * b - last.depth * a == 2 * view.focal_length * turn(first, last)
+  prove first.depth * b - last.depth * a == 2 * view.focal_length * cross_product(first, last)
   balances(spot, a, b)
   keeps_a_bound(
     view.near,
@@ -186,8 +191,8 @@ proof fn covers_its_share(
 
   (a, b, total) = (view.offset(column, first), view.offset(column, last), spot.first + spot.last)
   prove m * total == spot.mix(a, b)
-  half = 2 * view.focal_length * turn(first, cut) - view.near * (m - a)
-  whole = 2 * view.focal_length * turn(first, last) - view.near * (b - a)
+  half = 2 * view.focal_length * cross_product(first, cut) - view.near * (m - a)
+  whole = 2 * view.focal_length * cross_product(first, last) - view.near * (b - a)
   keeps_the_sign(half, total, whole, spot.last)
 }
 

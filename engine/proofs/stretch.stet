@@ -116,7 +116,7 @@ proof fn may_walk(stretch: Stretch, count: Int, history: [Int]) {
   prove every k in 0..history_size {
     is_at_most(history[k] - base, max_distance) and history[k] -% base == history[k] - base
   } by {
-    is_between(course.exact, -history_size, oldest, k - history_size, history[k] - base, 0, 0)
+    stays_between(course.exact, -history_size, oldest, k - history_size, history[k] - base, 0, 0)
   }
 
   prove is_at_most(newest, max_distance)

@@ -21,8 +21,8 @@ proof fn lane_starts(lane: Lane, course: Course, k: Int, history: [Int]) {
     lane_proofs.is_small(course, pixel - width, lane.quotient)
     lane_proofs.is_small(course, pixel - 2 * width, before)
   } else {
-    is_between(exact, first, oldest, pixel - width, lane.quotient, last, newest)
-    is_between(exact, first, oldest, pixel - 2 * width, before, last, newest)
+    stays_between(exact, first, oldest, pixel - width, lane.quotient, last, newest)
+    stays_between(exact, first, oldest, pixel - 2 * width, before, last, newest)
   }
 
   lane_proofs.starts_sound(lane, course, k, oldest, newest)
