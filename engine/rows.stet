@@ -148,9 +148,7 @@ pub inline fn Row.new(low: Line<Int>, float: Line<F64>, from: Size) -> Row {
   }
 
   place: ProofOnly<Place> = proof_only(Place { low, float, from, rows: 0 })
-  row = Row { numerators, denominators, float_numerators, float_denominators, place }
-
-  row
+  Row { numerators, denominators, float_numerators, float_denominators, place }
 }
 
 // The floats gather a rounding error at each step, so a Row only lasts for one block.

@@ -17,7 +17,8 @@ pub const max_corrections = 2
 // A larger change isn't predicted, so that correcting it can't overflow.
 const max_change = 1 << 61
 
-// How a pixel's coordinate was found.
+// How a pixel's coordinate was found, and after how many corrections. Only walker.tests reads this.
+// Either way gives the same coordinate, so nothing else shows that a pixel was predicted.
 pub type Step = predicted(Int) | divided
 
 pub type Walker {
@@ -87,7 +88,7 @@ pub fn fill(ratio: Ratio, from: Size, edit out: [Int]) {
   }
 }
 
-// Moves to the next pixel.
+// Moves to the next pixel. The result is for the tests.
 pub inline fn Walker.advance(edit self) -> Step {
   require @pixel < @ratio.steps
   proved require @is_exact()
