@@ -1,10 +1,13 @@
 // Exact texture coordinates along a perspective span.
+//
+// This file has the calls that make, clamp and read a span, and then the terms that their claims
+// use. projection.stet has the call that projects a wall. Importing this file gives both.
 
 pub module
 
 must be proved
 
-part engine/proofs/projection
+part projection, geometry, engine/proofs/between, engine/proofs/projection
 
 import ./engine/blocks { Block }
 import ./engine/bounds { Bounds, Clamped, is_level_between, unbounded }
@@ -12,7 +15,6 @@ import ./engine/corrections { corrections }
 import ./engine/narrow { Narrow }
 import ./engine/ratio { Ends, is_the_quotient }
 import ./engine/runs { Batch, Position }
-import ./engine/sight { Camera, Column, Hit, Near, Number, Pixels, Point, Sight }
 import ./engine/wide
 
 // One end of a span, where the coordinate is numerator / denominator. These are the two numbers
@@ -40,20 +42,6 @@ Refusal is Shown {
 pub type Span { ends: Ends, narrow: Narrow, bounds: Bounds, pub readonly size: Size }
   where ends.steps == max(size - 1, 1)
   claim @narrow.is_of(@ends)
-
-spec fn Span.clamped(self) -> Clamped { @bounds.on(@ends.ratio()) }
-
-// Says that a pixel has this coordinate. `Span.new` and `Span.clamp` claim what that means.
-pub spec fn Span.has(self, pixel: Int, coordinate: Int) -> Bool {
-  @clamped().has_coordinate(pixel, coordinate)
-}
-
-// A pixel has only one coordinate. So every call agrees on it, and starting midway gives the same
-// values as walking there.
-pub proof fn has_one_coordinate(span: Span, pixel: Int, a: Int, b: Int) {
-  require span.has(pixel, a), span.has(pixel, b)
-  claim a == b
-}
 
 // Makes the span whose first and last pixels are at these endpoints. A span of one pixel has just
 // the first.
@@ -167,45 +155,6 @@ pub fn Span.between(first: Corner, last: Corner, size: Size) -> Span fails Refus
   span
 }
 
-// Says that the ray through a pixel hits the wall in this texel. The ray divides the wall as the
-// pixel divides the screen, once each side is weighted by the depth of its corner. The point that
-// it hits is the corners' mean by those weights.
-spec fn is_on_wall(coordinate: Int, first: Corner, last: Corner, size: Int, pixel: Int) -> Bool {
-  behind = pixel * Int(first.depth).abs()
-  ahead = (max(size - 1, 1) - pixel) * Int(last.depth).abs()
-  0
-    <= (first.coordinate - coordinate) * ahead + (last.coordinate - coordinate) * behind
-    < ahead + behind
-}
-
-proof fn weighs_corners(coordinate: Int, first: Corner, last: Corner, size: Int, pixel: Int) {
-  require first.depth * last.depth > 0, 0 <= pixel < size
-
-  spec numerator = blend(first.coordinate * last.depth, last.coordinate * first.depth, size, pixel)
-  spec is_hit = is_on_wall(coordinate, first, last, size, pixel)
-  claim is_hit == is_floor(coordinate, numerator, blend(last.depth, first.depth, size, pixel))
-  claim if is_hit {
-    min(first.coordinate, last.coordinate) <= coordinate <= max(first.coordinate, last.coordinate)
-  }
-
-  claim if pixel == 0 and coordinate == first.coordinate { is_hit }
-  claim if size >= 2 and pixel == size - 1 and coordinate == last.coordinate { is_hit }
-}
-
-// A number that changes steadily from `first` to `last`, times the number of steps that takes.
-spec fn blend(first: Int, last: Int, size: Int, pixel: Int) -> Int {
-  first * (max(size - 1, 1) - pixel) + last * pixel
-}
-
-spec fn is_floor(quotient: Int, numerator: Int, denominator: Int) -> Bool {
-  (quotient * denominator <= numerator < (quotient + 1) * denominator)
-    or (quotient * denominator >= numerator > (quotient + 1) * denominator)
-}
-
-spec fn overflows(end: Endpoint) -> Bool {
-  end.denominator != 0 and end.numerator / end.denominator > Int.max_value()
-}
-
 // This is apart from Refusal, so that a `match` on one needn't cover the other.
 pub type ClampRefusal = | lowest_above_highest
 
@@ -246,10 +195,6 @@ pub inline fn Span.clamp(self, lowest: Int, highest: Int) -> Span fails ClampRef
 
   if lowest > highest { fail :lowest_above_highest }
   Span { ..self, bounds: @bounds.then(Bounds { lowest, highest }) }
-}
-
-spec fn nearest(coordinate: Int, lowest: Int, highest: Int) -> Int {
-  if coordinate < lowest { lowest } else if coordinate > highest { highest } else { coordinate }
 }
 
 // Returns one pixel's coordinate, which takes a reciprocal division.
@@ -419,325 +364,45 @@ pub Runs is Iterator {
   }
 }
 
-// A screen of `width` columns, for an eye at x = 0 and depth 0. Column c looks along the ray where
-// x / depth = (c + 1/2 - width/2) / focal_length, and sees nothing that's nearer than `near`.
-pub data View { width: Int, focal_length: Int, near: Int }
+spec fn Span.clamped(self) -> Clamped { @bounds.on(@ends.ratio()) }
 
-// One end of a wall, anywhere around the eye. x grows to the right, and depth grows ahead.
-pub data WallCorner { x: Int, depth: Int, coordinate: Int }
-
-// What's seen of a wall. Both spans have a pixel for each column that it covers.
-pub data Projection { first_column: Size, coordinates: Span, depths: Span }
-
-// This is apart from Refusal, so that a `match` on one needn't cover the other.
-pub type ProjectionRefusal = view_out_of_range | wall_out_of_range
-
-ProjectionRefusal is Shown {
-  fn text(self) -> Text {
-    match self {
-      :view_out_of_range => "the view's width, focal length or near depth is out of range"
-      :wall_out_of_range => "a wall's corner has an x, depth or coordinate that's out of range"
-    }
-  }
+// Says that a pixel has this coordinate. `Span.new` and `Span.clamp` claim what that means.
+pub spec fn Span.has(self, pixel: Int, coordinate: Int) -> Bool {
+  @clamped().has_coordinate(pixel, coordinate)
 }
 
-// Returns what's seen of the wall between two corners, or none if it's out of sight. The width and
-// the focal length go from 1 to 16,384, the near depth from 1 to 8,000,000, and a corner's numbers
-// from -8,000,000 to 8,000,000.
-pub fn View.project(self, first: WallCorner, last: WallCorner) -> Projection?
-    fails ProjectionRefusal {
-  claim fails == not (@is_in_range() and first.is_in_range() and last.is_in_range())
-  claim (fails :view_out_of_range) == not @is_in_range()
-  claim if succeeds {
-    every column: Int {
-      @covers(first, last, column)
-        == (result is some(seen) and 0 <= column - seen.first_column < seen.depths.size)
-    }
-  }
-
-  claim if succeeds and result is some(seen) {
-    seen.coordinates.size == seen.depths.size >= 1 and every pixel in 0..seen.depths.size {
-      every value: Int {
-        spot = @meeting(first, last, seen.first_column + pixel)
-        seen.coordinates.has(pixel, value) == spot.has(first.coordinate, last.coordinate, value)
-          and seen.depths.has(pixel, value) == spot.has(first.depth, last.depth, value)
-      }
-    }
-  }
-
-  // Nothing is drawn off the screen, from outside the wall's texels, or at a depth that's too near
-  // or that the wall doesn't reach.
-  claim if succeeds and result is some(seen) {
-    seen.first_column + seen.depths.size <= @width and every pixel in 0..seen.depths.size {
-      every value: Int {
-        (not seen.coordinates.has(pixel, value)
-            or is_between(value, first.coordinate, last.coordinate))
-          and if seen.depths.has(pixel, value) {
-            value >= @near and is_between(value, first.depth, last.depth)
-          }
-      }
-    }
-  }
-
-  claim Sight.hit.calls.size <= 2 and corrections() == 0
-  claim never allocates
-  claim never panics
-  claim terminates
-
-  camera = @camera() else fail :view_out_of_range
-  first_point = first.point() else fail :wall_out_of_range
-  last_point = last.point() else fail :wall_out_of_range
-  wall = Sight(camera, first_point, last_point)
-  columns = wall.columns()
-  prove every column: Int {
-    @covers(first, last, column) == (columns.start <= column < columns.end)
-  } by {
-    if 0 <= column < @width { is_seen_as(self, first, last, wall, column) }
-  }
-
-  if columns.start == columns.end { return none }
-
-  // The spans end at columns and not at corners, so clipping rounds nothing.
-  (start, end) = (wall.hit(columns.start), wall.hit(columns.end - 1))
-  size = columns.end - columns.start
-  proof {
-    is_seen_as(self, first, last, wall, columns.start)
-    is_seen_as(self, first, last, wall, columns.end - 1)
-    is_never_refused(start, end)
-  }
-
-  seen = Projection {
-    first_column: columns.start,
-    coordinates: Span.new(
-      Endpoint { numerator: start.coordinate, denominator: start.denominator },
-      Endpoint { numerator: end.coordinate, denominator: end.denominator },
-      size,
-    ),
-    depths: Span.new(
-      Endpoint { numerator: start.depth, denominator: start.denominator },
-      Endpoint { numerator: end.depth, denominator: end.denominator },
-      size,
-    ),
-  } catch _ {
-    panic("a covered column's denominator is positive")
-  }
-
-  prove every pixel in 0..size {
-    every value: Int {
-      spot = @meeting(first, last, columns.start + pixel)
-      seen.coordinates.has(pixel, value) == spot.has(first.coordinate, last.coordinate, value)
-        and seen.depths.has(pixel, value) == spot.has(first.depth, last.depth, value)
-        and (not seen.coordinates.has(pixel, value)
-          or is_between(value, first.coordinate, last.coordinate))
-        and if seen.depths.has(pixel, value) {
-          value >= @near and is_between(value, first.depth, last.depth)
-        }
-    }
-  } by {
-    blends_hits(wall, columns.start, size, pixel, value)
-    is_seen_as(self, first, last, wall, columns.start + pixel)
-    stays_on_the_wall(self, first, last, columns.start + pixel, value)
-  }
-
-  seen
+// A pixel has only one coordinate. So every call agrees on it, and starting midway gives the same
+// values as walking there.
+pub proof fn has_one_coordinate(span: Span, pixel: Int, a: Int, b: Int) {
+  require span.has(pixel, a), span.has(pixel, b)
+  claim a == b
 }
 
-inline fn View.camera(self) -> Camera? {
-  Camera {
-    width: try Pixels.of(@width),
-    focal_length: try Pixels.of(@focal_length),
-    near: try Near.of(@near),
-  }
+// Says that the ray through a pixel hits the wall in this texel. The ray divides the wall as the
+// pixel divides the screen, once each side is weighted by the depth of its corner. The point that
+// it hits is the corners' mean by those weights.
+spec fn is_on_wall(coordinate: Int, first: Corner, last: Corner, size: Int, pixel: Int) -> Bool {
+  behind = pixel * Int(first.depth).abs()
+  ahead = (max(size - 1, 1) - pixel) * Int(last.depth).abs()
+  0
+    <= (first.coordinate - coordinate) * ahead + (last.coordinate - coordinate) * behind
+    < ahead + behind
 }
 
-inline fn WallCorner.point(self) -> Point? {
-  Point {
-    x: try Number.of(@x),
-    depth: try Number.of(@depth),
-    coordinate: try Number.of(@coordinate),
-  }
+// A number that changes steadily from `first` to `last`, times the number of steps that takes.
+spec fn blend(first: Int, last: Int, size: Int, pixel: Int) -> Int {
+  first * (max(size - 1, 1) - pixel) + last * pixel
 }
 
-spec fn View.is_in_range(self) -> Bool {
-  1 <= @width <= 16_384 and 1 <= @focal_length <= 16_384 and 1 <= @near <= 8_000_000
+spec fn is_floor(quotient: Int, numerator: Int, denominator: Int) -> Bool {
+  (quotient * denominator <= numerator < (quotient + 1) * denominator)
+    or (quotient * denominator >= numerator > (quotient + 1) * denominator)
 }
 
-spec fn WallCorner.is_in_range(self) -> Bool {
-  max(@x, max(@depth, @coordinate)) <= 8_000_000 and min(@x, min(@depth, @coordinate)) >= -8_000_000
+spec fn overflows(end: Endpoint) -> Bool {
+  end.denominator != 0 and end.numerator / end.denominator > Int.max_value()
 }
 
-spec fn is_between(value: Int, a: Int, b: Int) -> Bool { min(a, b) <= value <= max(a, b) }
-
-// A point of a wall, as the mean of its first and last corners by these weights.
-pub spec data Spot { first: Int, last: Int }
-
-spec fn Spot.is_on_the_wall(self) -> Bool { @first >= 0 and @last >= 0 and @first + @last > 0 }
-
-// One of the point's numbers, times the sum of the weights.
-spec fn Spot.mix(self, first: Int, last: Int) -> Int { first * @first + last * @last }
-
-// Says that a number that goes steadily from `first` to `last` rounds down to `value` here.
-pub spec fn Spot.has(self, first: Int, last: Int, value: Int) -> Bool {
-  is_floor(value, @mix(first, last), @first + @last)
-}
-
-// This is zero on the line of a column's ray, and positive to its right.
-spec fn View.side(self, column: Int, x: Int, depth: Int) -> Int {
-  x * 2 * @focal_length - depth * (2 * column + 1 - @width)
-}
-
-// Says that `to` is to the right of the ray through `from`.
-spec fn goes_right(from: WallCorner, to: WallCorner) -> Bool {
-  to.x * from.depth > from.x * to.depth
-}
-
-// Says that this point of a wall is on a column's ray, at the near depth or beyond.
-pub spec fn View.touches(
-  self,
-  first: WallCorner,
-  last: WallCorner,
-  column: Int,
-  spot: Spot,
-) -> Bool {
-  (x, depth) = (spot.mix(first.x, last.x), spot.mix(first.depth, last.depth))
-  spot.is_on_the_wall()
-    and 0 <= column < @width
-    and @side(column, x, depth) == 0
-    and depth >= @near * (spot.first + spot.last)
-}
-
-// Says that a column's ray meets a wall at this point. The wall can't be edge on, and the point
-// can't be its right end.
-pub spec fn View.sees(self, first: WallCorner, last: WallCorner, column: Int, spot: Spot) -> Bool {
-  @touches(first, last, column, spot)
-    and ((goes_right(first, last) and spot.first > 0)
-      or (goes_right(last, first) and spot.last > 0))
-}
-
-// The one point where a column's ray could meet a wall.
-pub spec fn View.meeting(self, first: WallCorner, last: WallCorner, column: Int) -> Spot {
-  Spot {
-    first: @side(column, last.x, last.depth).abs(),
-    last: @side(column, first.x, first.depth).abs(),
-  }
-}
-
-pub spec fn View.covers(self, first: WallCorner, last: WallCorner, column: Int) -> Bool {
-  @sees(first, last, column, @meeting(first, last, column))
-}
-
-// If a ray meets a wall at any point, then the wall covers that column, and shows that point.
-pub proof fn meets_at_one_point(
-  view: View,
-  first: WallCorner,
-  last: WallCorner,
-  column: Int,
-  spot: Spot,
-) {
-  require view.is_in_range(), view.sees(first, last, column, spot)
-  claim view.covers(first, last, column)
-  claim every a: Int {
-    every b: Int {
-      every value: Int {
-        spot.has(a, b, value) == view.meeting(first, last, column).has(a, b, value)
-      }
-    }
-  } by {
-    is_the_meeting(view, first, last, column, spot)
-    is_the_same_point(spot, view.meeting(first, last, column), a, b, value)
-  }
-}
-
-// Says that a column shows the same coordinate and depth of two walls.
-spec fn View.shows_alike(
-  self,
-  column: Int,
-  a: WallCorner,
-  b: WallCorner,
-  c: WallCorner,
-  d: WallCorner,
-) -> Bool {
-  (one, other) = (@meeting(a, b, column), @meeting(c, d, column))
-  every value: Int {
-    one.has(a.coordinate, b.coordinate, value) == other.has(c.coordinate, d.coordinate, value)
-      and one.has(a.depth, b.depth, value) == other.has(c.depth, d.depth, value)
-  }
-}
-
-pub proof fn ignores_the_corners_order(
-  view: View,
-  first: WallCorner,
-  last: WallCorner,
-  column: Int,
-) {
-  claim view.covers(first, last, column) == view.covers(last, first, column)
-  claim view.shows_alike(column, first, last, last, first)
-}
-
-// Two walls that go left and right from one corner never both cover a column. One of them covers
-// every column whose ray touches either, even at that corner, short of the pair's right end.
-pub proof fn joins_without_a_seam(
-  view: View,
-  left: WallCorner,
-  join: WallCorner,
-  right: WallCorner,
-  column: Int,
-  spot: Spot,
-) {
-  require view.is_in_range(), goes_right(left, join), goes_right(join, right)
-  claim not (view.covers(left, join, column) and view.covers(join, right, column))
-  claim if view.touches(left, join, column, spot)
-      or (view.touches(join, right, column, spot) and spot.first > 0) {
-    view.covers(left, join, column) or view.covers(join, right, column)
-  }
-
-  covers_one_way(view, left, join, column)
-  covers_one_way(view, join, right, column)
-
-  // A wall covers the point itself, or it's the left wall's right end, and so the other's left end.
-  if view.sees(left, join, column, spot) {
-    is_the_meeting(view, left, join, column, spot)
-  } else if view.sees(join, right, column, spot) {
-    is_the_meeting(view, join, right, column, spot)
-  } else if view.touches(left, join, column, spot) {
-    is_the_meeting(view, join, right, column, Spot { first: spot.last, last: 0 })
-  }
-}
-
-// Says that `cut` is this point of the wall from `first` to `last`.
-spec fn Spot.is_at(self, first: WallCorner, cut: WallCorner, last: WallCorner) -> Bool {
-  @is_on_the_wall()
-    and cut.x * (@first + @last) == @mix(first.x, last.x)
-    and cut.depth * (@first + @last) == @mix(first.depth, last.depth)
-    and cut.coordinate * (@first + @last) == @mix(first.coordinate, last.coordinate)
-}
-
-// A wall's halves cover just its columns, once each, with the same values, wherever it's cut.
-pub proof fn cuts_without_a_seam(
-  view: View,
-  first: WallCorner,
-  cut: WallCorner,
-  last: WallCorner,
-  spot: Spot,
-  column: Int,
-) {
-  require view.is_in_range(), spot.is_at(first, cut, last)
-
-  spec (is_in_first, is_in_last) = (view.covers(first, cut, column), view.covers(cut, last, column))
-  claim view.covers(first, last, column) == (is_in_first or is_in_last)
-  claim not (is_in_first and is_in_last)
-  claim if is_in_first { view.shows_alike(column, first, cut, first, last) }
-  claim if is_in_last { view.shows_alike(column, cut, last, first, last) }
-
-  covers_one_way(view, first, last, column)
-  covers_one_way(view, first, cut, column)
-  covers_one_way(view, cut, last, column)
-  covers_its_share(view, first, cut, last, spot, column)
-  covers_its_share(view, last, cut, first, Spot { first: spot.last, last: spot.first }, column)
-  if is_in_first { shows_its_share(view, first, cut, last, spot, column) }
-  if is_in_last {
-    ignores_the_corners_order(view, cut, last, column)
-    ignores_the_corners_order(view, first, last, column)
-    shows_its_share(view, last, cut, first, Spot { first: spot.last, last: spot.first }, column)
-  }
+spec fn nearest(coordinate: Int, lowest: Int, highest: Int) -> Int {
+  if coordinate < lowest { lowest } else if coordinate > highest { highest } else { coordinate }
 }
