@@ -269,12 +269,17 @@ pub proof fn subtrahend(a: Int, b: Int, size: Int) {
   bounded(a, size)
   product(a, magnitude(b), size)
   bounded_product(a, magnitude(b), size)
-  if b >= 0 {
-    negated(a * b, size)
-    within.negate(real(a) * F64(b), real(a * b), 6.3 * unit * real(size))
-  } else {
-    negate_factor(real(a), -b)
-  }
+  negated(a * b, size)
+  if b < 0 { negate_factor(real(a), -b) }
+  (unsigned_found, unsigned_wanted) = (real(a) * F64(magnitude(b)), real(a * magnitude(b)))
+  either_sign(unsigned_found, unsigned_wanted, real(a) * F64(b), real(-(b * a)), real(size))
+}
+
+// With the products in view as well, this takes a longer search than an importer makes.
+proof fn either_sign(x: F64, y: F64, found: F64, wanted: F64, size: F64) {
+  require within.is_size(size), is_within(x, y, 6.3 * unit * size), is_bounded(x, 1.003 * size)
+  require (found == x and wanted == -y) or (-found == x and wanted == y)
+  claim is_within(-found, wanted, 6.4 * unit * size) and is_bounded(found, 1.003 * size)
 }
 
 pub proof fn is_large() {
