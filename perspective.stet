@@ -10,12 +10,11 @@ must be proved
 part projection, geometry, engine/proofs/between, engine/proofs/projection
 
 import ./engine/blocks { Block }
-import ./engine/bounds { Bounds, Clamped, is_level_between, unbounded }
+import ./engine/bounds { Bounds, is_level_between, unbounded }
 import ./engine/corrections { corrections }
-import ./engine/narrow { Narrow }
 import ./engine/ratio { Ends, is_the_quotient }
 import ./engine/runs { Batch, Position }
-import ./engine/wide
+import ./engine/source { Source }
 
 // One end of a span, where the coordinate is numerator / denominator. These are the two numbers
 // that change steadily across the screen, such as u/z and 1/z on a common scale.
@@ -37,11 +36,11 @@ Refusal is Shown {
   }
 }
 
-// A line of `size` pixels, numbered from 0. Each reader claims to keep within `bounds` by plain
-// comparisons, since Stet can't remove an importer's guard by a spec function such as `has`.
-pub type Span { ends: Ends, narrow: Narrow, bounds: Bounds, pub readonly size: Size }
-  where ends.steps == max(size - 1, 1)
-  claim @narrow.is_of(@ends)
+// A line of `size` pixels, numbered from 0. Each reader claims to keep within the source's bounds
+// by plain comparisons, since Stet can't remove an importer's guard by a spec function such as
+// `has`.
+pub type Span { source: Source, pub readonly size: Size }
+  where source.ends.steps == max(size - 1, 1)
 
 // Makes the span whose first and last pixels are at these endpoints. A span of one pixel has just
 // the first.
@@ -91,7 +90,7 @@ pub inline fn Span.new(first: Endpoint, last: Endpoint, size: Size) -> Span fail
     is_the_quotient(ends.ratio(), pixel)
   }
 
-  Span { ends, narrow: Narrow(ends), bounds: unbounded, size }
+  Span { source: Source(ends), size }
 }
 
 // Makes the span that shows a wall between two corners, without rounding u/z or 1/z. It's refused
@@ -177,7 +176,7 @@ pub inline fn Span.clamp(self, lowest: Int, highest: Int) -> Span fails ClampRef
 
   // Nothing is read from outside the texture, whatever the span was clamped to before.
   claim if succeeds {
-    lowest <= result.bounds.lowest and result.bounds.highest <= highest
+    lowest <= result.source.bounds.lowest and result.source.bounds.highest <= highest
   }
 
   claim if succeeds {
@@ -194,27 +193,29 @@ pub inline fn Span.clamp(self, lowest: Int, highest: Int) -> Span fails ClampRef
   claim terminates
 
   if lowest > highest { fail :lowest_above_highest }
-  Span { ..self, bounds: @bounds.then(Bounds { lowest, highest }) }
+  Span { ..self, source: @source.clamp(Bounds { lowest, highest }) }
 }
 
 // Returns one pixel's coordinate, which takes a reciprocal division.
 pub fn Span.at(self, pixel: Size) -> Int {
   require pixel < @size
   claim @has(pixel, result)
-  claim @bounds.lowest <= result <= @bounds.highest
+  claim @source.bounds.lowest <= result <= @source.bounds.highest
   claim corrections() <= 1
   claim never allocates
   claim never panics
   claim terminates
 
-  proof is_the_quotient(@ends.ratio(), pixel)
-  @bounds.clamp(@ends.to_ratio().divide_at(pixel).quotient)
+  @source.at(pixel)
 }
 
 // Returns every pixel's coordinate.
 pub fn Span.coordinates(self) -> List<Int> {
   claim result.size == @size and every pixel, coordinate in result { @has(pixel, coordinate) }
-  claim every coordinate in result { @bounds.lowest <= coordinate <= @bounds.highest }
+  claim every coordinate in result {
+    @source.bounds.lowest <= coordinate <= @source.bounds.highest
+  }
+
   claim corrections() <= 4 * @size + 128
   claim never panics
   claim terminates
@@ -229,7 +230,9 @@ pub fn Span.coordinates(self) -> List<Int> {
 pub inline fn Span.fill(self, edit out: [Int], from: Size = 0) {
   require from + out.size <= @size
   claim every at, coordinate in out { @has(from + at, coordinate) }
-  claim every coordinate in out { @bounds.lowest <= coordinate <= @bounds.highest }
+  claim every coordinate in out {
+    @source.bounds.lowest <= coordinate <= @source.bounds.highest
+  }
 
   // However steep the span is, a pixel takes four at most. The lanes past its end take the rest.
   claim corrections() <= 4 * out.size + 128
@@ -237,20 +240,14 @@ pub inline fn Span.fill(self, edit out: [Int], from: Size = 0) {
   claim never panics
   claim terminates
 
-  if @narrow.fits { @narrow.fill(from, edit out) } else { wide.fill(@ends, from, edit out) }
-  prove @ends.ratio().has_pixels(from, out)
-  prove every at in 0..out.size { out[at] == @ends.ratio().quotient(from + at) } by {
-    is_the_quotient(@ends.ratio(), from + at)
-  }
-
-  @bounds.clamp_all(edit out)
+  @source.fill(from, edit out)
 }
 
 // Gives a span's coordinates one at a time, starting with that of `pixel`. A copy goes on from the
 // same pixel, by itself.
 pub type Cursor { pub readonly span: Span, pub readonly pixel: Size, block: Block }
   where block.start <= pixel <= block.end <= span.size
-  claim @block.is_exact(@span.clamped())
+  claim @block.is_exact(@span.source.clamped())
 
 // Returns a cursor whose first coordinate is that of pixel `from`. It takes no longer to start far
 // along the span than at its beginning.
@@ -271,7 +268,7 @@ pub Cursor is Iterator {
     claim @pixel == min(old @pixel + 1, @span.size)
     claim if result is some(coordinate) { @span.has(old @pixel, coordinate) }
     claim if result is some(coordinate) {
-      @span.bounds.lowest <= coordinate <= @span.bounds.highest
+      @span.source.bounds.lowest <= coordinate <= @span.source.bounds.highest
     }
 
     // This is in the form that shows an importer's `for` to end.
@@ -291,7 +288,7 @@ pub Cursor is Iterator {
 
     if @pixel == @block.end {
       if @pixel == @span.size { return none }
-      @block.move_to(@span.ends, @span.narrow, @span.bounds, @pixel, @span.size)
+      @block.move_to(@span.source, @pixel, @span.size)
     }
 
     coordinate = @block.coordinates[@pixel - @block.start]
@@ -306,7 +303,7 @@ pub data Run { start: Size, size: Size, coordinate: Int }
 // Gives a span's runs in order, starting at `pixel`.
 pub type Runs { pub readonly span: Span, pub readonly pixel: Size, batch: Batch }
   where pixel <= span.size
-  claim @batch.is_exact(@span.clamped(), @pixel, @span.size)
+  claim @batch.is_exact(@span.source.clamped(), @pixel, @span.size)
 
 // Returns the runs from pixel `from` to the span's end. Each is as long as it can be, except that
 // the first starts at `from`. The time to find a run doesn't grow with its size.
@@ -339,7 +336,7 @@ pub Runs is Iterator {
     }
 
     claim if result is some(run) {
-      @span.bounds.lowest <= run.coordinate <= @span.bounds.highest
+      @span.source.bounds.lowest <= run.coordinate <= @span.source.bounds.highest
     }
 
     claim corrections() <= 257
@@ -347,10 +344,10 @@ pub Runs is Iterator {
     claim never panics
     claim terminates
 
-    spec at = Position { span: @span.clamped(), pixel: @pixel, size: @span.size }
+    spec at = Position { span: @span.source.clamped(), pixel: @pixel, size: @span.size }
     if @batch.is_empty() {
       if @pixel == @span.size { return none }
-      @batch.move_to(@span.ends, @span.narrow, @span.bounds, @pixel, @span.size)
+      @batch.move_to(@span.source, @pixel, @span.size)
     }
 
     (coordinate, stop) = @batch.pop(proof_only(at))
@@ -364,11 +361,9 @@ pub Runs is Iterator {
   }
 }
 
-spec fn Span.clamped(self) -> Clamped { @bounds.on(@ends.ratio()) }
-
 // Says that a pixel has this coordinate. `Span.new` and `Span.clamp` claim what that means.
 pub spec fn Span.has(self, pixel: Int, coordinate: Int) -> Bool {
-  @clamped().has_coordinate(pixel, coordinate)
+  @source.clamped().has_coordinate(pixel, coordinate)
 }
 
 // A pixel has only one coordinate. So every call agrees on it, and starting midway gives the same

@@ -186,6 +186,13 @@ pub proof fn is_the_quotient(ratio: Ratio, pixel: Int) {
   is_divisible_at(ratio, pixel)
 }
 
+pub proof fn are_the_quotients(ratio: Ratio, from: Int, coordinates: [Int]) {
+  require 0 <= from, from + coordinates.size - 1 <= ratio.steps, ratio.has_pixels(from, coordinates)
+  claim every k in 0..coordinates.size { coordinates[k] == ratio.quotient(from + k) } by {
+    is_the_quotient(ratio, from + k)
+  }
+}
+
 pub proof fn is_below(ratio: Ratio, pixel: Int, level: Int) {
   require 0 <= pixel <= ratio.steps
   claim (ratio.quotient(pixel) < level) == (ratio.exact().remainder(pixel, level) < 0)

@@ -3,15 +3,14 @@
 // block, it compares each pixel's coordinate with the next one's.
 part proofs/marks
 
-import ./blocks
-import ./bounds { Bounds, Clamped, unbounded }
+import ./bounds { Clamped, unbounded }
 import ./corrections { corrections }
-import ./narrow { Narrow }
 import ./proofs/turning { Turn }
 import ./proofs/wrapping
-import ./ratio { Ends, Ratio, is_the_quotient, moves_one_way }
+import ./ratio { Ratio, are_the_quotients, is_the_quotient, moves_one_way }
 import ./reciprocal
 import ./rows { Line, block_size }
+import ./source { Source }
 import ./stretch { Stretch }
 
 type Items = [Int; block_size]
@@ -78,87 +77,62 @@ pub inline fn Batch.pop(edit self, at: ProofOnly<Position>) -> (Int, Int) {
   (@coordinates[k], @stops[k])
 }
 
-// Says that `from` is a pixel of the span of `size` that has these ends.
-spec fn is_inside(ends: Ends, narrow: Narrow, from: Int, size: Int) -> Bool {
-  narrow.is_of(ends) and ends.steps == max(size - 1, 1) and 0 <= from < size
+// Says that `from` is a pixel of a span of `size`, and that these are its runs from there on.
+spec fn Batch.starts_at(self, source: Source, from: Int, size: Int) -> Bool {
+  source.has_pixel(from, size) and @is_exact(source.clamped(), from, size)
 }
 
 // Finds the run that starts at `from`, and usually more, in a time that doesn't grow with their
 // sizes.
-pub inline fn Batch.move_to(
-  edit self,
-  ends: Ends,
-  narrow: Narrow,
-  bounds: Bounds,
-  from: Size,
-  size: Size,
-) {
+pub inline fn Batch.move_to(edit self, source: Source, from: Size, size: Size) {
   require from < size
-  proved require is_inside(ends, narrow, from, size)
-    and @is_exact(bounds.on(ends.ratio()), from, size)
-  claim @is_exact(bounds.on(ends.ratio()), from, size) and not @is_empty()
+  proved require @starts_at(source, from, size)
+  claim @starts_at(source, from, size) and not @is_empty()
   claim corrections() <= 4 * block_size + 1
 
-  if narrow.fits and size - from <= block_size {
-    @find_last(proof_only(ends), narrow, bounds, from, size)
+  if source.narrow.fits and size - from <= block_size {
+    @find_last(source, from, size)
   } else {
-    @find(ends, narrow, bounds, from, size)
+    @find(source, from, size)
   }
 }
 
 // Most spans have only one block, which is quicker to divide than to choose a way for.
-simd fn Batch.find_last(
-  edit self,
-  ends: ProofOnly<Ends>,
-  narrow: Narrow,
-  bounds: Bounds,
-  from: Size,
-  size: Size,
-) {
+simd fn Batch.find_last(edit self, source: Source, from: Size, size: Size) {
   require from < size <= from + block_size
-  proved require is_inside(ends, narrow, from, size) and narrow.fits
-  claim @is_exact(bounds.on(ends.ratio()), from, size) and not @is_empty()
+  proved require source.has_pixel(from, size) and source.narrow.fits
+  claim @starts_at(source, from, size) and not @is_empty()
   claim corrections() <= block_size
 
-  spec span = bounds.on(ends.ratio())
-  narrow.divide(from, edit @coordinates)
-  prove span.ratio.has_pixels(from, @coordinates[..size - from])
-  prove every k in 0..size - from { @coordinates[k] == span.ratio.quotient(from + k) } by {
-    is_the_quotient(span.ratio, from + k)
-  }
+  spec span = source.clamped()
+  source.narrow.divide(from, edit @coordinates)
+  proof are_the_quotients(span.ratio, from, @coordinates[..size - from])
 
   // If these two paths joined before the marking, the coordinates wouldn't stay in registers.
-  if bounds == unbounded { return @mark_pixels(proof_only(span), from, size) }
-  bounds.clamp_all(edit @coordinates)
+  if source.bounds == unbounded { return @mark_pixels(proof_only(span), from, size) }
+  source.bounds.clamp_all(edit @coordinates)
   @mark_pixels(proof_only(span), from, size)
 }
 
-simd fn Batch.find(edit self, ends: Ends, narrow: Narrow, bounds: Bounds, from: Size, size: Size) {
+simd fn Batch.find(edit self, source: Source, from: Size, size: Size) {
   require from < size
-  proved require is_inside(ends, narrow, from, size)
-    and @is_exact(bounds.on(ends.ratio()), from, size)
-  claim @is_exact(bounds.on(ends.ratio()), from, size) and not @is_empty()
+  proved require @starts_at(source, from, size)
+  claim @starts_at(source, from, size) and not @is_empty()
   claim corrections() <= 4 * block_size + 1
 
-  // This makes a copy of the search with no clamping in it. Sharing one made a steep span's runs a
-  // seventh slower, clamped or not.
-  if bounds == unbounded { return @search(ends, narrow, unbounded, from, size) }
-  @search(ends, narrow, bounds, from, size)
+  // This makes a second copy of the search, in which the compiler knows the bounds. Sharing one
+  // makes a steep span's runs a tenth slower.
+  if source.bounds == unbounded { return @search(source, from, size) }
+  @search(source, from, size)
 }
 
-inline fn Batch.search(
-  edit self,
-  ends: Ends,
-  narrow: Narrow,
-  bounds: Bounds,
-  from: Size,
-  size: Size,
-) {
+inline fn Batch.search(edit self, source: Source, from: Size, size: Size) {
   require from < size
-  proved require is_inside(ends, narrow, from, size)
-    and @is_exact(bounds.on(ends.ratio()), from, size)
-  claim @is_exact(bounds.on(ends.ratio()), from, size) and not @is_empty()
+  proved require @starts_at(source, from, size)
+  claim @starts_at(source, from, size) and not @is_empty()
   claim corrections() <= 4 * block_size + 1
+
+  (ends, bounds) = (source.ends, source.bounds)
 
   // The coordinate only moves one way, so once it has its last value it stays there.
   ratio = ends.to_ratio()
@@ -191,7 +165,7 @@ inline fn Batch.search(
   // past the bounds count here, since clamping a span doesn't make it any less steep.
   if turned.line.numerator < turned.line.denominator and (i128(end) - first).abs() > size - from {
     proof turning.is_first_run(rest, 0)
-    return @find_pixels(ends, narrow, bounds, from, size, proof_only(here.base))
+    return @find_pixels(source, from, size, proof_only(here.base))
   }
 
   count = Int(min(texels, block_size))
@@ -328,23 +302,20 @@ inline fn Batch.keep_one(edit self, coordinate: Int, stop: Int, at: ProofOnly<Po
 // Finds the runs that end in a block of pixels, the first of which is a run by itself.
 inline fn Batch.find_pixels(
   edit self,
-  ends: Ends,
-  narrow: Narrow,
-  bounds: Bounds,
+  source: Source,
   from: Size,
   size: Size,
   first: ProofOnly<Int>,
 ) {
   require from < size
-  proved require is_inside(ends, narrow, from, size)
-    and @is_exact(bounds.on(ends.ratio()), from, size)
-  proved require from + 1 < size and bounds.on(ends.ratio()).has_run(from, from + 1, first, size)
-  claim @is_exact(bounds.on(ends.ratio()), from, size) and not @is_empty()
+  proved require @starts_at(source, from, size)
+  proved require from + 1 < size and source.clamped().has_run(from, from + 1, first, size)
+  claim @starts_at(source, from, size) and not @is_empty()
   claim corrections() <= 4 * block_size
 
   known = if @origin is some(origin) { from - origin } else { 0 }
-  blocks.refill(ends, narrow, bounds, from, min(size - from, block_size), known, edit @coordinates)
-  @mark_pixels(proof_only(bounds.on(ends.ratio())), from, size)
+  source.refill(from, size, known, edit @coordinates)
+  @mark_pixels(proof_only(source.clamped()), from, size)
 }
 
 // Marks the runs that end among the coordinates, which are those of the pixels from `from` on.
