@@ -58,7 +58,7 @@ pub inline fn Ends.to_ratio(self) -> Ratio {
   }
 }
 
-pub inline fn Ends.last_coordinate(self) -> Int {
+pub inline fn Ends.last_quotient(self) -> Int {
   claim @ratio().has_coordinate(@steps, result)
 
   last = @last_numerator.floor_div(@last_denominator)

@@ -3,7 +3,7 @@
 // block, it compares each pixel's coordinate with the next one's.
 part proofs/marks
 
-import ./bounds { Clamped, unbounded }
+import ./bounds { Bounds, Clamped, unbounded }
 import ./corrections { corrections }
 import ./proofs/turning { Turn }
 import ./proofs/wrapping
@@ -126,55 +126,75 @@ simd fn Batch.find(edit self, source: Source, from: Size, size: Size) {
   @search(source, from, size)
 }
 
+// A pixel's quotient, and the coordinate that clamping makes of it.
+data Value { quotient: Int, coordinate: Int }
+
+inline fn value_of(quotient: Int, bounds: Bounds) -> Value {
+  Value { quotient, coordinate: bounds.clamp(quotient) }
+}
+
+// The coordinate only moves one way. So from here it stays to the span's end, or waits at a bound
+// for the quotient to come inside, or moves with the quotient.
 inline fn Batch.search(edit self, source: Source, from: Size, size: Size) {
   require from < size
   proved require @starts_at(source, from, size)
   claim @starts_at(source, from, size) and not @is_empty()
   claim corrections() <= 4 * block_size + 1
 
-  (ends, bounds) = (source.ends, source.bounds)
-
-  // The coordinate only moves one way, so once it has its last value it stays there.
-  ratio = ends.to_ratio()
+  ratio = source.ends.to_ratio()
   here = Stretch(ratio, from)
-  spec span = bounds.on(ratio)
-  end = if size == 1 { here.base } else { ends.last_coordinate() }
-  proof {
+  first = value_of(here.base, source.bounds)
+  last = value_of(if size == 1 { here.base } else { source.ends.last_quotient() }, source.bounds)
+  prove first.quotient == ratio.quotient(from) and last.quotient == ratio.quotient(size - 1) by {
     is_the_quotient(ratio, from)
     is_the_quotient(ratio, size - 1)
   }
 
-  prove here.base == ratio.quotient(from) and end == ratio.quotient(size - 1)
-  (first, last) = (bounds.clamp(here.base), bounds.clamp(end))
-  if last == first {
-    return @keep_one(last, size, proof_only(Position { span, pixel: from, size }))
+  spec at = Position { span: source.clamped(), pixel: from, size }
+  if first.coordinate == last.coordinate {
+    @keep_one(first.coordinate, size, proof_only(at))
+  } else if first.coordinate != first.quotient {
+    stop = bound_stop(ratio, first.coordinate, last.coordinate, proof_only(at))
+    @keep_one(first.coordinate, stop, proof_only(at))
+  } else {
+    @find_moving(source, from, size, here, last)
   }
+}
 
-  if first != here.base {
-    spec at = Position { span, pixel: from, size }
-    return @keep_one(first, bound_stop(ratio, first, last, proof_only(at)), proof_only(at))
-  }
+// Finds runs by their pixels if the span is steep, and otherwise by their texels. It takes the
+// stretch at `from`, whose quotient is inside the bounds, and the last pixel's value.
+inline fn Batch.find_moving(
+  edit self,
+  source: Source,
+  from: Size,
+  size: Size,
+  here: Stretch,
+  last: Value,
+) {
+  spec span = source.clamped()
 
-  texels = (i128(last) - here.base).abs()
-  direction = if last > here.base { 1 } else { -1 }
-  spec rest = Turn { span, from, size, base: here.base, direction, texels }
+  require from < size
+  proved require @starts_at(source, from, size) and here.is_of(span.ratio, from)
+  proved require span.ratio.quotient(from) == here.base and span.has_coordinate(from, here.base)
+  proved require span.has_coordinate(size - 1, last.coordinate) and last.coordinate != here.base
+  claim @starts_at(source, from, size) and not @is_empty()
+  claim corrections() <= 4 * block_size
+
+  base = here.base
+  texels = (i128(last.coordinate) - base).abs()
+  direction = if last.coordinate > base { 1 } else { -1 }
+  spec rest = Turn { span, from, size, base, direction, texels }
   turned = turn(here, direction, from, proof_only(rest))
   proof unfold is_turned(turned, rest)
 
   // A block of pixels only has a whole run for certain if the first run is a single pixel. Texels
   // past the bounds count here, since clamping a span doesn't make it any less steep.
-  if turned.line.numerator < turned.line.denominator and (i128(end) - first).abs() > size - from {
+  starts_with_one_pixel = turned.line.numerator < turned.line.denominator
+  if starts_with_one_pixel and (i128(last.quotient) - base).abs() > size - from {
     proof turning.is_first_run(rest, 0)
-    return @find_pixels(source, from, size, proof_only(here.base))
-  }
-
-  count = Int(min(texels, block_size))
-  if not @find_texels(turned, here.base, direction, count, size, proof_only(rest)) {
-    @keep_one(
-      here.base,
-      first_stop(turned, proof_only(rest)),
-      proof_only(Position { span, pixel: from, size }),
-    )
+    @find_pixels(source, from, size, proof_only(base))
+  } else {
+    @find_texels(turned, base, direction, Int(min(texels, block_size)), size, proof_only(rest))
   }
 }
 
@@ -242,7 +262,8 @@ inline fn first_stop(turned: Stretch, rest: ProofOnly<Turn>) -> Int {
   turned.base + more
 }
 
-// Finds the runs of the next `count` texels, unless the numbers are too large for vectors.
+// Finds the runs of the next `count` texels, or just the first if the numbers are too large for
+// vectors.
 inline fn Batch.find_texels(
   edit self,
   turned: Stretch,
@@ -251,11 +272,11 @@ inline fn Batch.find_texels(
   count: Size,
   size: Size,
   rest: ProofOnly<Turn>,
-) -> Bool {
+) {
   require 1 <= count <= block_size
   proved require is_turned(turned, rest) and count == min(rest.texels, block_size)
   proved require base == rest.base and direction == rest.direction and size == rest.size
-  claim if result { @is_exact(rest.span, rest.from, size) and not @is_empty() }
+  claim @is_exact(rest.span, rest.from, size) and not @is_empty()
   claim corrections() <= block_size
 
   proof {
@@ -264,7 +285,11 @@ inline fn Batch.find_texels(
     turning.is_left(rest, count - 1)
   }
 
-  if not turned.divide(count, edit @stops) { return false }
+  if not turned.divide(count, edit @stops) {
+    spec at = Position { span: rest.span, pixel: rest.from, size }
+    return @keep_one(base, first_stop(turned, proof_only(rest)), proof_only(at))
+  }
+
   spec divided = @stops
 
   // The last texel stops where the span does. Past it, a coordinate may wrap, and is never marked.
@@ -286,9 +311,7 @@ inline fn Batch.find_texels(
   changed = changes(@stops)
   @marks = (changed << 1) | 1
   @origin = none
-  proof { has_texel_runs(self, rest) }
-
-  true
+  proof has_texel_runs(self, rest)
 }
 
 inline fn Batch.keep_one(edit self, coordinate: Int, stop: Int, at: ProofOnly<Position>) {
