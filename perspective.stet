@@ -174,11 +174,13 @@ pub inline fn Span.clamp(self, lowest: Int, highest: Int) -> Span fails ClampRef
     }
   }
 
-  // Nothing is read from outside the texture, whatever the span was clamped to before.
+  // This meets each reader's claim on its bounds, to remove an importer's guard on an index.
   claim if succeeds {
     lowest <= result.source.bounds.lowest and result.source.bounds.highest <= highest
   }
 
+  // Nothing is read from outside the texture, whatever the span was clamped to before. The bounds
+  // above are private, so this says it by `has`, which an importer's own claims can use.
   claim if succeeds {
     every pixel in 0..@size {
       every coordinate: Int {
@@ -327,7 +329,8 @@ pub Runs is Iterator {
       @pixel == old @pixel and @pixel == @span.size
     }
 
-    claim (result is none) == (old @pixel == @span.size)
+    // That says where it has got to. This adds that it always moves on, so it's none exactly at the
+    // span's end. It's in the form that shows an importer's `for` to end.
     claim @span.size == old @span.size and (result is none or old @pixel < @pixel <= @span.size)
     claim if result is some(run) {
       run.size > 0
