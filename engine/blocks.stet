@@ -24,7 +24,7 @@ pub inline fn Block.new(end: Size) -> Block {
 // Moves to the pixels that start at `from`, and takes as many as fit from a span of `size`.
 pub inline fn Block.move_to(edit self, source: Source, from: Size, size: Size) {
   require @start <= from <= @end, from < size
-  proved require source.has_pixel(from, size) and @is_exact(source.clamped())
+  proved require source.is_inside(from, size) and @is_exact(source.clamped())
   claim @start == from and @end == min(from + block_size, size) and @is_exact(source.clamped())
   claim corrections() <= 4 * block_size
 

@@ -79,7 +79,7 @@ pub inline fn Batch.pop(edit self, at: ProofOnly<Position>) -> (Int, Int) {
 
 // Says that `from` is a pixel of a span of `size`, and that these are its runs from there on.
 spec fn Batch.starts_at(self, source: Source, from: Int, size: Int) -> Bool {
-  source.has_pixel(from, size) and @is_exact(source.clamped(), from, size)
+  source.is_inside(from, size) and @is_exact(source.clamped(), from, size)
 }
 
 // Finds the run that starts at `from`, and usually more, in a time that doesn't grow with their
@@ -100,7 +100,7 @@ pub inline fn Batch.move_to(edit self, source: Source, from: Size, size: Size) {
 // Most spans have only one block, which is quicker to divide than to choose a way for.
 simd fn Batch.find_last(edit self, source: Source, from: Size, size: Size) {
   require from < size <= from + block_size
-  proved require source.has_pixel(from, size) and source.narrow.fits
+  proved require source.is_inside(from, size) and source.narrow.fits
   claim @starts_at(source, from, size) and not @is_empty()
   claim corrections() <= block_size
 

@@ -17,7 +17,7 @@ pub type Source {
   claim @narrow.is_of(@ends)
 
 // Says that `from` is a pixel of a span that has this source and `size` pixels.
-pub spec fn Source.has_pixel(self, from: Int, size: Int) -> Bool {
+pub spec fn Source.is_inside(self, from: Int, size: Int) -> Bool {
   @ends.steps == max(size - 1, 1) and 0 <= from < size
 }
 
@@ -61,7 +61,7 @@ pub inline fn Source.refill(
   edit block: [Int; block_size],
 ) {
   require from < size, known <= block_size
-  proved require @has_pixel(from, size)
+  proved require @is_inside(from, size)
   proved require known <= from and @clamped().has_pixels(from - known, block[..known])
   claim @clamped().has_pixels(from, block[..min(size - from, block_size)])
   claim corrections() <= 4 * block_size
