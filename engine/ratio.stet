@@ -188,9 +188,7 @@ pub proof fn is_the_quotient(ratio: Ratio, pixel: Int) {
 
 pub proof fn are_the_quotients(ratio: Ratio, from: Int, coordinates: [Int]) {
   require 0 <= from, from + coordinates.size - 1 <= ratio.steps, ratio.has_pixels(from, coordinates)
-  claim every k in 0..coordinates.size { coordinates[k] == ratio.quotient(from + k) } by {
-    is_the_quotient(ratio, from + k)
-  }
+  claim every k in 0..coordinates.size { coordinates[k] == ratio.quotient(from + k) }
 }
 
 pub proof fn is_below(ratio: Ratio, pixel: Int, level: Int) {

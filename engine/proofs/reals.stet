@@ -268,7 +268,11 @@ pub proof fn subtrahend(a: Int, b: Int, size: Int) {
 
   bounded(a, size)
   product(a, magnitude(b), size)
+
+  // This bounds the product without b's sign.
   bounded_product(a, magnitude(b), size)
+
+  // If b is positive then the integer is negated, and otherwise the float is.
   negated(a * b, size)
   if b < 0 { negate_factor(real(a), -b) }
   (unsigned_found, unsigned_wanted) = (real(a) * F64(magnitude(b)), real(a * magnitude(b)))
