@@ -1,17 +1,55 @@
 # perspective
-Exact texture coordinates along a perspective span, without a division at every pixel.
+This is a Stet package for software renderers. It tells you which texel of a wall's texture each
+pixel shows, in perspective. Every answer is exact, and it doesn't take a division at every pixel.
 
-A span has a numerator and a denominator that each change steadily from its first pixel to its last.
-A pixel's coordinate is their exact quotient, rounded down. The package keeps that quotient and a
-128-bit remainder, predicts the next change from the last, and corrects it by additions. Where the
-coordinate moves too quickly to predict, it multiplies by a reciprocal instead, and is just as exact.
+## Drawing a wall
+The main job has three steps. You project a wall onto the screen, clamp its coordinates to its
+texture, and read its texels.
 
-It works on eight pixels at a time, in blocks of 64. A prediction needs the pixels before it, so the
-first block that you read is divided, and so is the whole of a shorter span. Runs take a division for
-each texel, and not for each pixel, except in a span's last block or where texels outnumber pixels.
+```stet
+import graphics/perspective { View, WallCorner }
 
-## Using it
-Add it with `stet add PATH/TO/THIS/FOLDER graphics/perspective`.
+fn main() {
+  view = View { width: 16, focal_length: 8, near: 1 }
+  texture: [Char; 8] = ['a', 'b', 'c', 'd', 'e', 'f', 'g', 'h']
+
+  // Project a wall that recedes to the right. The answer is none if it's out of sight.
+  left = WallCorner { x: -13, depth: 16, coordinate: 8 }
+  right = WallCorner { x: 30, depth: 48, coordinate: 0 }
+  seen = view.project(left, right) else return
+
+  // The left corner shows coordinate 8, which the texture doesn't have, so clamp it.
+  texels = seen.coordinates.clamp(0, texture.size - 1)
+
+  // Read a texel for each column that the wall covers.
+  var row = ""
+  for coordinate in texels.coordinates() { row.push_char(texture[coordinate]) }
+  Console.print("from column {seen.first_column}: {row}")  // from column 1: hhhhggffedca
+}
+```
+
+To run it, make a program and add this package to it. Then save the example as src/main.stet.
+
+```sh
+stet new wall tool empty
+cd wall
+stet add PATH/TO/THIS/FOLDER graphics/perspective
+stet run src/main.stet
+```
+
+The coordinates, the clamping and the projecting are proved to be right for every input, and never
+to overflow. How quickly they're found is only tested and measured. [What's proved](#whats-proved)
+and [What's only tested](#whats-only-tested) have the details.
+
+For a larger example, demo/main.stet draws a checkered wall in the terminal, and then a room from
+inside, with a depth buffer. In this folder, build it with `stet build demo/main.stet -o tmp/demo`,
+and run `tmp/demo`.
+
+## Making and reading a span
+A *span* is a line of pixels, with a numerator and a denominator that each change steadily from its
+first pixel to its last. A pixel's *coordinate* is their exact quotient, rounded down. A *run* is a
+row of neighbouring pixels that share a coordinate. Projecting a wall gives you spans, and you can
+also make your own.
 
 ```stet
 import graphics/perspective { Corner, Endpoint, Span }
@@ -38,6 +76,7 @@ fn main() {
 |-|-|
 | `Span.new(first, last, size)` | A span from the numerator and denominator of its first and last pixels. They can be any Ints, and `size` can be up to 2^56. |
 | `Span.between(first, last, size)` | A span from the texture coordinate and depth of its first and last pixels. |
+| `view.project(first, last)` | The first column that a wall covers, and spans of its coordinates and its depths. |
 | `span.fill(edit out, from)` | The coordinates from pixel `from` on, in your own buffer. This is the fastest way. |
 | `span.coordinates()` | All of them, in a new list. |
 | `span.cursor(from)` | An iterator over the coordinates, starting at any pixel. |
@@ -45,10 +84,16 @@ fn main() {
 | `span.at(pixel)` | One coordinate. |
 | `span.clamp(lowest, highest)` | A span whose coordinates are kept within those bounds. |
 
-`from` is 0 unless you give it, and asking for a pixel outside the span panics. Making a span fails
-with `:denominator_reaches_zero` if the denominator is zero at an end or changes sign, and with
-`:coordinate_too_large` if an end is `Int.min_value() / -1`. For fractions of a texel, scale the
-numerators.
+Use `fill` in an inner loop, `runs` when each texel covers many pixels, and `at` for a single pixel.
+`from` is 0 unless you give it, and asking for a pixel outside the span panics. `coordinates` needs
+memory for the whole span, and the other calls need none.
+
+The ends that you give are the span's first and last pixels, so for a half-open span, leave the last
+undrawn. For fractions of a texel, scale the numerators.
+
+A denominator may be negative all the way. Making a span fails with `:denominator_reaches_zero` if
+the denominator is zero at an end or changes sign, even between two pixels. Otherwise it fails with
+`:coordinate_too_large` if an end is `Int.min_value() / -1`.
 
 ## Projecting a wall
 A span's ends are whole pixels in front of the eye, and a real wall's seldom are. `view.project`
@@ -73,7 +118,7 @@ fn main() {
 }
 ```
 
-- **The view.** The eye is at x = 0 and depth 0, and x grows to the right. Column c, counting from 0
+- **The view** has its eye at x = 0 and depth 0, and x grows to the right. Column c, counting from 0
   at the left, looks along the ray where x / depth = (c + 1/2 − width/2) / focal_length.
 - **The wall** is seen from both sides, and its corners may come in either order.
 - **A column is covered** if its ray meets the wall at the near depth or beyond. A ray exactly
@@ -82,15 +127,12 @@ fn main() {
 - **The answer** is none if no column is covered. Otherwise it has the first covered column and two
   ordinary spans, whose pixel 0 is that column. They give the texture coordinate and the depth where
   each ray meets the wall, rounded down.
-- **Limits.** The width and the focal length go from 1 to 16,384, and the near depth from 1 to
+- **The limits** on the width and the focal length are 1 to 16,384, and on the near depth 1 to
   8,000,000. Any other view fails with `:view_out_of_range`. Otherwise a corner with a number
   outside −8,000,000 to 8,000,000 fails with `:wall_out_of_range`, even if the wall would be out of
   sight.
-- **Cost.** Projecting takes at most four integer divisions and allocates nothing, however many
-  columns the wall covers. That's about 75 ns, as measured under Speed.
-
-demo/main.stet draws a checkered wall in the terminal, and then a room from inside, with a depth
-buffer. Build it with `stet build demo/main.stet -o tmp/demo`, and run `tmp/demo`.
+- **Projecting** takes at most four integer divisions and allocates nothing, however many columns
+  the wall covers.
 
 ## Clamping a span
 A wall that goes from coordinate 0 to 64 can show 64 itself, which a texture of 64 texels doesn't
@@ -119,9 +161,9 @@ fn main() {
 - **Clamping again** applies the new bounds to the coordinates that the earlier ones gave.
 - **A lowest that's above the highest** fails with `:lowest_above_highest`, a ClampRefusal, even if
   the span has no pixels.
-- **Cost.** Clamping allocates nothing and visits no pixel. It takes about 5 ns. Expect `fill`
-  then to take up to half as long again, and a very deep wall's runs four or five times as long, as
-  measured under Speed.
+- **Clamping** allocates nothing and visits no pixel, but reading can be slower afterward.
+  Expect `fill` to take up to half as long again, and a very deep wall's runs about five times as
+  long, as measured under [Speed](#speed).
 
 ### Indexing a texture
 Under `must only panic explicitly` or `must not panic`, Stet accepts a clamped coordinate as an
@@ -147,15 +189,32 @@ fn main() {
 }
 ```
 
-- **The limit.** Clamp in the function that indexes, or in a small helper that it calls. Stet
-  doesn't look at a function's callers, so it rejects the index if the span, cursor, runs or list
-  came in as a parameter, even one that every caller has clamped. Pass the span, and clamp it there.
-- **At run time,** Stet usually removes its own test of the index too. It keeps one for each run, and
-  in some other loops. `stet check -v` lists those, and `stet prove` shows that they never fail.
+- **The limit** is that you have to clamp in the function that indexes, or in a small helper that it
+  calls. Stet doesn't look at a function's callers, so it rejects the index if the span, cursor,
+  runs or list came in as a parameter, even one that every caller has clamped. Pass the span, and
+  clamp it there.
+- **At run time,** Stet usually removes its own test of the index too. It keeps one for each run,
+  and in some other loops. `stet check -v` lists those, and `stet prove` shows that they never fail.
+
+## How it works
+The package keeps a pixel's quotient and a 128-bit remainder, predicts the next change from the
+last, and corrects it by additions. Where the coordinate moves too quickly to predict, it multiplies
+by a reciprocal instead, and is just as exact.
+
+It works on eight pixels at a time, one in each *lane* of a vector, and in *blocks* of 64 pixels. A
+prediction needs the pixels before it, so the first block that you read is divided, and so is the
+whole of a shorter span. Runs take a division for each texel, and not for each pixel, except in a
+span's last block or where texels outnumber pixels.
+
+The vectors take only the numbers that their proofs reach. Coordinates past about 2^42 go the slower
+way of numbers that need 128 bits. A span that moves more than about 2^37 texels a pixel is too
+steep for vectors, and is walked one pixel at a time.
 
 ## What's proved
+The compiler proves these from the claims in perspective.stet, projection.stet and geometry.stet.
+
 These hold for every span, however large its numbers are, including one that's clamped or comes from
-a projection. They cover the vectors' code too. The claims are in perspective.stet.
+a projection. They cover the vectors' code too.
 
 - A span is refused exactly when its denominator reaches zero or an end's coordinate doesn't fit in
   an Int, and the refusal gives the right one of those reasons.
@@ -209,9 +268,6 @@ The proofs stop here:
 - The floats' errors are bounded by lemmas in engine/proofs/, which take floats to round as IEEE 754
   says. They trust the compiler to keep that meaning when it makes vectors.
 
-A program that imports the package proves some of this again, so its first `stet prove` takes about
-five minutes of processor time.
-
 ## What's only tested
 - Gentle walls are predicted after their first block, and steep ones are divided without trying.
   Either way gives the same coordinates, so tests/prediction.tests counts the calls that do each.
@@ -224,7 +280,7 @@ five minutes of processor time.
 - A projection's spans are predicted as other gentle walls are, however large the scene's units are.
 - A clamped wall is predicted like any other while it's inside its bounds, and a clamped span's runs
   don't divide the pixels that are far past them.
-- The text of a refusal.
+- Each refusal's text says its reason.
 
 That projecting and clamping take the same time for any number of pixels is only measured. So is the
 speed of reading a span, clamped or not.
@@ -235,58 +291,57 @@ column. test/vectors.sh runs them again on the processor's real vectors, and che
 benchmark's frames add up the same with AVX-512, without it, and with no vectors.
 
 ## Speed
-These times are from one core of an AMD Zen 5, and include making the spans.
+All of these times are from one core of an AMD EPYC (Zen 5), with AVX-512 unless they say otherwise.
+To measure one again, build its benchmark, as in `stet build bench/main.stet -o tmp/bench`, and run
+that.
 
-bench/frames.stet draws a renderer's frames, each of 20,000 spans and 2.7 million visible pixels, and
-adds up their coordinates. A frame takes 2.0 ms, or 3.3 without AVX-512. About a fifth of its pixels
-are predicted. The rest move too quickly, are in a span's first block, or are read as runs.
+### Reading
+bench/frames.stet draws a renderer's frames, each of 20,000 spans and 2.7 million visible pixels,
+and adds up their coordinates. A frame takes 2.0 ms, or 3.2 without AVX-512. About a fifth of its
+pixels are predicted. The rest move too quickly, are in a span's first block, or are read as runs.
 
-These are nanoseconds a pixel, from bench/main.stet. A span has 1,920 pixels unless its row says
-otherwise.
+These are nanoseconds a pixel, from bench/main.stet, and include making the span. A span has 1,920
+pixels unless its row says otherwise.
 
 | Span | Integer division | `fill` | `fill` without AVX-512 | `cursor` | `runs` |
 |-|-:|-:|-:|-:|-:|
-| About a texel a pixel | 2.1 | 0.42 | 0.6 | 0.8 | 1.6 |
-| A magnified texture | 1.8 | 0.41 | 0.6 | 0.8 | 0.08 |
-| 16.16 fixed point, too quick to predict | 2.1 | 0.27 | 0.75 | 0.6 | 1.9 |
-| 20 pixels | 1.8 | 0.8 | 1.7 | 1.4 | 3.3 |
-| 3 pixels | 2.3 | 4.3 | 6.3 | 8.1 | 11 |
-| Numbers that need 128 bits | 4.0 | 1.0 | 2.2 | 1.3 | 1.7 |
+| About a texel a pixel | 2.0 | 0.44 | 0.59 | 0.81 | 1.4 |
+| A magnified texture | 1.7 | 0.43 | 0.57 | 0.84 | 0.08 |
+| 16.16 fixed point, too quick to predict | 2.0 | 0.26 | 0.71 | 0.60 | 1.5 |
+| 20 pixels | 1.8 | 0.78 | 1.4 | 1.4 | 3.0 |
+| 3 pixels | 2.2 | 4.4 | 5.2 | 8.1 | 11 |
+| Numbers that need 128 bits | 4.0 | 1.0 | 1.9 | 1.4 | 1.6 |
+| 128 pixels, too steep for vectors | 4.0 | 16 | 16 | 17 | 19 |
 
-The vectors take only the numbers that their proofs reach. Coordinates past about 2^42 go the way of
-numbers that need 128 bits. A span that moves more than about 2^37 texels a pixel is walked one pixel
-at a time, at about 16 ns a pixel. That's about five times as long as a plain 128-bit division.
+So a plain division is quicker for a span of a few pixels, and for one that's too steep for vectors.
 
-Use `fill` in an inner loop, `runs` when each texel covers many pixels, and `at` for a single pixel.
+### Projecting
+bench/project.stet times `view.project`. It takes about 29 ns, whether the wall covers 5 columns or
+1,920, and 15 ns if the wall is out of sight. Filling a projection's span, or finding its runs,
+takes as long as it does for a like span from `Span.between`.
 
-A Span takes about 140 bytes. A cursor holds a block, in about 670 bytes, and runs hold two, in
-about 1,200.
-
+### Clamping
 bench/clamp.stet times clamping, which takes about 5 ns for 3 pixels or for 2^56. These are
 nanoseconds a pixel, before and after a span's last texel is clamped off. They leave out making it.
 
 | Span | `fill` | `cursor` | `runs` |
 |-|-:|-:|-:|
-| About two pixels a texel | 0.42, 0.50 | 0.9, 1.1 | 1.1, 1.1 |
-| A magnified texture | 0.42, 0.49 | 1.0, 1.2 | 0.08, 0.08 |
-| 16.16 fixed point, too quick to predict | 0.26, 0.34 | 0.8, 0.9 | 1.5, 1.9 |
-| 20 pixels | 0.5, 0.7 | 1.3, 1.6 | 2.5, 2.8 |
-| 3 pixels | 2.5, 3.7 | 6.3, 9.6 | 9.6, 12 |
-| Numbers that need 128 bits | 0.9, 1.0 | 1.5, 1.7 | 1.1, 1.1 |
+| About two pixels a texel | 0.43, 0.51 | 0.98, 1.1 | 1.1, 1.1 |
+| A magnified texture | 0.43, 0.50 | 1.0, 1.2 | 0.10, 0.08 |
+| 16.16 fixed point, too quick to predict | 0.26, 0.34 | 0.80, 0.94 | 1.6, 2.0 |
+| 100 pixels | 0.27, 0.39 | 0.88, 1.1 | 1.7, 1.5 |
+| 20 pixels | 0.53, 0.74 | 1.3, 1.7 | 2.5, 2.9 |
+| 3 pixels | 2.6, 3.9 | 6.5, 10 | 10, 12 |
+| Numbers that need 128 bits | 0.98, 1.1 | 1.6, 1.7 | 1.1, 1.2 |
 
-It can cost more than that table shows. On an Intel Xeon, filling a wall of 1,920 pixels and 1,024
-texels goes from 1.5 to 2.25 µs when its last coordinate is clamped off. The 123 runs of a wall
-that's 1,000 times as deep at its start go from 0.53 to 2.4 µs when the farthest 256 of its 2,048
-texels are clamped off, and a like wall that starts at texel 256 takes 2.2 µs unclamped.
+Clamping can cost more than that table shows. Take a wall of 1,920 pixels that's 1,000 times as deep
+at its start as at its end. Its 123 runs take 0.24 µs, or 1.2 µs when the farthest 256 of its 2,048
+texels are clamped off. A like wall that starts at texel 256 takes 1.0 µs unclamped. On other
+processors, even a long span's `fill` may take half as long again once it's clamped.
 
-bench/project.stet times projecting. These times are from one core of an Intel Xeon, which fills a
-span at about 1 ns a pixel, so they don't compare with those above.
+### Memory and proving
+A Span takes about 140 bytes. A cursor holds a block, in about 670 bytes, and runs hold two, in
+about 1,200.
 
-| Wall | `view.project` |
-|-|-:|
-| Covering 1,920 columns | 75 ns |
-| Covering 5 columns | 75 ns |
-| Out of sight | 45 ns |
-
-So 10,000 walls take under a millisecond. Filling a projection's span, or finding its runs, takes as
-long as it does for a like span from `Span.between`.
+A program that imports the package proves some of its claims again, so its first `stet prove` takes
+about three minutes of processor time.

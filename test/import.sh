@@ -27,6 +27,10 @@ try_example() {
 }
 
 try_example 1 <<'END'
+from column 1: hhhhggffedca
+END
+
+try_example 2 <<'END'
 [0, 0, 0, 0, 1, 1, 2, 2, 4]
 [1, 2, 2, 4]
 texel 0 covers 0..4
@@ -36,13 +40,13 @@ texel 4 covers 8..9
 [-2, -1, 0]
 END
 
-try_example 2 <<'END'
+try_example 3 <<'END'
 from column 0
 [-26, -12, 20, 180]
 [3, 4, 8, 24]
 END
 
-try_example 3 <<'END'
+try_example 4 <<'END'
 [0, 2, 6, 10, 16, 22, 32, 44, 63]
 64
 texel 10 covers 0..4
@@ -50,6 +54,6 @@ texel 16 covers 4..5
 texel 22 covers 5..9
 END
 
-try_example 4 <<'END'
+try_example 5 <<'END'
 [1, 5, 13, 21, 33, 45, 65, 89, 127]
 END
