@@ -323,14 +323,19 @@ pub inline fn Span.runs(self, from: Size = 0) -> Runs {
 pub Runs is Iterator {
   inline fn next(edit self) -> Run? {
     claim identical(@span, old @span)
+
+    // This says exactly where it has got to.
     claim if result is some(run) {
       run.start == old @pixel and @pixel == run.start + run.size
     } else {
       @pixel == old @pixel and @pixel == @span.size
     }
 
-    // That says where it has got to. This adds that it always moves on, so it's none exactly at the
-    // span's end. It's in the form that shows an importer's `for` to end.
+    // The claims on either side imply this one. But without it, an importer's search may give up
+    // on an index by the runs in `runs().list()` (slow/strict.sh).
+    claim (result is none) == (old @pixel == @span.size)
+
+    // This is in the form that shows an importer's `for` to end.
     claim @span.size == old @span.size and (result is none or old @pixel < @pixel <= @span.size)
     claim if result is some(run) {
       run.size > 0
