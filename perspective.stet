@@ -331,8 +331,8 @@ pub Runs is Iterator {
       @pixel == old @pixel and @pixel == @span.size
     }
 
-    // The claims on either side imply this one. But without it, an importer's search may give up
-    // on an index by the runs in `runs().list()` (slow/strict.sh).
+    // The claims on either side imply this one, but it spares an importer's search some work. That
+    // search is near its limit for an index by the runs in `runs().list()` (slow/strict.sh).
     claim (result is none) == (old @pixel == @span.size)
 
     // This is in the form that shows an importer's `for` to end.
@@ -371,6 +371,8 @@ pub Runs is Iterator {
 
 // Says that a pixel has this coordinate. `Span.new` and `Span.clamp` claim what that means.
 pub spec fn Span.has(self, pixel: Int, coordinate: Int) -> Bool {
+  // An importer's search for an index's bounds doesn't need this, and may give up if it looks here.
+  opaque
   @source.clamped().has_coordinate(pixel, coordinate)
 }
 
