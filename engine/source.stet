@@ -47,6 +47,9 @@ pub inline fn Source.fill(self, from: Size, edit out: [Int]) {
   claim corrections() <= 4 * out.size + 2 * block_size
 
   if @narrow.fits { @narrow.fill(from, edit out) } else { wide.fill(@ends, from, edit out) }
+
+  // Joining the two ways here keeps the search short.
+  prove @ends.ratio().has_pixels(from, out)
   proof are_the_quotients(@ends.ratio(), from, out)
   @bounds.clamp_all(edit out)
 }
